@@ -1,0 +1,102 @@
+// The calibrations of several segments, read as one. It keeps their files open, so it stays as it
+// was whatever is entered later.
+import io
+import ./calibration { Calibration }
+import ./index { Leaf, Reader }
+import ./segment { Order, Segment }
+
+// The calibrations that have `name` in this order, from one time to another, including both.
+pub data Range { order: Order, name: Str = "", from: Moment? = none, to: Moment? = none }
+
+fn Range.starts_after(self, calibration: Calibration) -> Bool {
+  name = @order.name_in(calibration)
+  if name != @name { name < @name } else { @from is some(from) and calibration.at < from }
+}
+
+fn Range.ends_before(self, calibration: Calibration) -> Bool {
+  name = @order.name_in(calibration)
+  if name != @name { name > @name } else { @to is some(to) and calibration.at > to }
+}
+
+data OpenSegment { segment: Segment, reader: Reader }
+
+pub type History { parts: List<OpenSegment> }
+
+pub fn History.open(folder: io.Folder, segments: [Segment]) -> History {
+  var parts = List<OpenSegment>()
+  for segment in segments {
+    parts.push(OpenSegment { segment, reader: Reader.new(folder.open(segment.file)) })
+  }
+
+  History { parts }
+}
+
+// Reads only the pages at the two ends of the range.
+pub fn History.count(edit self, range: Range) -> Int {
+  var count = 0
+  for edit part in @parts {
+    root = part.segment.root(range.order)
+    start = part.reader.rank(root, each => range.starts_after(each))
+    count += part.reader.rank(root, each => not range.ends_before(each)) - start
+  }
+
+  count
+}
+
+pub fn History.first(edit self, range: Range) -> Calibration? {
+  var first: Calibration? = none
+  @scan(range, calibration => {
+    first = calibration
+    false
+  })
+
+  first
+}
+
+// Visits the range in order, for as long as `visit` returns true.
+pub fn History.scan<E>(edit self, range: Range, visit: fn(Calibration) -> Bool fails E) {
+  @scan_from(
+    range.order,
+    each => range.starts_after(each),
+    each => not range.ends_before(each) and visit(each),
+  )
+}
+
+// A place in the index of one of the parts.
+data Cursor { part: Size, leaf: Leaf, position: Size }
+
+fn Cursor.current(self) -> read Calibration { @leaf.calibrations.value[@position - @leaf.start] }
+
+// Merges the segments. There are few of them, so it compares every cursor at each step.
+fn History.scan_from<E>(
+  edit self,
+  order: Order,
+  is_skipped: fn(Calibration) -> Bool,
+  visit: fn(Calibration) -> Bool fails E,
+) {
+  var cursors = List<Cursor>()
+  for part in 0..@parts.size {
+    edit open = @parts[part]
+    position = open.reader.rank(open.segment.root(order), is_skipped)
+    if @cursor_at(part, order, position) is some(cursor) { cursors.push(cursor) }
+  }
+
+  while cursors.find_min_by(cursor => order.key(cursor.current())) is some(least) {
+    edit cursor = cursors[least]
+    if not visit(cursor.current()) { return }
+    cursor.position += 1
+    if cursor.position < cursor.leaf.start + cursor.leaf.calibrations.value.size { continue }
+    match @cursor_at(cursor.part, order, cursor.position) {
+      some(next) => cursor = next
+      none => _ = cursors.swap_remove(least)
+    }
+  }
+}
+
+// Returns none at the end of the index.
+fn History.cursor_at(edit self, part: Size, order: Order, position: Size) -> Cursor? {
+  edit open = @parts[part]
+  root = open.segment.root(order)
+  if position == root.count { return none }
+  Cursor { part, leaf: open.reader.leaf_at(root, position), position }
+}

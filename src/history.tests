@@ -1,0 +1,60 @@
+import system { FakeDisk }
+import ./fixtures { SegmentCount, history_of }
+import ./model { Day, Event, Events, Gauge, calibrations_of, day }
+
+with Fs, Disk, FileInfo, FileControl = FakeDisk.new()
+
+fn expect_range(edit history: History, range: Range, matching: [Calibration]) {
+  expected = matching.sorted_by(each => (each.at, each.reference[..], each.certificate[..]))
+  var found = List<Calibration>()
+  history.scan(range, each => {
+    found.push(each)
+    true
+  })
+
+  expect found == expected
+  expect history.count(range) == expected.size
+  expect history.first(range) == expected.first()
+}
+
+fn expect_ranges(all: [Calibration], segment_count: SegmentCount, name: Str, from: Day, to: Day) {
+  var history = history_of(all, segment_count)
+  timely = all.filter(each => day(from) <= each.at <= day(to))
+  range = Range { order: :time, from: day(from), to: day(to) }
+  expect_range(edit history, Range { order: :time }, all)
+  expect_range(edit history, range, timely)
+  expect_range(
+    edit history,
+    Range { ..range, order: :reference, name },
+    timely.filter(each => each.reference == name),
+  )
+  expect_range(
+    edit history,
+    Range { ..range, order: :instrument, name },
+    timely.filter(each => each.instrument == name),
+  )
+  expect_range(
+    edit history,
+    Range { order: :certificate, name: "C1" },
+    all.filter(each => each.certificate == "C1"),
+  )
+}
+
+test "every index agrees with a plain list" (
+  events: Events,
+  segment_count: SegmentCount,
+  gauge: Gauge,
+  first: Day,
+  second: Day,
+) {
+  from = min(first, second)
+  expect_ranges(calibrations_of(events), segment_count, gauge.name, from, max(first, second))
+}
+
+test "ranges cross pages" {
+  events = List.filled_by(700, n => {
+    Event { day: n * 5 % 8, instrument: Gauge.all[n % 5], reference: Gauge.all[n / 7 % 5] }
+  })
+
+  expect_ranges(calibrations_of(events), each(1, 2), each("a", "c", "e"), 1, 6)
+}

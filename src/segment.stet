@@ -1,0 +1,56 @@
+// A segment is a file that holds some calibrations four times over, in one index for each order. So
+// every search finds whole calibrations, side by side.
+import bytes { Bytes }
+import io
+import ./blocks
+import ./calibration { Calibration }
+import ./index { Builder, Node }
+
+pub type Order = time | reference | instrument | certificate
+
+// The name that this order sorts by before anything else.
+pub fn Order.name_in(self, calibration: Calibration) -> Str {
+  match self {
+    :time => ""
+    :reference => calibration.reference
+    :instrument => calibration.instrument
+    :certificate => calibration.certificate
+  }
+}
+
+// Every order breaks ties alike, so that no answer depends on the index that was read.
+pub fn Order.key(self, calibration: Calibration) -> (Str, Moment, Str, Str) {
+  (@name_in(calibration), calibration.at, calibration.reference[..], calibration.certificate[..])
+}
+
+// `roots` has an index for each Order, by its position.
+pub data Segment is Bytes { file: Text, roots: [Node; 4] }
+
+pub fn Segment.root(self, order: Order) -> read Node { @roots[Int(order)] }
+
+pub fn Segment.count(self) -> Size { @root(:time).count }
+
+// Writes a new segment, which has to have at least one calibration.
+pub fn write(folder: io.Folder, file: Str, take calibrations: List<Calibration>) -> Segment {
+  write_with(folder, file, (order, edit builder, edit writer) => {
+    calibrations.sort_with((a, b) => order.key(a) < order.key(b))
+    for calibration in calibrations { builder.add(edit writer, calibration) }
+  })
+}
+
+// `fill` is called for each order, and adds the same calibrations each time.
+pub fn write_with<E>(
+  folder: io.Folder,
+  file: Str,
+  fill: fn(Order, edit Builder, edit blocks.Writer) fails E,
+) -> Segment {
+  var writer = blocks.Writer.create(folder, file), roots = List<Node>()
+  for order in Order.all {
+    var builder = Builder.new()
+    fill(order, edit builder, edit writer)
+    roots.push(builder.finish(edit writer))
+  }
+
+  writer.finish()
+  Segment { file, roots: [roots[0], roots[1], roots[2], roots[3]] }
+}
