@@ -1,0 +1,46 @@
+// The manifest names the files that make up a store. It's the only file that's ever replaced, so
+// saving it is what commits a change.
+import bytes { Bytes }
+import crc
+import io
+import ./blocks { Damaged }
+import ./segment { Segment }
+
+pub const file_name = "manifest"
+
+// The file has this line, a checksum of the rest, and then the manifest.
+const signature = "caltrace store 1\n"
+
+pub table FileKind | suffix: Str {
+  segment          | ".segment"
+}
+
+pub data Manifest is Bytes { files_made: Size = 0, segments: List<Segment> = [] }
+
+// Returns a name that no committed file has had.
+pub fn Manifest.new_file(edit self, kind: FileKind) -> Text {
+  @files_made += 1
+  "{@files_made}{kind.suffix}"
+}
+
+// Whether this is a file of the store's own making that it has no more use for.
+pub fn Manifest.is_leftover(self, name: Str) -> Bool {
+  is_ours = FileKind.all.any(kind => name.strip_suffix(kind.suffix)?.to_u64() is not none)
+  is_ours and not @segments.any(segment => segment.file == name)
+}
+
+pub fn Manifest.save(self, folder: io.Folder) {
+  body = bytes.encode(self)
+  folder.save(file_name, concat([signature, crc.crc32c(0, body).be_bytes(), body]))
+}
+
+pub fn load(folder: io.Folder) -> Manifest {
+  decode(folder.read(file_name)) else fail Damaged { file: folder.name_of(file_name) }
+}
+
+fn decode(contents: [u8]) -> Manifest? {
+  rest = try contents.strip_prefix(signature)
+  checksum = try rest.be32(0)
+  if crc.crc32c(0, rest[4..]) != checksum { return none }
+  bytes.try_decode<Manifest>(rest[4..])
+}

@@ -1,0 +1,79 @@
+import system { FakeDisk }
+import ./blocks { Damaged }
+import ./model { day }
+
+with Fs, Disk, FileInfo, FileControl = FakeDisk.new()
+
+fn numbered(number: Int) -> Calibration {
+  Calibration { certificate: "C{number}", at: day(number), instrument: "b", reference: "a" }
+}
+
+fn enter(calibrations: [Calibration]) -> Receipt {
+  var store = Store.open_to_edit("lab")
+  receipt = store.enter(copy calibrations)
+  store.tidy()
+  receipt
+}
+
+fn stored() -> List<Calibration> {
+  var history = Store.open_to_read("lab").history(), all = List<Calibration>()
+  history.scan(Range { order: :time }, each => {
+    all.push(each)
+    true
+  })
+
+  all
+}
+
+test "a repeated calibration is stored once" {
+  create("lab")
+  expect enter([numbered(2), numbered(1), numbered(2)]) == Receipt { stored: 2, repeated: 1 }
+  expect enter([numbered(0), numbered(1)]) == Receipt { stored: 1, repeated: 1 }
+  expect enter([]) == Receipt { stored: 0, repeated: 0 }
+  expect stored() == List.filled_by(3, numbered)
+}
+
+test "a certificate can't record two calibrations, and its whole batch is refused" {
+  create("lab")
+  _ = enter([numbered(1)])
+  taken = each(1, 2)
+  expect enter([
+    numbered(0),
+    numbered(2),
+    Calibration { ..numbered(taken), reference: "c" },
+  ]) fails Refusal.certificate_taken(_)
+  expect stored() == [numbered(1)]
+}
+
+test "making a store harms nothing that's there" {
+  expect stored() fails Refusal.no_store
+  create("lab")
+  _ = enter([numbered(1)])
+  create("lab")
+  expect stored() == [numbered(1)]
+
+  io.remove("lab/manifest")
+  expect enter([numbered(2)]) fails Refusal.no_store
+  expect create("lab") fails Refusal.folder_in_use
+  expect io.list_names("lab") == ["1.segment"]
+}
+
+test "tidying removes only the store's own leftovers" {
+  create("lab")
+  for name in ["1.segment", "7.segment", "my.segment", "notes"] { io.save("lab/{name}", "junk") }
+  _ = enter([numbered(1)])
+  expect io.list_names("lab") == ["1.segment", "manifest", "my.segment", "notes"]
+  expect stored() == [numbered(1)]
+}
+
+test "a change to any byte of the manifest is noticed" {
+  create("lab")
+  _ = enter([numbered(1)])
+  whole = io.read("lab/manifest")
+  for position in 0..whole.size {
+    var changed = copy whole
+    changed[position] ^= 1
+    Fs.files["lab/manifest"] = changed
+    expect stored() fails Damaged { .. }
+  }
+}
