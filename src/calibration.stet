@@ -3,9 +3,13 @@ import bytes { Bytes }
 import time
 import unicode
 
-// The name of an instrument, a certificate or a saved trace. Names are compared exactly, so a stray
-// space would make another instrument, and silently break a chain.
-pub fn is_name(text: Str) -> Bool {
+// The name of an instrument, a certificate or a saved trace, as it comes from a user.
+pub type Name = Text
+  where is_name(it), "can't be empty, have control characters, or start or end with a space"
+
+// Names are compared exactly, so a stray space would make another instrument, and silently break a
+// chain.
+fn is_name(text: Str) -> Bool {
   not text.is_empty()
     and unicode.trim(text).size == text.size
     and not text.chars.any(char => char.is_unsafe_to_print())
@@ -23,4 +27,14 @@ pub fn parse_time(text: Str) -> Moment? {
 pub fn format_time(at: Moment) -> Text {
   date = time.date(at)
   if date.start_of_day() == at { "{date}" } else { "{time.Timestamp.of(at)}" }
+}
+
+// A time as it's written in an option or a CSV cell.
+pub data WrittenTime { moment: Moment }
+
+pub WrittenTime is Shown, FromText {
+  misfit = "must be a date like 2026-03-01, or a timestamp like 2026-03-01T09:30:00Z"
+
+  fn text(self) -> Text { format_time(@moment) }
+  fn read(text: Str) -> WrittenTime? { WrittenTime { moment: try parse_time(text) } }
 }

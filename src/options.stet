@@ -1,0 +1,21 @@
+// The command line. The comments in these types are the text of --help.
+import cli
+import ./calibration { Name, WrittenTime }
+
+// Keeps calibrations, and traces how far a fault in one gauge could have spread. STORE is a folder.
+// A TIME is a date, such as 2026-03-01, or a timestamp, such as 2026-03-01T09:30:00+01:00.
+pub data Options { store: cli.File, command: Command }
+
+pub type Command =
+  | init                                // make an empty store
+  | add(certificate: Name, AddOptions)  // enter one calibration
+  | list                                // print every calibration as CSV, oldest first
+
+pub data AddOptions {
+  instrument: Name,  // what was calibrated
+  reference: Name,   // what it was calibrated from
+  at: WrittenTime,   // when
+}
+
+pub Options is cli.Cli { store as "STORE", command as "COMMAND" }
+AddOptions is cli.Cli { at as "--at TIME" }
