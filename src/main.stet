@@ -42,6 +42,7 @@ fn run(path: Path, command: Command) {
         reference: add.reference,
       },
     ])
+    :import_csv(file) => enter(path, rows.parse(io.reader_or_stdin(file.path()).read_all()))
     :list => list(path)
   }
 }

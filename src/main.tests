@@ -16,7 +16,7 @@ fn refused(message: Str) -> CommandResult {
 
 // Runs a scene with a store in which a micrometer has been calibrated from a gauge.
 fn with_lab(scene: fn()) {
-  scenarios.run(main, autostart: false, () => {
+  scenarios.run(main, autostart: false, files: [("more.csv", more_rows)], () => {
     expect lab("init") == ""
     expect lab("add C1 --instrument mic --reference gauge --at 2026-03-10")
       == "Stored 1 calibration.\n"
@@ -38,6 +38,42 @@ test "calibrations are listed by their times, and each is stored once" with scen
       C1,2026-03-10,mic,gauge
 
       """
+  })
+}
+
+const more_rows = """
+  certificate,at,instrument,reference
+  C2,2026-03-01,jig,mic
+  C3,2026-04-02T10:15:00.5Z,"6"" caliper, steel",mic
+  C4,2026-05-01,gauge,NPL
+
+  """
+
+test "what's imported is listed, and a list can be imported" with scenarios {
+  with_lab(() => {
+    expect lab("import more.csv") == "Stored 3 calibrations.\n"
+    listed = lab("list")
+    expect listed == more_rows.replace("C3,", "C1,2026-03-10,mic,gauge\nC3,")
+    expect run_command("lab import -", input: listed)
+      == CommandResult { stdout: "Stored 0 calibrations, and skipped 4 repeats.\n" }
+  })
+}
+
+test "columns can come in any order, among others" with scenarios {
+  with_lab(() => {
+    write_file("in.csv", "reference,by,at,certificate,instrument\r\nmic,Ann,2026-06-01,C9,jig\r\n")
+    _ = lab("import in.csv")
+    expect lab("list").ends_with("\nC9,2026-06-01,jig,mic\n")
+  })
+}
+
+test "one bad row stops a whole import" with scenarios {
+  with_lab(() => {
+    before = lab("list")
+    row = each("C5,2026-13-01,jig,mic", "C5,2026-06-01,jig,", "C5,2026-06-01,jig", "C5,\"2026")
+    outcome = run_command("lab import -", input: more_rows + row)
+    expect outcome.exit_code == 1 and outcome.stderr.contains("line 5")
+    expect lab("list") == before
   })
 }
 
@@ -75,6 +111,7 @@ table Sample | arguments: Str {
   add        | "lab add C2 --instrument jig --reference mic --at 2026-03-11"
   clash      | "lab add C2 --instrument mic --reference NPL --at 2026-03-12"
   list       | "lab list"
+  batch      | "lab import more.csv"
 }
 
 const reads: List<Text> = ["lab list"]
@@ -88,6 +125,6 @@ test "whatever fails, a store is made or can still be" with scenarios {
   scenarios.run(main, autostart: false, () => check_all_or_nothing("lab init", reads: reads))
 }
 
-test "whatever fails, a calibration is stored or isn't" with scenarios {
-  with_lab(() => check_all_or_nothing(Sample.add.arguments, reads: reads))
+test "whatever fails, all of the calibrations are stored or none" with scenarios {
+  with_lab(() => check_all_or_nothing(each(Sample.add, Sample.batch).arguments, reads: reads))
 }

@@ -9,6 +9,7 @@ pub data Options { store: cli.File, command: Command }
 pub type Command =
   | init                                // make an empty store
   | add(certificate: Name, AddOptions)  // enter one calibration
+  | import_csv(file: cli.FileOrDash)    // enter every row of a CSV file, or none
   | list                                // print every calibration as CSV, oldest first
 
 pub data AddOptions {
@@ -19,3 +20,4 @@ pub data AddOptions {
 
 pub Options is cli.Cli { store as "STORE", command as "COMMAND" }
 AddOptions is cli.Cli { at as "--at TIME" }
+Command is cli.Cli { import_csv as "import" }

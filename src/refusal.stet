@@ -1,11 +1,12 @@
 // The reasons to turn a request down. A command that's refused has changed nothing.
 
-pub type Refusal = no_store | folder_in_use | certificate_taken(Text)
+pub type Refusal = no_store | folder_in_use | bad_csv(Text) | certificate_taken(Text)
 
 pub fn Refusal.message(self) -> Text {
   match self {
     :no_store => "there's no store in that folder. The command init makes one"
     :folder_in_use => "that folder has other files in it, and a new store needs an empty one"
+    :bad_csv(problem) => "that file can't be imported: {problem}"
     :certificate_taken(name) => "certificate {name} already records a different calibration"
   }
 }

@@ -1,6 +1,7 @@
 // Calibrations as rows of CSV.
 import csv
-import ./calibration { Calibration, format_time }
+import ./calibration { Calibration, Name, WrittenTime, format_time }
+import ./refusal { Refusal }
 
 pub const header = "certificate,at,instrument,reference\n"
 
@@ -9,4 +10,24 @@ pub fn line_for(calibration: Calibration) -> Text {
   var line = ""
   csv.add_exact_row(edit line, [certificate, format_time(at), instrument, reference], ',', :lf)
   line
+}
+
+data Row { certificate: Name, at: WrittenTime, instrument: Name, reference: Name }
+Row is csv.Csv
+
+// Columns are found by the names in the header, and any others are ignored.
+pub fn parse(contents: [u8]) -> List<Calibration> {
+  text = contents.utf8() else fail Refusal.bad_csv("it isn't UTF-8")
+  var calibrations = List<Calibration>()
+  {
+    var reader = csv.named_reader(text, ',')
+    while reader.next() {
+      Row { certificate, at, instrument, reference } = reader.decode<Row>()
+      calibrations.push(Calibration { certificate, at: at.moment, instrument, reference })
+    }
+  } catch e {
+    fail Refusal.bad_csv("{e}")
+  }
+
+  calibrations
 }
