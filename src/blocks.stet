@@ -11,6 +11,10 @@ pub data Block { at: Size, size: Size, checksum: u32 }
 
 pub data Damaged { file: Text }
 
+pub Damaged is Shown {
+  fn text(self) -> Text { "{@file} is damaged" }
+}
+
 pub type Writer { file: io.File, buffer: List<u8> = [], written: Size = 0 }
 
 // Starts a file, in place of any that an unfinished run left under that name.

@@ -62,6 +62,17 @@ pub fn History.scan<E>(edit self, range: Range, visit: fn(Calibration) -> Bool f
   )
 }
 
+pub fn History.scan_all<E>(edit self, order: Order, visit: fn(Calibration) fails E) {
+  @scan_from(
+    order,
+    _ => false,
+    calibration => {
+      visit(calibration)
+      true
+    },
+  )
+}
+
 // A place in the index of one of the parts.
 data Cursor { part: Size, leaf: Leaf, position: Size }
 

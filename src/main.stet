@@ -4,7 +4,6 @@ import io
 import system
 import ./blocks { Damaged }
 import ./calibration { Calibration }
-import ./history { Range }
 import ./options { Command, Options }
 import ./refusal { Refusal }
 import ./rows
@@ -19,7 +18,7 @@ fn main() -> u8 {
   run(given.store.path(), given.command) catch failure {
     return match failure {
       Refusal(reason) => report_error(exit_refused, reason.message())
-      Damaged(damage) => report_error(exit_file_trouble, "{damage.file} is damaged")
+      Damaged(damage) => report_error(exit_file_trouble, "{damage}")
       io.Error(reason) => report_error(exit_file_trouble, reason.unquoted())
     }
   }
@@ -54,7 +53,7 @@ fn change<T: Owned, E>(path: Path, make: fn(edit Store) -> T fails E) -> T {
 
   // The change is safe by now, and the next one will tidy whatever this can't.
   opened.tidy() catch e {
-    io.print_error("caltrace: that's done, but the store couldn't be tidied: {e.unquoted()}")
+    io.print_error("caltrace: that's done, but the store couldn't be tidied: {e}")
   }
 
   outcome
@@ -75,9 +74,6 @@ fn list(path: Path) {
   var all = Store.open_to_read(path).history()
   io.with_stdout(print => {
     print(rows.header)
-    all.scan(Range { order: :time }, each => {
-      print(rows.line_for(each))
-      true
-    })
+    all.scan_all(:time, each => print(rows.line_for(each)))
   })
 }

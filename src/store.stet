@@ -5,6 +5,7 @@ import io
 import ./calibration { Calibration }
 import ./history { History, Range }
 import ./manifest { Manifest }
+import ./merging
 import ./refusal { Refusal }
 import ./segment
 
@@ -92,8 +93,20 @@ fn Store.commit(edit self, take next: Manifest) {
   @manifest = next
 }
 
-// Frees the space that earlier changes left behind, without changing what the store holds.
+// Merges segments and frees space, without changing what the store holds. It removes files first
+// too, since a merge may need their space.
 pub fn Store.tidy(edit self) {
+  @remove_leftovers()
+  first = merging.first_to_merge(@manifest.segments.map(each => each.count())) else return
+  var next = copy @manifest
+  file = next.new_file(:segment)
+  merged = merging.merge(@folder, file, next.segments.split_off(first))
+  next.segments.push(merged)
+  @commit(next)
+  @remove_leftovers()
+}
+
+fn Store.remove_leftovers(self) {
   for name in @folder.list_names() {
     if @manifest.is_leftover(name) or file_trees.is_unfinished(name) {
       @folder.remove(name, durable: false)

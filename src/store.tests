@@ -17,11 +17,7 @@ fn enter(calibrations: [Calibration]) -> Receipt {
 
 fn stored() -> List<Calibration> {
   var history = Store.open_to_read("lab").history(), all = List<Calibration>()
-  history.scan(Range { order: :time }, each => {
-    all.push(each)
-    true
-  })
-
+  history.scan_all(:time, each => all.push(each))
   all
 }
 
@@ -43,6 +39,20 @@ test "a certificate can't record two calibrations, and its whole batch is refuse
     Calibration { ..numbered(taken), reference: "c" },
   ]) fails Refusal.certificate_taken(_)
   expect stored() == [numbered(1)]
+}
+
+test "merging loses nothing, and doesn't disturb a reader" {
+  create("lab")
+  _ = enter([numbered(0)])
+  var early = Store.open_to_read("lab").history()
+  for count in 2..=60 {
+    _ = enter([numbered(count - 1)])
+    expect stored() == List.filled_by(count, numbered)
+    expect io.list_names("lab").size <= 4
+  }
+
+  expect early.first(Range { order: :time }) == numbered(0)
+  expect enter(List.filled_by(60, numbered)) == Receipt { stored: 0, repeated: 60 }
 }
 
 test "making a store harms nothing that's there" {

@@ -1,0 +1,25 @@
+// Each change adds a segment, and each search reads them all. Merging keeps them few.
+import io
+import ./history { History }
+import ./segment { Segment }
+
+// A segment is left alone while it's more than this many times as large as all the newer ones
+// together. So a million calibrations are in nine segments at most.
+const growth = 4
+
+// Given the segments' counts, oldest first, returns the position from which to merge the rest.
+pub fn first_to_merge(counts: [Size]) -> Size? {
+  for position in 0..counts.size - 1 {
+    if counts[position] <= growth * counts[position + 1..].sum() { return position }
+  }
+
+  none
+}
+
+// Writes one segment that has the calibrations of all of these, a page at a time.
+pub fn merge(folder: io.Folder, file: Str, segments: [Segment]) -> Segment {
+  var history = History.open(folder, segments)
+  segment.write_with(folder, file, (order, edit builder, edit writer) => {
+    history.scan_all(order, calibration => builder.add(edit writer, calibration))
+  })
+}
