@@ -53,6 +53,12 @@ pub fn History.first(edit self, range: Range) -> Calibration? {
   first
 }
 
+// Whether any calibration is of this instrument or from it.
+pub fn History.knows(edit self, instrument: Str) -> Bool {
+  @first(Range { order: :reference, name: instrument }) is not none
+    or @first(Range { order: :instrument, name: instrument }) is not none
+}
+
 // Visits the range in order, for as long as `visit` returns true.
 pub fn History.scan<E>(edit self, range: Range, visit: fn(Calibration) -> Bool fails E) {
   @scan_from(

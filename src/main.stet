@@ -4,10 +4,13 @@ import io
 import system
 import ./blocks { Damaged }
 import ./calibration { Calibration }
-import ./options { Command, Options }
+import ./options { Command, Options, TraceOptions }
 import ./refusal { Refusal }
+import ./report
 import ./rows
 import ./store { Store }
+import ./sweep
+import ./trace { Fault }
 
 // A wrong command line exits with 2.
 const exit_refused: u8 = 1
@@ -43,6 +46,7 @@ fn run(path: Path, command: Command) {
     ])
     :import_csv(file) => enter(path, rows.parse(io.reader_or_stdin(file.path()).read_all()))
     :list => list(path)
+    :trace(instrument, how) => trace_fault(path, Fault { instrument, since: how.since.moment }, how)
   }
 }
 
@@ -76,4 +80,13 @@ fn list(path: Path) {
     print(rows.header)
     all.scan_all(:time, each => print(rows.line_for(each)))
   })
+}
+
+fn trace_fault(path: Path, fault: Fault, how: TraceOptions) {
+  var history = Store.open_to_read(path).history()
+
+  // A mistyped name would otherwise look like a fault that spread nowhere.
+  if not history.knows(fault.instrument) { fail Refusal.unknown_instrument(fault.instrument) }
+  found = sweep.run(edit history, fault)
+  io.with_stdout(print => report.print_trace(found, how.short_chains, print))
 }

@@ -77,6 +77,53 @@ test "one bad row stops a whole import" with scenarios {
   })
 }
 
+const trace_gauge = "trace gauge --since 2026-02-01"
+
+// The jig isn't here, since it was calibrated from the micrometer before that went wrong.
+const gauge_report = """
+  Fault: gauge was wrong from 2026-02-01.
+
+  Suspect periods: 3
+    instrument         from                    until          cleared by  chain
+    gauge              2026-02-01              2026-05-01     C4          gauge
+    mic                2026-03-10              still suspect  -           gauge > mic (C1)
+    6" caliper, steel  2026-04-02T10:15:00.5Z  still suspect  -           gauge > mic (C1) > 6" caliper, steel (C3)
+
+  Affected certificates: 2
+    certificate  at                      instrument         reference  chain
+    C1           2026-03-10              mic                gauge      gauge > mic (C1)
+    C3           2026-04-02T10:15:00.5Z  6" caliper, steel  mic        gauge > mic (C1) > 6" caliper, steel (C3)
+
+  """
+
+test "a trace has the periods and the certificates, each with its chain" with scenarios {
+  with_lab(() => {
+    _ = lab("import more.csv")
+    expect lab(trace_gauge) == gauge_report
+    expect lab("trace jig --since 2026-02-01").ends_with("jig\n\nAffected certificates: 0\n")
+  })
+}
+
+test "a chain is whole unless short ones are asked for" with scenarios {
+  with_lab(() => {
+    for n in 2..=4 {
+      _ = lab("add C{n} --instrument mic --reference mic --at 2026-04-0{n}")
+    }
+
+    expect lab(trace_gauge).ends_with("  gauge > mic (C1) > mic (C2) > mic (C3) > mic (C4)\n")
+    short = lab("{trace_gauge} --short-chains")
+    expect short.contains("  gauge > mic (C1) > mic (C2) > mic (C3)\n")
+    expect short.ends_with("  ... > mic (C2) > mic (C3) > mic (C4)\n")
+  })
+}
+
+test "a mistyped instrument isn't given the all clear" with scenarios {
+  with_lab(() => {
+    expect run_command("lab trace Gauge --since 2026-02-01")
+      == refused("no calibration names the instrument Gauge")
+  })
+}
+
 test "a mistyped store isn't made" with scenarios {
   with_lab(() => {
     expect run_command("lbb {each("list", add_earlier)}")

@@ -65,7 +65,7 @@ fn expected_answer(all: [Calibration], fault: Fault) -> Answer {
 // Walks a chain from the fault, and returns the instrument and the time that it arrives at.
 fn walk(trace: Trace, cause: Cause, all: [Calibration], spans: [Span]) -> (Text, Moment) {
   var instrument = copy trace.fault.instrument, at = trace.fault.since
-  for position in trace.chain(cause) {
+  for position in trace.chain(cause, all.size) {
     step = trace.links[position].calibration
     expect all.has(step) and step.reference == instrument and at <= step.at
     expect spans.any(span => {

@@ -7,10 +7,11 @@ import ./calibration { Name, WrittenTime }
 pub data Options { store: cli.File, command: Command }
 
 pub type Command =
-  | init                                // make an empty store
-  | add(certificate: Name, AddOptions)  // enter one calibration
-  | import_csv(file: cli.FileOrDash)    // enter every row of a CSV file, or none
-  | list                                // print every calibration as CSV, oldest first
+  | init                                   // make an empty store
+  | add(certificate: Name, AddOptions)     // enter one calibration
+  | import_csv(file: cli.FileOrDash)       // enter every row of a CSV file, or none
+  | list                                   // print every calibration as CSV, oldest first
+  | trace(instrument: Name, TraceOptions)  // follow a fault in this instrument
 
 pub data AddOptions {
   instrument: Name,  // what was calibrated
@@ -18,6 +19,12 @@ pub data AddOptions {
   at: WrittenTime,   // when
 }
 
+pub data TraceOptions {
+  since: WrittenTime,  // when it went wrong
+  short_chains: Bool,  // print only the last three links of each chain
+}
+
 pub Options is cli.Cli { store as "STORE", command as "COMMAND" }
 AddOptions is cli.Cli { at as "--at TIME" }
+TraceOptions is cli.Cli { since as "--since TIME" }
 Command is cli.Cli { import_csv as "import" }

@@ -1,6 +1,11 @@
 // The reasons to turn a request down. A command that's refused has changed nothing.
 
-pub type Refusal = no_store | folder_in_use | bad_csv(Text) | certificate_taken(Text)
+pub type Refusal =
+  | no_store
+  | folder_in_use
+  | bad_csv(Text)
+  | certificate_taken(Text)
+  | unknown_instrument(Text)
 
 pub fn Refusal.message(self) -> Text {
   match self {
@@ -8,5 +13,6 @@ pub fn Refusal.message(self) -> Text {
     :folder_in_use => "that folder has other files in it, and a new store needs an empty one"
     :bad_csv(problem) => "that file can't be imported: {problem}"
     :certificate_taken(name) => "certificate {name} already records a different calibration"
+    :unknown_instrument(name) => "no calibration names the instrument {name}"
   }
 }

@@ -23,10 +23,11 @@ pub data Link { calibration: Calibration, cause: Cause, period: Size }
 // grows with the number of certificates, however long their chains are.
 pub data Trace { fault: Fault, periods: List<Period>, links: List<Link> }
 
-// Returns the positions of the links that lead from the fault to `cause`, in that order.
-pub fn Trace.chain(self, cause: Cause) -> List<Size> {
+// Returns the positions of the links that lead from the fault to `cause`, in that order. If there
+// are more than `max_links`, it leaves out the earliest.
+pub fn Trace.chain(self, cause: Cause, max_links: Size) -> List<Size> {
   var chain = List<Size>(), current = cause
-  while current is :link(position) {
+  while chain.size < max_links and current is :link(position) {
     chain.push(position)
     current = @links[position].cause
   }

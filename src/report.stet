@@ -1,0 +1,84 @@
+// Traces as people read them.
+import io
+import unicode
+import ./calibration { format_time }
+import ./trace { Cause, Trace }
+
+const short_chain_links = 3
+
+// A report is printed a line at a time, since all of its chains together can be far larger than
+// the trace.
+pub fn print_trace(trace: Trace, has_short_chains: Bool, print: fn([u8]) fails io.Error) {
+  max_links = if has_short_chains { short_chain_links } else { trace.links.size }
+  print("Fault: {trace.fault.instrument} was wrong from {format_time(trace.fault.since)}.\n")
+
+  print("\nSuspect periods: {trace.periods.size}\n")
+  print_table(
+    ["instrument", "from", "until", "cleared by"],
+    trace.periods.size,
+    row => {
+      period = trace.periods[row]
+      (until, cleared_by) = match period.cleared_by {
+        some(last) => (format_time(last.at), copy last.certificate)
+        none => ("still suspect", "-")
+      }
+
+      [period.instrument, format_time(period.start), until, cleared_by]
+    },
+    row => describe_chain(trace, trace.periods[row].cause, max_links),
+    print,
+  )
+
+  print("\nAffected certificates: {trace.links.size}\n")
+  print_table(
+    ["certificate", "at", "instrument", "reference"],
+    trace.links.size,
+    row => {
+      affected = trace.links[row].calibration
+      [affected.certificate, format_time(affected.at), affected.instrument, affected.reference]
+    },
+    row => describe_chain(trace, :link(row), max_links),
+    print,
+  )
+}
+
+// Names the faulty gauge, and then each instrument with the certificate that spread the fault to
+// it.
+fn describe_chain(trace: Trace, cause: Cause, max_links: Size) -> Text {
+  chain = trace.chain(cause, max_links)
+  is_cut = chain.first() is some(first) and trace.links[first].cause is :link(_)
+  var text: Text = if is_cut { "..." } else { trace.fault.instrument }
+  for position in chain {
+    step = trace.links[position].calibration
+    text.add(" > {step.instrument} ({step.certificate})")
+  }
+
+  text
+}
+
+// Prints four aligned columns and a chain. It prints nothing if there are no rows.
+fn print_table(
+  titles: [Text; 4],
+  row_count: Size,
+  cells_of: fn(Size) -> [Text; 4],
+  chain_of: fn(Size) -> Text,
+  print: fn([u8]) fails io.Error,
+) {
+  if row_count == 0 { return }
+  var widths = titles.map(title => title.size)
+  for row in 0..row_count {
+    for column, cell in cells_of(row) {
+      widths[column] = max(widths[column], unicode.display_width(cell))
+    }
+  }
+
+  print(aligned_line(titles, widths, "chain"))
+  for row in 0..row_count { print(aligned_line(cells_of(row), widths, chain_of(row))) }
+}
+
+fn aligned_line(cells: [Text], widths: [Int], chain: Str) -> Text {
+  var line = ""
+  for column, cell in cells { line.add("  {unicode.pad_end(cell, widths[column])}") }
+  line.add("  {chain}\n")
+  line
+}

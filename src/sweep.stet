@@ -1,0 +1,21 @@
+// The first strategy: one pass through time, from the fault until nothing is suspect.
+import ./calibration { Calibration }
+import ./history { History, Range }
+import ./trace { Fault, Trace }
+import ./tracer { Tracer }
+
+pub fn run(edit history: History, fault: Fault) -> Trace {
+  var tracer = Tracer.new(fault), instant = List<Calibration>()
+  history.scan(Range { order: :time, from: fault.since }, calibration => {
+    if instant.first() is some(first) and first.at < calibration.at {
+      tracer.follow(instant)
+      instant.clear()
+    }
+
+    instant.push(calibration)
+    not tracer.is_contained()
+  })
+
+  tracer.follow(instant)
+  tracer.into_trace()
+}
