@@ -31,6 +31,8 @@ pub fn History.open(folder: io.Folder, segments: [Segment]) -> History {
   History { parts }
 }
 
+pub fn History.segment_count(self) -> Size { @parts.size }
+
 // Reads only the pages at the two ends of the range.
 pub fn History.count(edit self, range: Range) -> Int {
   var count = 0

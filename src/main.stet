@@ -5,11 +5,11 @@ import system
 import ./blocks { Damaged }
 import ./calibration { Calibration }
 import ./options { Command, Options, TraceOptions }
+import ./planner
 import ./refusal { Refusal }
 import ./report
 import ./rows
 import ./store { Store }
-import ./sweep
 import ./trace { Fault }
 
 // A wrong command line exits with 2.
@@ -84,9 +84,7 @@ fn list(path: Path) {
 
 fn trace_fault(path: Path, fault: Fault, how: TraceOptions) {
   var history = Store.open_to_read(path).history()
-
-  // A mistyped name would otherwise look like a fault that spread nowhere.
-  if not history.knows(fault.instrument) { fail Refusal.unknown_instrument(fault.instrument) }
-  found = sweep.run(edit history, fault)
-  io.with_stdout(print => report.print_trace(found, how.short_chains, print))
+  outcome = planner.run(edit history, fault, how.strategy)
+  if how.explain { io.print_error(outcome.plan.describe()) }
+  io.with_stdout(print => report.print_trace(outcome.trace, how.short_chains, print))
 }

@@ -104,6 +104,21 @@ test "a trace has the periods and the certificates, each with its chain" with sc
   })
 }
 
+test "either strategy gives that report, and says so if asked" with scenarios {
+  with_lab(() => {
+    _ = lab("import more.csv")
+    (option, choice) = each(
+      ("", "sweep, since it would take more than 0 probes"),
+      ("--strategy sweep", "sweep, as asked"),
+      ("--strategy probe", "probe, as asked"),
+    )
+
+    stderr = "Strategy: {choice}. Calibrations since the fault: 4.\n"
+    expect run_command("lab {trace_gauge} --explain {option}")
+      == CommandResult { stdout: gauge_report, stderr }
+  })
+}
+
 test "a chain is whole unless short ones are asked for" with scenarios {
   with_lab(() => {
     for n in 2..=4 {

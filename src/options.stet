@@ -1,6 +1,7 @@
 // The command line. The comments in these types are the text of --help.
 import cli
 import ./calibration { Name, WrittenTime }
+import ./planner { Strategy }
 
 // Keeps calibrations, and traces how far a fault in one gauge could have spread. STORE is a folder.
 // A TIME is a date, such as 2026-03-01, or a timestamp, such as 2026-03-01T09:30:00+01:00.
@@ -20,11 +21,13 @@ pub data AddOptions {
 }
 
 pub data TraceOptions {
-  since: WrittenTime,  // when it went wrong
-  short_chains: Bool,  // print only the last three links of each chain
+  since: WrittenTime,   // when it went wrong
+  strategy: Strategy?,  // use this one, and don't choose
+  explain: Bool,        // say on standard error which strategy was used, and why
+  short_chains: Bool,   // print only the last three links of each chain
 }
 
 pub Options is cli.Cli { store as "STORE", command as "COMMAND" }
 AddOptions is cli.Cli { at as "--at TIME" }
-TraceOptions is cli.Cli { since as "--since TIME" }
+TraceOptions is cli.Cli { since as "--since TIME", strategy as "--strategy" }
 Command is cli.Cli { import_csv as "import" }
