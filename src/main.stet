@@ -9,6 +9,7 @@ import ./planner
 import ./refusal { Refusal }
 import ./report
 import ./rows
+import ./saved_trace { Unreadable }
 import ./store { Store }
 import ./trace { Fault }
 
@@ -22,6 +23,7 @@ fn main() -> u8 {
     return match failure {
       Refusal(reason) => report_error(exit_refused, reason.message())
       Damaged(damage) => report_error(exit_file_trouble, "{damage}")
+      Unreadable(saved) => report_error(exit_file_trouble, "{saved}")
       io.Error(reason) => report_error(exit_file_trouble, reason.unquoted())
     }
   }

@@ -4,6 +4,7 @@ import bytes { Bytes }
 import crc
 import io
 import ./blocks { Damaged }
+import ./saved_trace { SavedTrace }
 import ./segment { Segment }
 
 pub const file_name = "manifest"
@@ -13,9 +14,14 @@ const signature = "caltrace store 1\n"
 
 pub table FileKind | suffix: Str {
   segment          | ".segment"
+  trace            | ".trace"
 }
 
-pub data Manifest is Bytes { files_made: Size = 0, segments: List<Segment> = [] }
+pub data Manifest is Bytes {
+  files_made: Size = 0,
+  segments: List<Segment> = [],
+  traces: List<SavedTrace> = [],
+}
 
 // Returns a name that no committed file has had.
 pub fn Manifest.new_file(edit self, kind: FileKind) -> Text {
@@ -26,7 +32,9 @@ pub fn Manifest.new_file(edit self, kind: FileKind) -> Text {
 // Whether this is a file of the store's own making that it has no more use for.
 pub fn Manifest.is_leftover(self, name: Str) -> Bool {
   is_ours = FileKind.all.any(kind => name.strip_suffix(kind.suffix)?.to_u64() is not none)
-  is_ours and not @segments.any(segment => segment.file == name)
+  is_ours
+    and not @segments.any(segment => segment.file == name)
+    and not @traces.any(saved => saved.file == name)
 }
 
 pub fn Manifest.save(self, folder: io.Folder) {

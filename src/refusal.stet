@@ -6,6 +6,8 @@ pub type Refusal =
   | bad_csv(Text)
   | certificate_taken(Text)
   | unknown_instrument(Text)
+  | unknown_trace(Text)
+  | trace_name_taken(Text)
 
 pub fn Refusal.message(self) -> Text {
   match self {
@@ -14,5 +16,7 @@ pub fn Refusal.message(self) -> Text {
     :bad_csv(problem) => "that file can't be imported: {problem}"
     :certificate_taken(name) => "certificate {name} already records a different calibration"
     :unknown_instrument(name) => "no calibration names the instrument {name}"
+    :unknown_trace(name) => "there's no saved trace named {name}"
+    :trace_name_taken(name) => "the saved trace {name} is of a different fault"
   }
 }

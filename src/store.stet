@@ -6,8 +6,12 @@ import ./calibration { Calibration }
 import ./history { History, Range }
 import ./manifest { Manifest }
 import ./merging
+import ./planner { Outcome, Strategy }
 import ./refusal { Refusal }
+import ./saved_trace { SavedTrace }
 import ./segment
+import ./staleness { Batch }
+import ./trace { Fault, Trace }
 
 // Holds the folder's lock until it's dropped.
 pub type Store { folder: io.Folder, _lock: io.Lock, manifest: Manifest }
@@ -51,17 +55,20 @@ fn Store.open(take folder: io.Folder, shared: Bool) -> Store {
 // The result can still be read after the store is dropped, so a slow reader holds nobody up.
 pub fn Store.history(self) -> History { History.open(@folder, @manifest.segments) }
 
-pub data Receipt { stored: Size, repeated: Size }
+// `outdated` names the saved traces that were current until now.
+pub data Receipt { stored: Size, repeated: Size, outdated: List<Text> = [] }
 
 // Stores all of the calibrations or none. One that's already there is passed over, so it's safe to
 // run a command again when it isn't known to have finished.
 pub fn Store.enter(edit self, take calibrations: List<Calibration>) -> Receipt {
   offered = calibrations.size
   fresh = @without_repeats(calibrations)
-  receipt = Receipt { stored: fresh.size, repeated: offered - fresh.size }
-  if fresh.is_empty() { return receipt }
+  if fresh.is_empty() { return Receipt { stored: 0, repeated: offered } }
 
+  // The marks go in the same commit as the calibrations, so no crash can part them.
   var next = copy @manifest
+  outdated = mark_outdated(edit next.traces, @folder, fresh)
+  receipt = Receipt { stored: fresh.size, repeated: offered - fresh.size, outdated }
   file = next.new_file(:segment)
   next.segments.push(segment.write(@folder, file, fresh))
   @commit(next)
@@ -85,6 +92,60 @@ fn Store.without_repeats(self, take calibrations: List<Calibration>) -> List<Cal
   }
 
   fresh
+}
+
+// Returns the names of the traces that it marks.
+fn mark_outdated(edit traces: [SavedTrace], folder: io.Folder, fresh: [Calibration]) -> List<Text> {
+  var names = List<Text>()
+  if traces.all(saved => saved.outdated_by is not none) { return names }
+  batch = Batch.new(fresh)
+  for edit saved in traces {
+    if saved.outdated_by is none
+        and batch.could_alter(saved.load_periods(folder)) is some(certificate) {
+      saved.outdated_by = certificate
+      names.push(saved.name)
+    }
+  }
+
+  names
+}
+
+// They're sorted by name.
+pub fn Store.saved_traces(self) -> [SavedTrace] { @manifest.traces }
+
+pub fn Store.saved_trace(self, name: Str) -> read SavedTrace {
+  @manifest.traces.first_where(saved => saved.name == name) else fail Refusal.unknown_trace(name)
+}
+
+pub fn Store.load_trace(self, name: Str) -> Trace { @saved_trace(name).load(@folder) }
+
+// Traces a fault and saves the result, in place of any earlier one of that name for the same fault.
+// It runs the trace itself, so that no calibration can be entered between the two.
+pub fn Store.trace_and_save(
+  edit self,
+  name: Str,
+  fault: Fault,
+  forced: Strategy? = none,
+) -> Outcome {
+  if @manifest.traces.any(saved => saved.name == name and saved.fault != fault) {
+    fail Refusal.trace_name_taken(name)
+  }
+
+  var history = @history(), next = copy @manifest
+  outcome = planner.run(edit history, fault, forced)
+  file = next.new_file(:trace)
+  next.traces.retain(saved => saved.name != name)
+  next.traces.push(saved_trace.write(@folder, file, name, outcome.trace))
+  next.traces.sort_by(saved => saved.name[..])
+  @commit(next)
+  outcome
+}
+
+pub fn Store.forget_trace(edit self, name: Str) {
+  _ = @saved_trace(name)
+  var next = copy @manifest
+  next.traces.retain(saved => saved.name != name)
+  @commit(next)
 }
 
 // Every file that `next` names has to be on the disk already.

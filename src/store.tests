@@ -1,6 +1,6 @@
 import system { FakeDisk }
 import ./blocks { Damaged }
-import ./model { day }
+import ./model { Day, Event, Gauge, day, expect_right, fault_of }
 
 with Fs, Disk, FileInfo, FileControl = FakeDisk.new()
 
@@ -85,5 +85,45 @@ test "a change to any byte of the manifest is noticed" {
     changed[position] ^= 1
     Fs.files["lab/manifest"] = changed
     expect stored() fails Damaged { .. }
+  }
+}
+
+type Step = enter(Event) | enter_two(Event, Event) | save(Gauge, Day) | forget_first
+type Steps = List<Step> where it.size <= 24
+
+test "a saved trace that's called current is what the model gives now" (steps: Steps) {
+  create("lab")
+
+  // These come before any fault, and only make each gauge known.
+  var all = Gauge.all.map(gauge => {
+    Calibration { certificate: gauge.name, at: day(-1), instrument: gauge.name, reference: "NPL" }
+  })
+
+  _ = enter(all)
+
+  var names = List<Text>()
+  for step in steps {
+    var store = Store.open_to_edit("lab")
+    known = all.size
+    match step {
+      :enter(event) => all.push(event.calibration(known))
+      :enter_two(first, second) =>
+        all.extend([first.calibration(known), second.calibration(known + 1)])
+      :save(gauge, since) => {
+        name = "{gauge.name}{since}"
+        _ = store.trace_and_save(name, fault_of(gauge, since))
+        expect store.saved_trace(name).outdated_by is none
+        names.push_unique(name)
+      }
+      :forget_first => if not names.is_empty() { store.forget_trace(names.remove(0)) }
+    }
+
+    _ = store.enter(copy all[known..])
+    store.tidy()
+    expect store.saved_traces().map(saved => saved.name) == names.sorted()
+    for saved in store.saved_traces() {
+      trace = store.load_trace(saved.name)
+      if saved.outdated_by is none { expect_right(trace, all, saved.fault) }
+    }
   }
 }

@@ -1,4 +1,5 @@
 // The answer to "how far could this fault have spread?"
+import bytes { Bytes }
 import ./calibration { Calibration }
 
 // `instrument` was wrong from the time `since`, until it was next put right.
@@ -9,7 +10,12 @@ pub type Cause = fault | link(Size)
 
 // A stretch of time in which an instrument was suspect. It includes both of its ends, and has no
 // end if no calibration has put the instrument right.
-pub data Period { instrument: Text, start: Moment, cause: Cause, cleared_by: Calibration? = none }
+pub data Period is Bytes {
+  instrument: Text,
+  start: Moment,
+  cause: Cause,
+  cleared_by: Calibration? = none,
+}
 
 pub fn Period.covers(self, at: Moment) -> Bool {
   @start <= at and if @cleared_by is some(last) { at <= last.at } else { true }
@@ -17,7 +23,7 @@ pub fn Period.covers(self, at: Moment) -> Bool {
 
 // An affected calibration. `cause` had made its reference suspect, and `period` is the position of
 // the reference's period in `Trace.periods`.
-pub data Link { calibration: Calibration, cause: Cause, period: Size }
+pub data Link is Bytes { calibration: Calibration, cause: Cause, period: Size }
 
 // Both lists are in order of time. A link points only to the one before it in its chain, so a trace
 // grows with the number of certificates, however long their chains are.

@@ -1,0 +1,45 @@
+// A saved trace is a file of two blocks, so that its periods can be read without its links.
+import io
+import ./blocks { Block }
+import ./trace { Fault, Link, Period, Trace }
+
+// The manifest's entry for a saved trace.
+pub data SavedTrace {
+  name: Text,
+  fault: Fault,
+  file: Text,
+  periods: Block,
+  links: Block,
+  certificate_count: Size,
+  outdated_by: Text? = none,  // a certificate that was entered later, and could alter it
+}
+
+pub data Unreadable { name: Text, reason: Text }
+
+pub Unreadable is Shown {
+  fn text(self) -> Text {
+    "the saved trace {@name} can't be read, so refresh it or forget it: {@reason}"
+  }
+}
+
+pub fn write(folder: io.Folder, file: Str, name: Str, trace: Trace) -> SavedTrace {
+  var writer = blocks.Writer.create(folder, file)
+  periods = writer.add(trace.periods)
+  links = writer.add(trace.links)
+  writer.finish()
+  SavedTrace { name, fault: trace.fault, file, periods, links, certificate_count: trace.links.size }
+}
+
+pub fn SavedTrace.load_periods(self, folder: io.Folder) -> List<Period> {
+  blocks.load<List<Period>>(folder.open(@file), @periods) catch e {
+    fail Unreadable { name: @name, reason: "{e}" }
+  }
+}
+
+pub fn SavedTrace.load(self, folder: io.Folder) -> Trace {
+  links = blocks.load<List<Link>>(folder.open(@file), @links) catch e {
+    fail Unreadable { name: @name, reason: "{e}" }
+  }
+
+  Trace { fault: @fault, periods: @load_periods(folder), links }
+}
