@@ -9,33 +9,32 @@ import ./planner
 import ./refusal { Refusal }
 import ./report
 import ./rows
-import ./saved_trace { Unreadable }
+import ./saved_trace { SavedTrace, Unreadable }
 import ./store { Store }
-import ./trace { Fault }
+import ./trace { Fault, Trace }
 
 // A wrong command line exits with 2.
 const exit_refused: u8 = 1
 const exit_file_trouble: u8 = 3
+const exit_out_of_date: u8 = 4
 
 fn main() -> u8 {
   given = cli.read<Options>("caltrace") catch e { return cli.report(e) }
   run(given.store.path(), given.command) catch failure {
-    return match failure {
+    match failure {
       Refusal(reason) => report_error(exit_refused, reason.message())
       Damaged(damage) => report_error(exit_file_trouble, "{damage}")
       Unreadable(saved) => report_error(exit_file_trouble, "{saved}")
       io.Error(reason) => report_error(exit_file_trouble, reason.unquoted())
     }
   }
-
-  0
 }
 
 fn report_error(exit_code: u8, message: Str) -> u8 {
   io.report(exit_code, "caltrace: {system.unquoted_line(message)}")
 }
 
-fn run(path: Path, command: Command) {
+fn run(path: Path, command: Command) -> u8 {
   match command {
     :init => store.create(path)
     :add(certificate, add) => enter(path, [
@@ -49,7 +48,13 @@ fn run(path: Path, command: Command) {
     :import_csv(file) => enter(path, rows.parse(io.reader_or_stdin(file.path()).read_all()))
     :list => list(path)
     :trace(instrument, how) => trace_fault(path, Fault { instrument, since: how.since.moment }, how)
+    :traces => list_traces(path)
+    :show(name, how) => return show(path, name, how.short_chains)
+    :refresh(name, how) => refresh(path, name, how.short_chains)
+    :forget(name) => change(path, (edit opened) => opened.forget_trace(name))
   }
+
+  0
 }
 
 // Makes a change, and lets the store go before anything is printed.
@@ -74,6 +79,7 @@ fn enter(path: Path, take calibrations: List<Calibration>) {
   }
 
   Console.print("Stored {receipt.stored.with_noun("calibration", "calibrations")}{repeats}.")
+  for name in receipt.outdated { Console.print("The saved trace {name} is now out of date.") }
 }
 
 fn list(path: Path) {
@@ -85,8 +91,39 @@ fn list(path: Path) {
 }
 
 fn trace_fault(path: Path, fault: Fault, how: TraceOptions) {
-  var history = Store.open_to_read(path).history()
-  outcome = planner.run(edit history, fault, how.strategy)
+  outcome = if how.save is some(name) {
+    change(path, (edit opened) => opened.trace_and_save(name, fault, how.strategy))
+  } else {
+    var history = Store.open_to_read(path).history()
+    planner.run(edit history, fault, how.strategy)
+  }
+
   if how.explain { io.print_error(outcome.plan.describe()) }
   io.with_stdout(print => report.print_trace(outcome.trace, how.short_chains, print))
+}
+
+fn list_traces(path: Path) {
+  listing = report.describe_saved(Store.open_to_read(path).saved_traces())
+  io.with_stdout(print => print(listing))
+}
+
+fn load_saved(path: Path, name: Str) -> (SavedTrace, Trace) {
+  opened = Store.open_to_read(path)
+  (copy opened.saved_trace(name), opened.load_trace(name))
+}
+
+fn show(path: Path, name: Str, has_short_chains: Bool) -> u8 {
+  (saved, found) = load_saved(path, name)
+  io.with_stdout(print => {
+    print("The saved trace {name} is {report.describe_state(saved)}.\n")
+    report.print_trace(found, has_short_chains, print)
+  })
+
+  if saved.outdated_by is none { 0 } else { exit_out_of_date }
+}
+
+fn refresh(path: Path, name: Str, has_short_chains: Bool) {
+  outcome =
+    change(path, (edit opened) => opened.trace_and_save(name, opened.saved_trace(name).fault))
+  io.with_stdout(print => report.print_trace(outcome.trace, has_short_chains, print))
 }

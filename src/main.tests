@@ -167,26 +167,114 @@ test "a damaged file is named" with scenarios {
   })
 }
 
+// Runs a scene in which the trace of `gauge_report` has been saved.
+fn with_saved_trace(scene: fn()) {
+  with_lab(() => {
+    _ = lab("import more.csv")
+    expect lab("{trace_gauge} --save recall") == gauge_report
+    scene()
+  })
+}
+
+const add_backdated = "add C5 --instrument scale --reference gauge --at 2026-02-15"
+
+test "a backdated calibration makes a saved trace out of date, until it's refreshed"
+    with scenarios {
+  with_saved_trace(() => {
+    _ = lab("trace jig --since 2026-02-01 --save other")
+    expect lab(add_earlier) == "Stored 1 calibration.\n"
+    expect lab("show recall") == "The saved trace recall is current.\n{gauge_report}"
+
+    expect lab(add_backdated)
+      == "Stored 1 calibration.\nThe saved trace recall is now out of date.\n"
+    state = "out of date, as certificate C5 could alter it"
+    expect run_command("lab show recall") == CommandResult {
+      exit_code: 4,
+      stdout: "The saved trace recall is {state}.\n{gauge_report}",
+    }
+
+    expect lab("traces") == """
+      name    instrument  since       affected  state
+      other   jig         2026-02-01  0         current
+      recall  gauge       2026-02-01  2         {state}
+
+      """
+
+    refreshed = lab("refresh recall")
+    expect refreshed == lab(trace_gauge) and refreshed.contains("gauge > scale (C5)")
+    expect lab("show recall") == "The saved trace recall is current.\n{refreshed}"
+  })
+}
+
+test "a name belongs to one fault, until it's forgotten" with scenarios {
+  with_saved_trace(() => {
+    another = "trace mic --since 2026-02-01 --save recall"
+    expect run_command("lab {another}") == refused("the saved trace recall is of a different fault")
+    expect lab("forget recall") == ""
+    expect run_command("lab {each("show", "refresh", "forget")} recall")
+      == refused("there's no saved trace named recall")
+    _ = lab(another)
+  })
+}
+
+test "a damaged trace holds up new calibrations only until it's refreshed" with scenarios {
+  with_saved_trace(() => {
+    write_file("lab/4.trace", "")
+    problem =
+      "the saved trace recall can't be read, so refresh it or forget it: lab/4.trace is damaged"
+    expect run_command("lab {each("show recall", add_backdated)}")
+      == CommandResult { exit_code: 3, stderr: "caltrace: {problem}\n" }
+    expect lab("refresh recall") == gauge_report
+    _ = lab(add_backdated)
+  })
+}
+
 // Every command that writes, and some that read.
 table Sample | arguments: Str {
   init       | "lab init"
-  add        | "lab add C2 --instrument jig --reference mic --at 2026-03-11"
-  clash      | "lab add C2 --instrument mic --reference NPL --at 2026-03-12"
+  add        | "lab add C6 --instrument jig --reference mic --at 2026-03-11"
+  clash      | "lab add C6 --instrument mic --reference NPL --at 2026-03-12"
+  batch      | "lab import late.csv"
+  save       | "lab trace mic --since 2026-01-01 --save other"
+  refresh    | "lab refresh recall"
+  forget     | "lab forget recall"
   list       | "lab list"
-  batch      | "lab import more.csv"
+  show       | "lab show recall"
 }
 
-const reads: List<Text> = ["lab list"]
+const late_rows = "{rows.header}C7,2026-02-02,scale,gauge\nC8,2026-02-03,jig,scale\n"
+const reads: List<Text> = ["lab list", "lab traces", "lab show recall", "lab show other"]
 
 test "two commands at once act as if one ran after the other" (first: Sample, second: Sample)
     with scenarios {
-  with_lab(() => check_concurrent(first.arguments, second.arguments, reads))
+  with_saved_trace(() => {
+    write_file("late.csv", late_rows)
+    check_concurrent(first.arguments, second.arguments, reads)
+  })
+}
+
+test "a calibration can't slip past a trace that's being saved" with scenarios {
+  with_saved_trace(() => check_concurrent(Sample.save.arguments, Sample.add.arguments, reads))
 }
 
 test "whatever fails, a store is made or can still be" with scenarios {
   scenarios.run(main, autostart: false, () => check_all_or_nothing("lab init", reads: reads))
 }
 
-test "whatever fails, all of the calibrations are stored or none" with scenarios {
-  with_lab(() => check_all_or_nothing(each(Sample.add, Sample.batch).arguments, reads: reads))
+test "whatever fails, calibrations and their marks are all stored or none is" with scenarios {
+  with_saved_trace(() => {
+    write_file("late.csv", late_rows)
+    check_all_or_nothing(each(Sample.add, Sample.batch).arguments, reads: reads)
+  })
+}
+
+test "whatever fails, a saved trace is the old one or the new one" with scenarios {
+  with_saved_trace(() => {
+    _ = lab(add_backdated)
+
+    // If the old trace's file can't be removed, the command warns, and leaves it for the next
+    // change.
+    command = each(Sample.save, Sample.refresh, Sample.forget).arguments
+    check_all_or_nothing(command, reads: reads, ignored_files: ["lab/4.trace"])
+  })
 }

@@ -13,6 +13,10 @@ pub type Command =
   | import_csv(file: cli.FileOrDash)       // enter every row of a CSV file, or none
   | list                                   // print every calibration as CSV, oldest first
   | trace(instrument: Name, TraceOptions)  // follow a fault in this instrument
+  | traces                                 // list the saved traces, and say which are out of date
+  | show(name: Name, ShowOptions)          // print a saved trace as it was saved
+  | refresh(name: Name, ShowOptions)       // run a saved trace again, and save it
+  | forget(name: Name)                     // remove a saved trace
 
 pub data AddOptions {
   instrument: Name,  // what was calibrated
@@ -22,12 +26,21 @@ pub data AddOptions {
 
 pub data TraceOptions {
   since: WrittenTime,   // when it went wrong
+  save: Name?,          // keep the result under this name
   strategy: Strategy?,  // use this one, and don't choose
   explain: Bool,        // say on standard error which strategy was used, and why
   short_chains: Bool,   // print only the last three links of each chain
 }
 
+pub data ShowOptions {
+  short_chains: Bool,  // print only the last three links of each chain
+}
+
 pub Options is cli.Cli { store as "STORE", command as "COMMAND" }
 AddOptions is cli.Cli { at as "--at TIME" }
-TraceOptions is cli.Cli { since as "--since TIME", strategy as "--strategy" }
+
+TraceOptions is cli.Cli {
+  since as "--since TIME", save as "--save NAME", strategy as "--strategy"
+}
+
 Command is cli.Cli { import_csv as "import" }

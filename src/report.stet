@@ -2,9 +2,32 @@
 import io
 import unicode
 import ./calibration { format_time }
+import ./saved_trace { SavedTrace }
 import ./trace { Cause, Trace }
 
 const short_chain_links = 3
+
+pub fn describe_state(saved: SavedTrace) -> Text {
+  match saved.outdated_by {
+    some(certificate) => "out of date, as certificate {certificate} could alter it"
+    none => "current"
+  }
+}
+
+pub fn describe_saved(traces: [SavedTrace]) -> Text {
+  var rows: List<List<Text>> = [["name", "instrument", "since", "affected", "state"]]
+  for saved in traces {
+    rows.push([
+      saved.name,
+      saved.fault.instrument,
+      format_time(saved.fault.since),
+      "{saved.certificate_count}",
+      describe_state(saved),
+    ])
+  }
+
+  unicode.format_table(rows, [])
+}
 
 // A report is printed a line at a time, since all of its chains together can be far larger than
 // the trace.
