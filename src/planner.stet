@@ -30,6 +30,8 @@ pub fn Plan.describe(self) -> Text {
 pub data Outcome { trace: Trace, plan: Plan }
 
 pub fn run(edit history: History, fault: Fault, forced: Strategy? = none) -> Outcome {
+  claim if succeeds { result.trace.has_sound_chains() }
+
   // A mistyped name would otherwise look like a fault that spread nowhere.
   if not history.knows(fault.instrument) { fail Refusal.unknown_instrument(fault.instrument) }
 

@@ -15,6 +15,8 @@ data Exposure { instrument: Text, at: Moment }
 
 // Gives up, and returns none, as soon as it knows of more than `max_probes` exposures to probe.
 pub fn run(edit history: History, fault: Fault, max_probes: Int? = none) -> Trace? {
+  claim if succeeds and result is some(trace) { trace.has_sound_chains() }
+
   origin = Exposure { instrument: fault.instrument, at: fault.since }
   var waiting: List<Exposure> = [origin], seen = Set.of([origin]), found = List<Calibration>()
   while is_within(seen.size, max_probes) and waiting.pop() is some(exposure) {

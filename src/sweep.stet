@@ -5,6 +5,8 @@ import ./trace { Fault, Trace }
 import ./tracer { Tracer }
 
 pub fn run(edit history: History, fault: Fault) -> Trace {
+  claim if succeeds { result.has_sound_chains() }
+
   var tracer = Tracer.new(fault), instant = List<Calibration>()
   history.scan(Range { order: :time, from: fault.since }, calibration => {
     if instant.first() is some(first) and first.at < calibration.at {
