@@ -20,6 +20,13 @@ pub type Tracer { trace: Trace, suspects: Map<Text, Suspicion>, now: Moment }
       and @trace.periods[suspicion.period].cleared_by is none
   }
 
+  // The suspects are just the instruments whose periods haven't ended.
+  claim every position, period in @trace.periods {
+    if period.cleared_by is none {
+      @suspects.get(period.instrument) is some(suspicion) and suspicion.period == position
+    }
+  }
+
 pub fn Tracer.new(fault: Fault) -> Tracer {
   period = Period { instrument: fault.instrument, start: fault.since, cause: :fault }
   var suspects = Map<Text, Suspicion>()
@@ -43,16 +50,99 @@ pub fn Tracer.into_trace(take self) -> Trace {
 // instrument is put right.
 pub fn Tracer.follow(edit self, instant: [Calibration]) {
   require instant.all(each => each.at == instant[0].at and each.at >= @now)
+  require every i in 1..instant.size { instant[i - 1].reference <= instant[i].reference }
+
+  spec first_new = old @trace.links.size
+
+  // No link is lost, and the new ones are calibrations of this instant.
+  claim extends(@trace.links, old @trace.links)
+  claim every i in first_new..@trace.links.size { instant.has(@trace.links[i].calibration) }
+
+  // No use of a suspect is missed, even of one that only became suspect in this instant.
+  claim every each in instant {
+    if (old @suspects).has(each.reference)
+        or reaches(@trace.links, first_new, @trace.links.size, each.reference) {
+      @trace.links.any(link => link.calibration == each)
+    }
+  }
+
+  // An instrument is suspect afterwards just if it has an affected calibration here, or was suspect
+  // and has no calibration here that's later than its suspicion.
+  claim every name: Text {
+    @suspects.has(name)
+      == (reaches(@trace.links, first_new, @trace.links.size, name)
+        or ((old @suspects).get(name) is some(was)
+          and not instant.any(each => each.instrument == name and was.since < each.at)))
+  }
+
+  // Calibrations that mention no suspect change nothing.
+  claim if instant.all(
+    each => not (old @suspects).has(each.instrument) and not (old @suspects).has(each.reference)
+  ) {
+    @trace == old @trace and @suspects == old @suspects
+  }
 
   first = instant.first() else return
   @now = first.at
+  @spread(instant)
+  @put_right(instant)
+}
+
+spec fn extends(links: [Link], earlier: [Link]) -> Bool {
+  links.size >= earlier.size and every i in 0..earlier.size { links[i] == earlier[i] }
+}
+
+// Whether one of the links from `start` up to `end` is a calibration of this instrument.
+spec fn reaches(links: [Link], start: Int, end: Int, instrument: Str) -> Bool {
+  any i in max(start, 0)..min(end, links.size) { links[i].calibration.instrument == instrument }
+}
+
+// This is the recursive step: a link can make a new suspect, whose uses are more links.
+fn Tracer.spread(edit self, instant: [Calibration]) {
+  proved require is_by_reference(instant) and every each in instant { each.at == @now }
+  spec first_new = old @trace.links.size
+  claim @now == old @now and extends(@trace.links, old @trace.links)
+  claim every i in first_new..@trace.links.size { instant.has(@trace.links[i].calibration) }
+  claim every each in instant {
+    if @suspects.has(each.reference) { @trace.links.any(link => link.calibration == each) }
+  }
+
+  claim every name: Text {
+    if reaches(@trace.links, first_new, @trace.links.size, name) {
+      @suspects.get(name) is some(suspicion) and suspicion.since == @now
+    } else {
+      @suspects.get(name) == (old @suspects).get(name)
+    }
+  }
+
+  claim if instant.all(each => not (old @suspects).has(each.reference)) {
+    @trace == old @trace and @suspects == old @suspects
+  }
+
   var next = @trace.links.size
   @add_affected(instant)
-
-  // This is the recursive step: a link can make a new suspect, whose uses are more links.
   while next < @trace.links.size {
-    invariant @now == first.at and next >= 0
-    invariant every i in next..@trace.links.size { @trace.links[i].calibration.at == @now }
+    invariant @now == old @now
+      and first_new <= next <= @trace.links.size
+      and extends(@trace.links, old @trace.links)
+    invariant every i in first_new..@trace.links.size { instant.has(@trace.links[i].calibration) }
+    invariant every each in instant {
+      if @suspects.has(each.reference) { @trace.links.any(link => link.calibration == each) }
+    }
+
+    invariant every i in first_new..next {
+      @suspects.get(@trace.links[i].calibration.instrument) is some(suspicion)
+        and suspicion.since == @now
+    }
+
+    invariant every name: Text {
+      reaches(@trace.links, first_new, next, name)
+        or @suspects.get(name) == (old @suspects).get(name)
+    }
+
+    invariant if instant.all(each => not (old @suspects).has(each.reference)) {
+      @trace == old @trace and @suspects == old @suspects
+    }
 
     if @suspect(next) {
       instrument = copy @trace.links[next].calibration.instrument
@@ -61,8 +151,6 @@ pub fn Tracer.follow(edit self, instant: [Calibration]) {
 
     next += 1
   }
-
-  for calibration in instant { @clear_if_sound(calibration) }
 }
 
 fn uses_of(reference: Str, instant: [Calibration]) -> [Calibration] {
@@ -89,8 +177,7 @@ fn Tracer.add_affected(edit self, calibrations: [Calibration]) {
   claim @now == old @now
     and identical(@suspects, old @suspects)
     and @trace.periods == old @trace.periods
-  claim @trace.links.size >= old @trace.links.size
-  claim every i in 0..old @trace.links.size { @trace.links[i] == (old @trace.links)[i] }
+  claim @trace.fault == old @trace.fault and extends(@trace.links, old @trace.links)
   claim every i in old @trace.links.size..@trace.links.size {
     calibrations.has(@trace.links[i].calibration)
       and @suspects.has(@trace.links[i].calibration.reference)
@@ -109,6 +196,13 @@ fn Tracer.add_affected(edit self, calibrations: [Calibration]) {
 // Makes a link's instrument suspect, or renews its suspicion. Returns true if that starts a period.
 fn Tracer.suspect(edit self, position: Size) -> Bool {
   proved require position < @trace.links.size and @trace.links[position].calibration.at == @now
+  spec reached = (old @trace.links)[position].calibration.instrument
+  claim @now == old @now and @trace.links == old @trace.links
+  claim result == not (old @suspects).has(reached)
+  claim @suspects.get(reached) is some(suspicion) and suspicion.since == @now
+  claim every name: Text {
+    name == reached or @suspects.get(name) == (old @suspects).get(name)
+  }
 
   Calibration { instrument, at, .. } = @trace.links[position].calibration
   cause = Cause.link(position)
@@ -127,12 +221,24 @@ fn Tracer.suspect(edit self, position: Size) -> Bool {
 
 // An affected calibration has renewed its instrument's suspicion by now, so any calibration that's
 // later than the suspicion is from a sound reference.
-fn Tracer.clear_if_sound(edit self, calibration: Calibration) {
-  proved require calibration.at == @now
+fn Tracer.put_right(edit self, instant: [Calibration]) {
+  proved require every each in instant { each.at == @now }
+  claim @trace.links == old @trace.links
+  claim every name: Text {
+    @suspects.has(name)
+      == ((old @suspects).get(name) is some(was)
+        and not instant.any(each => each.instrument == name and was.since < each.at))
+  }
 
-  suspicion = @suspects.get(calibration.instrument) else return
-  if suspicion.since < calibration.at {
-    @trace.periods[suspicion.period].cleared_by = calibration
-    _ = @suspects.swap_remove(calibration.instrument)
+  claim if instant.all(each => not (old @suspects).has(each.instrument)) {
+    @trace == old @trace and @suspects == old @suspects
+  }
+
+  for calibration in instant {
+    suspicion = @suspects.get(calibration.instrument) else continue
+    if suspicion.since < calibration.at {
+      @trace.periods[suspicion.period].cleared_by = calibration
+      _ = @suspects.swap_remove(calibration.instrument)
+    }
   }
 }
