@@ -9,6 +9,10 @@ const growth = 4
 
 // Given the segments' counts, oldest first, returns the position from which to merge the rest.
 pub fn first_to_merge(counts: [Size]) -> Size? {
+  // Each segment that's left alone is large enough, and a merge takes at least two.
+  claim every i in 0..(result else counts.size - 1) { counts[i] > growth * counts[i + 1..].sum() }
+  claim if result is some(first) { first < counts.size - 1 }
+
   for position in 0..counts.size - 1 {
     if counts[position] <= growth * counts[position + 1..].sum() { return position }
   }

@@ -13,30 +13,57 @@ fn Mention.is_before(self, instrument: Str, at: Moment) -> Bool {
 }
 
 // New calibrations, sorted once so that each period of each saved trace takes one binary search.
-pub type Batch { mentions: List<Mention> }
+pub type Batch { pub readonly calibrations: [Calibration], mentions: List<Mention> }
+  claim every i in 0..@mentions.size {
+    every j in 0..i {
+      not @mentions[i].is_before(@mentions[j].instrument, @mentions[j].at)
+    }
+  }
+  claim every each in @calibrations {
+    @mentions.has(mention_of(each.instrument, each))
+      and @mentions.has(mention_of(each.reference, each))
+  }
+  claim every mention in @mentions {
+    any each in @calibrations {
+      mention == mention_of(each.instrument, each) or mention == mention_of(each.reference, each)
+    }
+  }
 
 pub fn Batch.new(calibrations: [Calibration]) -> Batch {
+  claim result.calibrations == calibrations
+
   var mentions = List<Mention>()
   for each in calibrations {
-    mentions.push(Mention {
-      instrument: each.instrument,
-      at: each.at,
-      certificate: each.certificate,
-    })
-
-    mentions.push(Mention {
-      instrument: each.reference,
-      at: each.at,
-      certificate: each.certificate,
-    })
+    mentions.push(mention_of(each.instrument, each))
+    mentions.push(mention_of(each.reference, each))
   }
 
   mentions.sort_with((a, b) => a.is_before(b.instrument, b.at))
-  Batch { mentions }
+  Batch { calibrations, mentions }
+}
+
+fn mention_of(instrument: Str, calibration: Calibration) -> Mention {
+  Mention { instrument, at: calibration.at, certificate: calibration.certificate }
+}
+
+// Whether a calibration is of this period's instrument, or from it, during the period.
+pub spec fn touches(calibration: Calibration, period: Period) -> Bool {
+  (calibration.instrument == period.instrument or calibration.reference == period.instrument)
+    and period.start <= calibration.at
+    and not (period.cleared_by is some(last) and last.at < calibration.at)
 }
 
 // Returns a certificate that could alter the trace that has these periods, if there is one.
 pub fn Batch.could_alter(self, periods: [Period]) -> Text? {
+  claim match result {
+    none => every period in periods {
+      every each in @calibrations { not touches(each, period) }
+    }
+    some(certificate) => any period in periods {
+      any each in @calibrations { each.certificate == certificate and touches(each, period) }
+    }
+  }
+
   for period in periods {
     first = @mentions.partition_point(each => each.is_before(period.instrument, period.start))
     mention = @mentions.get(first) else continue

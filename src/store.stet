@@ -61,6 +61,9 @@ pub data Receipt { stored: Size, repeated: Size, outdated: List<Text> = [] }
 // Stores all of the calibrations or none. One that's already there is passed over, so it's safe to
 // run a command again when it isn't known to have finished.
 pub fn Store.enter(edit self, take calibrations: List<Calibration>) -> Receipt {
+  // Nothing is committed until the saved traces have been marked and the segment has been written.
+  claim before Store.commit(_, _) { mark_outdated returned _ and segment.write returned _ }
+
   offered = calibrations.size
   fresh = @without_repeats(calibrations)
   if fresh.is_empty() { return Receipt { stored: 0, repeated: offered } }
