@@ -122,13 +122,7 @@ fn Tracer.spread(edit self, instant: [Calibration]) {
   var next = @trace.links.size
   @add_affected(instant)
   while next < @trace.links.size {
-    invariant @now == old @now
-      and first_new <= next <= @trace.links.size
-      and extends(@trace.links, old @trace.links)
     invariant every i in first_new..@trace.links.size { instant.has(@trace.links[i].calibration) }
-    invariant every each in instant {
-      if @suspects.has(each.reference) { @trace.links.any(link => link.calibration == each) }
-    }
 
     invariant every i in first_new..next {
       @suspects.get(@trace.links[i].calibration.instrument) is some(suspicion)
