@@ -139,6 +139,21 @@ test "a mistyped instrument isn't given the all clear" with scenarios {
   })
 }
 
+test "a file that isn't UTF-8 isn't imported" with scenarios {
+  with_lab(() => {
+    expect run_command("lab import -", input: concat([more_rows, [u8(0xe9)]]))
+      == refused("that file can't be imported: it isn't UTF-8")
+  })
+}
+
+test "a store isn't made among other files" with scenarios {
+  with_lab(() => {
+    write_file("papers/letter", "")
+    expect run_command("papers init")
+      == refused("that folder has other files in it, and a new store needs an empty one")
+  })
+}
+
 test "a mistyped store isn't made" with scenarios {
   with_lab(() => {
     expect run_command("lbb {each("list", add_earlier)}")

@@ -28,6 +28,10 @@ pub type Tracer { trace: Trace, suspects: Map<Text, Suspicion>, now: Moment }
   }
 
 pub fn Tracer.new(fault: Fault) -> Tracer {
+  // At first the faulty gauge is suspect, and nothing else is.
+  claim result.trace.fault == fault and result.trace.links.is_empty()
+  claim every name: Text { result.suspects.has(name) == (name == fault.instrument) }
+
   period = Period { instrument: fault.instrument, start: fault.since, cause: :fault }
   var suspects = Map<Text, Suspicion>()
   suspects[fault.instrument] = Suspicion { period: 0, cause: :fault, since: fault.since }
