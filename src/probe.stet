@@ -41,6 +41,8 @@ fn follow_in_order(fault: Fault, take found: List<Calibration>) -> Trace {
   found.sort_with((a, b) => Order.time.key(a) < Order.time.key(b))
   found.dedup()
   var tracer = Tracer.new(fault)
+
+  // allow(slow-guard): it looks at each row once, which costs far less than the sort.
   for instant in found.chunks_by(each => each.at) { tracer.follow(instant) }
   tracer.into_trace()
 }

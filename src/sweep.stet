@@ -10,6 +10,7 @@ pub fn run(edit history: History, fault: Fault) -> Trace {
   var tracer = Tracer.new(fault), instant = List<Calibration>()
   history.scan(Range { order: :time, from: fault.since }, calibration => {
     if instant.first() is some(first) and first.at < calibration.at {
+      // allow(slow-guard): it checks the order of what came from the disk, once for each row.
       tracer.follow(instant)
       instant.clear()
     }
@@ -18,6 +19,7 @@ pub fn run(edit history: History, fault: Fault) -> Trace {
     not tracer.is_contained()
   })
 
+  // allow(slow-guard): as above.
   tracer.follow(instant)
   tracer.into_trace()
 }
