@@ -139,6 +139,13 @@ test "a mistyped instrument isn't given the all clear" with scenarios {
   })
 }
 
+test "a file with no header isn't imported" with scenarios {
+  with_lab(() => {
+    expect run_command("lab import -", input: each("", "C2,2026-03-01,jig,mic\n"))
+      == refused("that file can't be imported: its first line has no column named certificate")
+  })
+}
+
 test "a file that isn't UTF-8 isn't imported" with scenarios {
   with_lab(() => {
     expect run_command("lab import -", input: concat([more_rows, [u8(0xe9)]]))
