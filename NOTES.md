@@ -7,6 +7,8 @@
   ends, so a chain never goes back in time, but two of its links may have the same time.
 - **Can a calibration be corrected or withdrawn?** The spec speaks only of entering them, so a stored
   one never changes.
+- **Should a date stand for its whole day?** It's taken as its midnight in UTC. So where dates and
+  timestamps are mixed, a calibration with only a date comes before the others of that day.
 
 ## Rules that must always hold
 1. Every certificate that was issued from a suspect reference is reported, and no other is.
@@ -18,3 +20,27 @@
 6. What a command said it stored survives a crash or a power cut, and a command that's cut short
    stores all of its work or none.
 7. A damaged file is reported, and never gives a wrong answer.
+
+## Other rules
+- The faulty gauge is put right like any other instrument, by its first sound calibration after the
+  time that `--since` gives. If it was wrong again after that, that's another fault to trace.
+- A reference is sound if the fault being traced hasn't made it suspect. Other traces don't count.
+- A calibration has one reference. To record one that used two, enter two certificates with the same
+  time. An instrument may be its own reference, which never puts it right.
+- Instruments aren't declared, but tracing one that no calibration names is refused.
+- Names are compared exactly, including case. One can't be empty, have control characters, or start
+  or end with a space.
+- Times are kept to the microsecond and printed in UTC. Any in the years 0 to 9999 is accepted, even
+  in the future.
+- Entering the same calibration again changes nothing. A different one under a certificate that's
+  already used is refused, with the rest of its import.
+- An import finds its four columns by name, and ignores any others.
+- Any new calibration of an instrument, or from it, during one of its suspect periods marks that
+  trace, whether or not it's backdated. The mark stays until the trace is refreshed or saved again.
+- Saving under a name that's in use replaces that trace if it's of the same fault, and is otherwise
+  refused.
+- While a current saved trace's periods can't be read, no calibration can be entered. Refreshing or
+  forgetting that trace mends it.
+- Only `init` makes a store, in an empty or missing folder. It leaves an existing store as it is.
+- A command waits for one that's changing the store. If it can't merge or remove old files after its
+  own change, it warns and still exits with 0, and the next change tries again.
