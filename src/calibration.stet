@@ -18,6 +18,13 @@ fn is_name(text: Str) -> Bool {
 // At the time `at`, `instrument` was calibrated from `reference`, and `certificate` records that.
 pub data Calibration is Bytes { certificate: Text, at: Moment, instrument: Text, reference: Text }
 
+// The order in which calibrations are listed: by time, then by reference, and then by certificate.
+pub spec fn Calibration.precedes(self, other: Calibration) -> Bool {
+  if @at != other.at { return @at < other.at }
+  if @reference != other.reference { return @reference < other.reference }
+  @certificate < other.certificate
+}
+
 // Reads an RFC 3339 timestamp, or a date, which stands for its midnight in UTC.
 pub fn parse_time(text: Str) -> Moment? {
   if time.Date.parse(text) is some(date) { date.start_of_day() } else { time.parse(text) }

@@ -1,8 +1,11 @@
 import ./model { Day, Event, Events, Gauge, calibrations_of, day, expect_right, fault_of }
+import ./rules { is_right }
 
 fn traced(events: [Event], fault: Fault) -> Trace {
+  tested claim is_right(result, fault, calibrations_of(events))
+
   var tracer = Tracer.new(fault)
-  all = calibrations_of(events).sorted_by(each => each.reference[..])
+  all = calibrations_of(events).sorted_by(each => (each.reference[..], each.certificate[..]))
   for number in 0..=7 {
     if day(number) >= fault.since { tracer.follow(all.filter(each => each.at == day(number))) }
   }
