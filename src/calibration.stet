@@ -19,7 +19,7 @@ fn is_name(text: Str) -> Bool {
 pub data Calibration is Bytes { certificate: Text, at: Moment, instrument: Text, reference: Text }
 
 // The order in which calibrations are listed: by time, then by reference, and then by certificate.
-pub spec fn Calibration.precedes(self, other: Calibration) -> Bool {
+pub fn Calibration.precedes(self, other: Calibration) -> Bool {
   if @at != other.at { return @at < other.at }
   if @reference != other.reference { return @reference < other.reference }
   @certificate < other.certificate

@@ -1,14 +1,73 @@
 // The executor, which follows a fault through calibrations in the order of their times.
+part proofs/tracer
+
 import ./calibration { Calibration }
+import ./rules {
+  accounts_for, could_end, is_use_in, exposes, is_consistent, is_drawn_from, is_left_suspect,
+  is_right, links_are_in_order, periods_are_apart, reports,
+}
 import ./trace { Cause, Fault, Link, Period, Trace, is_among }
+
+// Between instants, the trace is right for all of the calibrations that have been followed.
+pub type Tracer {
+  state: State,
+  has_begun: Bool,
+  pub readonly followed: ProofOnly<List<Calibration>>,
+}
+  claim is_right(@state.trace, @state.trace.fault, @followed)
+  claim if @has_begun {
+    every each in @followed { each.at <= @state.now }
+  } else {
+    @followed.is_empty()
+  }
+
+pub spec fn Tracer.fault(self) -> Fault { @state.trace.fault }
+
+pub fn Tracer.new(fault: Fault) -> Tracer {
+  claim result.fault() == fault and result.followed.is_empty()
+
+  Tracer { state: State.new(fault), has_begun: false, followed: proof_only([]) }
+}
+
+// Follows the calibrations of one instant, which are in the order that they're listed in. Each call
+// is for a later instant than the last, and none is before the fault.
+pub fn Tracer.follow(edit self, instant: [Calibration]) {
+  require instant.all(each => each.at == instant[0].at and each.at >= @state.now)
+  require not @has_begun or instant.is_empty() or instant[0].at > @state.now
+  require every i in 1..instant.size { instant[i - 1].precedes(instant[i]) }
+  claim @fault() == (old self).fault() and @followed == old @followed + instant
+
+  if instant.is_empty() { return }
+  spec before = @state.trace
+  @state.follow(instant)
+  proof stays_right(before, @state.trace, @followed, instant, instant[0].at)
+  @has_begun = true
+  @followed = proof_only(@followed + instant)
+}
+
+// Once nothing is suspect, no later calibration can change the trace.
+pub fn Tracer.is_contained(self) -> Bool { @state.suspects.is_empty() }
+
+pub fn Tracer.into_trace(take self) -> Trace {
+  claim result.has_sound_chains() and is_right(result, @fault(), @followed)
+  claim if @is_contained() {
+    every period in result.periods { period.cleared_by is not none }
+  }
+
+  take @state.trace
+}
 
 // Why an instrument is suspect now. `cause` is the latest thing that made it so, at the time
 // `since`.
 data Suspicion { period: Size, cause: Cause, since: Moment }
 
-pub type Tracer { trace: Trace, suspects: Map<Text, Suspicion>, now: Moment }
+// These claims hold even in the middle of an instant.
+type State { trace: Trace, suspects: Map<Text, Suspicion>, now: Moment }
   claim @trace.links_are_sound()
   claim @trace.periods_are_sound()
+  claim links_are_in_order(@trace)
+  claim periods_are_apart(@trace)
+  claim @trace.fault.since <= @now
   claim every link in @trace.links { link.calibration.at <= @now }
   claim every instrument, suspicion in @suspects {
     is_among(suspicion.cause, @trace.links.size)
@@ -27,7 +86,7 @@ pub type Tracer { trace: Trace, suspects: Map<Text, Suspicion>, now: Moment }
     }
   }
 
-pub fn Tracer.new(fault: Fault) -> Tracer {
+fn State.new(fault: Fault) -> State {
   // At first the faulty gauge is suspect, and nothing else is.
   claim result.trace.fault == fault and result.trace.links.is_empty()
   claim every name: Text { result.suspects.has(name) == (name == fault.instrument) }
@@ -35,26 +94,16 @@ pub fn Tracer.new(fault: Fault) -> Tracer {
   period = Period { instrument: fault.instrument, start: fault.since, cause: :fault }
   var suspects = Map<Text, Suspicion>()
   suspects[fault.instrument] = Suspicion { period: 0, cause: :fault, since: fault.since }
-  Tracer { trace: Trace { fault, periods: [period], links: [] }, suspects, now: fault.since }
+  State { trace: Trace { fault, periods: [period], links: [] }, suspects, now: fault.since }
 }
 
-// Once nothing is suspect, no later calibration can change the trace.
-pub fn Tracer.is_contained(self) -> Bool { @suspects.is_empty() }
-
-pub fn Tracer.into_trace(take self) -> Trace {
-  claim result.has_sound_chains()
-
-  take @trace
-}
-
-// Follows the calibrations of one instant, which are sorted by their references. Each call is for a
-// later instant than the last, and none is before the fault.
-//
-// Nothing says in which order they happened, so the fault spreads as far as it can before any
-// instrument is put right.
-pub fn Tracer.follow(edit self, instant: [Calibration]) {
-  require instant.all(each => each.at == instant[0].at and each.at >= @now)
-  require every i in 1..instant.size { instant[i - 1].reference <= instant[i].reference }
+// Nothing says in which order an instant's calibrations happened, so the fault spreads as far as it
+// can before any instrument is put right.
+fn State.follow(edit self, instant: [Calibration]) {
+  proved require not instant.is_empty() and is_in_order(instant) and @now <= instant[0].at
+  proved require every each in instant { each.at == instant[0].at }
+  proved require all_before(@trace, instant[0].at)
+  claim @now == instant[0].at and is_step(old @trace, @trace, instant, @now)
 
   spec first_new = old @trace.links.size
 
@@ -86,10 +135,51 @@ pub fn Tracer.follow(edit self, instant: [Calibration]) {
     @trace == old @trace and @suspects == old @suspects
   }
 
-  first = instant.first() else return
-  @now = first.at
+  @now = instant[0].at
   @spread(instant)
+  spec spread = self
+  prove every i in first_new..@trace.links.size {
+    reaches(@trace.links, first_new, @trace.links.size, @trace.links[i].calibration.instrument)
+  }
+
+  prove every name, suspicion in @suspects { suspicion.since < @now or exposes(@trace, name, @now) }
   @put_right(instant)
+  prove every i in first_new..@trace.links.size {
+    is_left_suspect(@trace, @trace.links[i].calibration.instrument, @now)
+  } by {
+    prove @suspects.has(@trace.links[i].calibration.instrument)
+  }
+
+  prove every each in instant {
+    every i in 0..@trace.periods.size {
+      if is_use_in(each, @trace.periods[i]) { reports(@trace, each) }
+    }
+  } by {
+    prove spread.suspects.has(each.reference)
+  }
+
+  prove every each in instant {
+    every i in 0..@trace.periods.size {
+      if could_end(each, @trace.periods[i]) { exposes(@trace, each.instrument, @now) }
+    }
+  }
+}
+
+spec fn is_in_order(instant: [Calibration]) -> Bool {
+  every i in 0..instant.size {
+    every j in 0..i { instant[j].precedes(instant[i]) }
+  }
+}
+
+// Whether every calibration in the trace is earlier than this.
+spec fn all_before(trace: Trace, now: Moment) -> Bool {
+  (every link in trace.links { link.calibration.at < now }) and ends_before(trace.periods, now)
+}
+
+spec fn ends_before(periods: [Period], now: Moment) -> Bool {
+  every period in periods {
+    if period.cleared_by is some(last) { last.at < now }
+  }
 }
 
 spec fn extends(links: [Link], earlier: [Link]) -> Bool {
@@ -102,8 +192,10 @@ spec fn reaches(links: [Link], start: Int, end: Int, instrument: Str) -> Bool {
 }
 
 // This is the recursive step: a link can make a new suspect, whose uses are more links.
-fn Tracer.spread(edit self, instant: [Calibration]) {
-  proved require is_by_reference(instant) and every each in instant { each.at == @now }
+fn State.spread(edit self, instant: [Calibration]) {
+  proved require is_in_order(instant) and every each in instant { each.at == @now }
+  proved require all_before(@trace, @now)
+  claim @trace.fault == old @trace.fault and adds_periods(old @trace.periods, @trace.periods, @now)
   spec first_new = old @trace.links.size
   claim @now == old @now and extends(@trace.links, old @trace.links)
   claim every i in first_new..@trace.links.size { instant.has(@trace.links[i].calibration) }
@@ -127,6 +219,11 @@ fn Tracer.spread(edit self, instant: [Calibration]) {
   @add_affected(instant)
   while next < @trace.links.size {
     invariant every i in first_new..@trace.links.size { instant.has(@trace.links[i].calibration) }
+    invariant every i in first_new..@trace.links.size {
+      @suspects.has(@trace.links[i].calibration.reference)
+    }
+
+    invariant adds_periods(old @trace.periods, @trace.periods, @now)
 
     invariant every i in first_new..next {
       @suspects.get(@trace.links[i].calibration.instrument) is some(suspicion)
@@ -151,12 +248,18 @@ fn Tracer.spread(edit self, instant: [Calibration]) {
   }
 }
 
+spec fn adds_periods(before: [Period], after: [Period], now: Moment) -> Bool {
+  after.size >= before.size
+    and (every i in 0..before.size { after[i] == before[i] })
+    and every i in before.size..after.size { after[i].start == now and after[i].cleared_by is none }
+}
+
 fn uses_of(reference: Str, instant: [Calibration]) -> [Calibration] {
-  claim every each in result { instant.has(each) }
-  claim if is_by_reference(instant) {
-    every each in instant {
-      if each.reference == reference { result.has(each) }
-    }
+  proved require is_by_reference(instant) and is_in_order(instant)
+  claim is_in_order(result)
+  claim every each in result { instant.has(each) and each.reference == reference }
+  claim every each in instant {
+    if each.reference == reference { result.has(each) }
   }
 
   rest = instant[instant.partition_point(each => each.reference < reference)..]
@@ -170,8 +273,9 @@ spec fn is_by_reference(instant: [Calibration]) -> Bool {
 }
 
 // Adds a link for each of these calibrations whose reference is suspect.
-fn Tracer.add_affected(edit self, calibrations: [Calibration]) {
-  proved require every each in calibrations { each.at == @now }
+fn State.add_affected(edit self, calibrations: [Calibration]) {
+  proved require is_in_order(calibrations)
+  proved require every each in calibrations { each.at == @now and not reports(@trace, each) }
   claim @now == old @now
     and identical(@suspects, old @suspects)
     and @trace.periods == old @trace.periods
@@ -185,15 +289,19 @@ fn Tracer.add_affected(edit self, calibrations: [Calibration]) {
     if @suspects.has(each.reference) { @trace.links.any(link => link.calibration == each) }
   }
 
-  for calibration in calibrations {
+  for done, calibration in calibrations {
+    invariant every i in done..calibrations.size { not reports(@trace, calibrations[i]) }
+
     suspicion = @suspects.get(calibration.reference) else continue
     @trace.links.push(Link { calibration, cause: suspicion.cause, period: suspicion.period })
   }
 }
 
 // Makes a link's instrument suspect, or renews its suspicion. Returns true if that starts a period.
-fn Tracer.suspect(edit self, position: Size) -> Bool {
+fn State.suspect(edit self, position: Size) -> Bool {
   proved require position < @trace.links.size and @trace.links[position].calibration.at == @now
+  proved require ends_before(@trace.periods, @now)
+  claim @trace.fault == old @trace.fault and adds_periods(old @trace.periods, @trace.periods, @now)
   spec reached = (old @trace.links)[position].calibration.instrument
   claim @now == old @now and @trace.links == old @trace.links
   claim result == not (old @suspects).has(reached)
@@ -219,9 +327,14 @@ fn Tracer.suspect(edit self, position: Size) -> Bool {
 
 // An affected calibration has renewed its instrument's suspicion by now, so any calibration that's
 // later than the suspicion is from a sound reference.
-fn Tracer.put_right(edit self, instant: [Calibration]) {
-  proved require every each in instant { each.at == @now }
-  claim @trace.links == old @trace.links
+fn State.put_right(edit self, instant: [Calibration]) {
+  proved require is_in_order(instant) and every each in instant { each.at == @now }
+  claim @now == old @now and @trace.fault == old @trace.fault and @trace.links == old @trace.links
+  claim @trace.periods.size == old @trace.periods.size
+  claim every i in 0..@trace.periods.size {
+    is_settled(old @trace.periods[i], @trace.periods[i], old @suspects, instant, instant.size, @now)
+  }
+
   claim every name: Text {
     @suspects.has(name)
       == ((old @suspects).get(name) is some(was)
@@ -232,11 +345,42 @@ fn Tracer.put_right(edit self, instant: [Calibration]) {
     @trace == old @trace and @suspects == old @suspects
   }
 
-  for calibration in instant {
+  for done, calibration in instant {
+    invariant @trace.periods.size == old @trace.periods.size
+    invariant every name: Text {
+      @suspects.get(name) is none or @suspects.get(name) == (old @suspects).get(name)
+    }
+
+    invariant every i in 0..@trace.periods.size {
+      is_settled(old @trace.periods[i], @trace.periods[i], old @suspects, instant, done, @now)
+    }
+
     suspicion = @suspects.get(calibration.instrument) else continue
     if suspicion.since < calibration.at {
       @trace.periods[suspicion.period].cleared_by = calibration
       _ = @suspects.swap_remove(calibration.instrument)
     }
+  }
+}
+
+// What the first `done` calibrations of an instant do to a period. Unless its suspicion dates from
+// this instant, the first one of its instrument ends it.
+spec fn is_settled(
+  before: Period,
+  after: Period,
+  suspects: Map<Text, Suspicion>,
+  instant: [Calibration],
+  done: Int,
+  now: Moment,
+) -> Bool {
+  if after.instrument != before.instrument or after.start != before.start { return false }
+  is_due =
+    before.cleared_by is none and suspects.get(before.instrument) is some(was) and was.since < now
+  if not is_due { return after.cleared_by == before.cleared_by }
+  match after.cleared_by {
+    some(last) => instant.has(last) and every each in instant {
+      each.instrument != before.instrument or not each.precedes(last)
+    }
+    none => every i in 0..min(done, instant.size) { instant[i].instrument != before.instrument }
   }
 }

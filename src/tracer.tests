@@ -1,9 +1,8 @@
+import sim
+import tasks
 import ./model { Day, Event, Events, Gauge, calibrations_of, day, expect_right, fault_of }
-import ./rules { is_right }
 
 fn traced(events: [Event], fault: Fault) -> Trace {
-  tested claim is_right(result, fault, calibrations_of(events))
-
   var tracer = Tracer.new(fault)
   all = calibrations_of(events).sorted_by(each => (each.reference[..], each.certificate[..]))
   for number in 0..=7 {
@@ -56,4 +55,26 @@ test "within an instant, the worst order counts" {
 test "a trace agrees with the model" (events: Events, gauge: Gauge, since: Day) {
   fault = fault_of(gauge, since)
   expect_right(traced(events, fault), calibrations_of(events), fault)
+}
+
+test "calibrations that come out of order, or twice, stop the trace" {
+  [first, second, later] = calibrations_of([
+    Event { day: 3, instrument: :b, reference: :a },
+    Event { day: 3, instrument: :c, reference: :a },
+    Event { day: 4, instrument: :c, reference: :a },
+  ]) else panic("there are three")
+  (before, after): (List<Calibration>, List<Calibration>) = each(
+    ([], [second, first]),
+    ([], [first, first]),
+    ([], [first, later]),
+    ([first], [second]),
+    ([later], [first]),
+  )
+
+  sim.allow_panics(1)
+  expect tasks.isolated(() => {
+    var tracer = Tracer.new(fault_of(:a, 2))
+    tracer.follow(before)
+    tracer.follow(after)
+  }) fails tasks.StopReport { .. }
 }
