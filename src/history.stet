@@ -46,13 +46,8 @@ pub fn History.count(edit self, range: Range) -> Int {
 }
 
 pub fn History.first(edit self, range: Range) -> Calibration? {
-  var first: Calibration? = none
-  @scan(range, calibration => {
-    first = calibration
-    false
-  })
-
-  first
+  var scan = @start(range)
+  @next(edit scan)
 }
 
 // Whether any calibration is of this instrument or from it.
@@ -61,24 +56,28 @@ pub fn History.knows(edit self, instrument: Str) -> Bool {
     or @first(Range { order: :instrument, name: instrument }) is not none
 }
 
-// Visits the range in order, for as long as `visit` returns true.
-pub fn History.scan<E>(edit self, range: Range, visit: fn(Calibration) -> Bool fails E) {
-  @scan_from(
-    range.order,
-    each => range.starts_after(each),
-    each => not range.ends_before(each) and visit(each),
-  )
+// A reading of one range, in order.
+pub type Scan { range: Range, cursors: List<Cursor> }
+
+pub fn History.start(edit self, range: Range) -> Scan {
+  Scan { range, cursors: @cursors_past(range.order, each => range.starts_after(each)) }
+}
+
+// Returns none at the end of the range.
+pub fn History.next(edit self, edit scan: Scan) -> Calibration? {
+  least = try find_least(scan.cursors, scan.range.order)
+  if scan.range.ends_before(scan.cursors[least].current()) { return none }
+  calibration = copy scan.cursors[least].current()
+  @advance(edit scan.cursors, least, scan.range.order)
+  calibration
 }
 
 pub fn History.scan_all<E>(edit self, order: Order, visit: fn(Calibration) fails E) {
-  @scan_from(
-    order,
-    _ => false,
-    calibration => {
-      visit(calibration)
-      true
-    },
-  )
+  var cursors = @cursors_past(order, _ => false)
+  while find_least(cursors, order) is some(least) {
+    visit(cursors[least].current())
+    @advance(edit cursors, least, order)
+  }
 }
 
 // A place in the index of one of the parts.
@@ -86,13 +85,12 @@ data Cursor { part: Size, leaf: Leaf, position: Size }
 
 fn Cursor.current(self) -> read Calibration { @leaf.calibrations.value[@position - @leaf.start] }
 
-// Merges the segments. There are few of them, so it compares every cursor at each step.
-fn History.scan_from<E>(
+// Returns a cursor for each part that has anything after what's skipped.
+fn History.cursors_past(
   edit self,
   order: Order,
   is_skipped: fn(Calibration) -> Bool,
-  visit: fn(Calibration) -> Bool fails E,
-) {
+) -> List<Cursor> {
   var cursors = List<Cursor>()
   for part in 0..@parts.size {
     edit open = @parts[part]
@@ -100,15 +98,22 @@ fn History.scan_from<E>(
     if @cursor_at(part, order, position) is some(cursor) { cursors.push(cursor) }
   }
 
-  while cursors.find_min_by(cursor => order.key(cursor.current())) is some(least) {
-    edit cursor = cursors[least]
-    if not visit(cursor.current()) { return }
-    cursor.position += 1
-    if cursor.position < cursor.leaf.start + cursor.leaf.calibrations.value.size { continue }
-    match @cursor_at(cursor.part, order, cursor.position) {
-      some(next) => cursor = next
-      none => _ = cursors.swap_remove(least)
-    }
+  cursors
+}
+
+// This merges the segments. There are few of them, so it compares every cursor at each step.
+fn find_least(cursors: [Cursor], order: Order) -> Int? {
+  cursors.find_min_by(cursor => order.key(cursor.current()))
+}
+
+// Moves one cursor on, and removes it at the end of its index.
+fn History.advance(edit self, edit cursors: List<Cursor>, which: Int, order: Order) {
+  edit cursor = cursors[which]
+  cursor.position += 1
+  if cursor.position < cursor.leaf.start + cursor.leaf.calibrations.value.size { return }
+  match @cursor_at(cursor.part, order, cursor.position) {
+    some(next) => cursor = next
+    none => _ = cursors.swap_remove(which)
   }
 }
 

@@ -6,12 +6,8 @@ with Fs, Disk, FileInfo, FileControl = FakeDisk.new()
 
 fn expect_range(edit history: History, range: Range, matching: [Calibration]) {
   expected = matching.sorted_by(each => (each.at, each.reference[..], each.certificate[..]))
-  var found = List<Calibration>()
-  history.scan(range, each => {
-    found.push(each)
-    true
-  })
-
+  var scan = history.start(range), found = List<Calibration>()
+  while history.next(edit scan) is some(calibration) { found.push(calibration) }
   expect found == expected
   expect history.count(range) == expected.size
   expect history.first(range) == expected.first()

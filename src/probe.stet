@@ -22,12 +22,13 @@ pub fn run(edit history: History, fault: Fault, max_probes: Int? = none) -> Trac
   while is_within(seen.size, max_probes) and waiting.pop() is some(exposure) {
     name = exposure.instrument[..]
     next = history.first(Range { order: :instrument, name, from: exposure.at + 1us })
-    history.scan(Range { order: :reference, name, from: exposure.at, to: next?.at }, affected => {
+    var uses = history.start(Range { order: :reference, name, from: exposure.at, to: next?.at })
+    while history.next(edit uses) is some(affected) {
       spread = Exposure { instrument: affected.instrument, at: affected.at }
       if seen.add(spread) { waiting.push(spread) }
+      if not is_within(seen.size, max_probes) { return none }
       found.push(affected)
-      is_within(seen.size, max_probes)
-    })
+    }
 
     if next is some(calibration) { found.push(calibration) }
   }

@@ -8,16 +8,17 @@ pub fn run(edit history: History, fault: Fault) -> Trace {
   claim if succeeds { result.has_sound_chains() }
 
   var tracer = Tracer.new(fault), instant = List<Calibration>()
-  history.scan(Range { order: :time, from: fault.since }, calibration => {
+  var scan = history.start(Range { order: :time, from: fault.since })
+  while history.next(edit scan) is some(calibration) {
     if instant.first() is some(first) and first.at < calibration.at {
       // allow(slow-guard): it checks the order of what came from the disk, once for each row.
       tracer.follow(instant)
+      if tracer.is_contained() { return tracer.into_trace() }
       instant.clear()
     }
 
     instant.push(calibration)
-    not tracer.is_contained()
-  })
+  }
 
   // allow(slow-guard): as above.
   tracer.follow(instant)
