@@ -8,6 +8,38 @@ import ./segment { Order, Segment }
 // The calibrations that have `name` in this order, from one time to another, including both.
 pub data Range { order: Order, name: Str = "", from: Moment? = none, to: Moment? = none }
 
+pub spec fn Range.has(self, calibration: Calibration) -> Bool {
+  is_named = match @order {
+    :time => @name == ""
+    :reference => @name == calibration.reference
+    :instrument => @name == calibration.instrument
+    :certificate => @name == calibration.certificate
+  }
+
+  is_named
+    and not (@from is some(from) and calibration.at < from)
+    and not (@to is some(to) and to < calibration.at)
+}
+
+// Whether `rows` are the calibrations of `all` that are in this range, or the first of them if the
+// range wasn't read to its end.
+pub spec fn Range.lists(self, rows: [Calibration], is_whole: Bool, all: [Calibration]) -> Bool {
+  (every row in rows { all.has(row) and @has(row) }) and every each in all {
+    not @has(each)
+      or rows.has(each)
+      or (not is_whole and every row in rows { not each.precedes(row) })
+  }
+}
+
+pub spec fn Range.starts_with(self, found: Calibration?, all: [Calibration]) -> Bool {
+  match found {
+    some(first) => all.has(first)
+      and @has(first)
+      and every each in all { not (@has(each) and each.precedes(first)) }
+    none => every each in all { not @has(each) }
+  }
+}
+
 fn Range.starts_after(self, calibration: Calibration) -> Bool {
   name = @order.name_in(calibration)
   if name != @name { name < @name } else { @from is some(from) and calibration.at < from }
@@ -20,7 +52,17 @@ fn Range.ends_before(self, calibration: Calibration) -> Bool {
 
 data OpenSegment { segment: Segment, reader: Reader }
 
-pub type History { parts: List<OpenSegment> }
+// All that one scan had given, at some point.
+spec data Answer { range: Range, rows: List<Calibration>, is_whole: Bool }
+
+pub type History { parts: List<OpenSegment>, answers: ProofOnly<List<Answer>> = proof_only([]) }
+
+// Whether every scan so far has given what it should, if these are the stored calibrations. This is
+// where the proofs stop: the claims about traces suppose it, and history.tests tries it.
+pub spec fn History.agrees_with(self, all: [Calibration]) -> Bool {
+  opaque
+  every answer in @answers { answer.range.lists(answer.rows, answer.is_whole, all) }
+}
 
 pub fn History.open(folder: io.Folder, segments: [Segment]) -> History {
   var parts = List<OpenSegment>()
@@ -46,6 +88,12 @@ pub fn History.count(edit self, range: Range) -> Int {
 }
 
 pub fn History.first(edit self, range: Range) -> Calibration? {
+  claim every all: List<Calibration> {
+    if succeeds and @agrees_with(all) {
+      (old self).agrees_with(all) and range.starts_with(result, all)
+    }
+  }
+
   var scan = @start(range)
   @next(edit scan)
 }
@@ -56,15 +104,43 @@ pub fn History.knows(edit self, instrument: Str) -> Bool {
     or @first(Range { order: :instrument, name: instrument }) is not none
 }
 
-// A reading of one range, in order.
-pub type Scan { range: Range, cursors: List<Cursor> }
+// A reading of one range, in order. `rows` is what it has given so far.
+pub type Scan {
+  pub readonly range: Range,
+  pub readonly rows: ProofOnly<List<Calibration>> = proof_only([]),
+  cursors: List<Cursor>,
+}
 
 pub fn History.start(edit self, range: Range) -> Scan {
+  claim if succeeds { result.range == range and result.rows.is_empty() }
+  claim every all: List<Calibration> { @agrees_with(all) == (old self).agrees_with(all) }
+
   Scan { range, cursors: @cursors_past(range.order, each => range.starts_after(each)) }
 }
 
 // Returns none at the end of the range.
 pub fn History.next(edit self, edit scan: Scan) -> Calibration? {
+  claim scan.range == old scan.range
+  claim if succeeds {
+    scan.rows == if result is some(row) { old scan.rows + [row] } else { old scan.rows }
+  }
+
+  // A history agrees with a list just if it did before, and this scan does too.
+  claim every all: List<Calibration> {
+    if succeeds {
+      @agrees_with(all)
+        == ((old self).agrees_with(all) and scan.range.lists(scan.rows, result is none, all))
+    }
+  }
+
+  row = @read_next(edit scan)
+  scan.rows = proof_only(if row is some(found) { scan.rows + [found] } else { scan.rows })
+  @answers =
+    proof_only(@answers + [Answer { range: scan.range, rows: scan.rows, is_whole: row is none }])
+  row
+}
+
+fn History.read_next(edit self, edit scan: Scan) -> Calibration? {
   least = try find_least(scan.cursors, scan.range.order)
   if scan.range.ends_before(scan.cursors[least].current()) { return none }
   calibration = copy scan.cursors[least].current()

@@ -13,6 +13,23 @@ fn expect_range(edit history: History, range: Range, matching: [Calibration]) {
   expect history.first(range) == expected.first()
 }
 
+// The claims about traces suppose just this of each scan, wherever it's stopped.
+fn read_up_to(
+  limit: Size,
+  range: Range,
+  events: Events,
+  segment_count: SegmentCount,
+) -> List<Calibration> {
+  tested claim if succeeds {
+    range.lists(result, result.size < limit, calibrations_of(events))
+  }
+
+  var history = history_of(calibrations_of(events), segment_count)
+  var scan = history.start(range), rows = List<Calibration>()
+  while rows.size < limit and history.next(edit scan) is some(row) { rows.push(row) }
+  rows
+}
+
 fn expect_ranges(all: [Calibration], segment_count: SegmentCount, name: Str, from: Day, to: Day) {
   var history = history_of(all, segment_count)
   timely = all.filter(each => day(from) <= each.at <= day(to))
@@ -53,4 +70,30 @@ test "ranges cross pages" {
   })
 
   expect_ranges(calibrations_of(events), each(1, 2), each("a", "c", "e"), 1, 6)
+}
+
+test "scans give what the proofs suppose" (
+  events: Events,
+  segment_count: SegmentCount,
+  order: Order,
+  gauge: Gauge,
+  from: Day?,
+  to: Day?,
+) {
+  name = match order {
+    :time => ""
+    :certificate => "C1"
+    else => gauge.name
+  }
+
+  range = Range {
+    order,
+    name,
+    from: from.map(number => day(number)),
+    to: to.map(number => day(number)),
+  }
+
+  for limit in [1, 3, events.size + 1] {
+    expect read_up_to(limit, range, events, segment_count).size <= limit
+  }
 }

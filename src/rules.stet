@@ -103,6 +103,10 @@ pub spec fn is_from_suspect(trace: Trace, calibration: Calibration) -> Bool {
   any period in trace.periods { is_use_in(calibration, period) }
 }
 
+pub spec fn is_over(trace: Trace) -> Bool {
+  every period in trace.periods { period.cleared_by is not none }
+}
+
 // The rest of this file spells out what follows for the reader of a right trace.
 
 // Every calibration from a suspect reference is reported, and no other is.

@@ -3,8 +3,8 @@ part proofs/tracer
 
 import ./calibration { Calibration }
 import ./rules {
-  accounts_for, could_end, is_use_in, exposes, is_consistent, is_drawn_from, is_left_suspect,
-  is_right, links_are_in_order, periods_are_apart, reports,
+  accounts_for, is_over, could_end, is_use_in, exposes, is_consistent, is_drawn_from,
+  is_left_suspect, is_right, links_are_in_order, periods_are_apart, reports,
 }
 import ./trace { Cause, Fault, Link, Period, Trace, is_among }
 
@@ -36,6 +36,7 @@ pub fn Tracer.follow(edit self, instant: [Calibration]) {
   require not @has_begun or instant.is_empty() or instant[0].at > @state.now
   require every i in 1..instant.size { instant[i - 1].precedes(instant[i]) }
   claim @fault() == (old self).fault() and @followed == old @followed + instant
+  claim every each in @followed { instant.is_empty() or each.at <= instant[0].at }
 
   if instant.is_empty() { return }
   spec before = @state.trace
@@ -50,9 +51,7 @@ pub fn Tracer.is_contained(self) -> Bool { @state.suspects.is_empty() }
 
 pub fn Tracer.into_trace(take self) -> Trace {
   claim result.has_sound_chains() and is_right(result, @fault(), @followed)
-  claim if @is_contained() {
-    every period in result.periods { period.cleared_by is not none }
-  }
+  claim if @is_contained() { is_over(result) }
 
   take @state.trace
 }
