@@ -56,11 +56,13 @@ pub spec fn is_drawn_from(trace: Trace, all: [Calibration]) -> Bool {
 
 // The trace hasn't overlooked this calibration, either as a use of a suspect or as the end of one.
 pub spec fn accounts_for(trace: Trace, calibration: Calibration) -> Bool {
-  every period in trace.periods {
-    (not is_use_in(calibration, period) or reports(trace, calibration))
-      and (not could_end(calibration, period)
-        or exposes(trace, calibration.instrument, calibration.at))
-  }
+  every period in trace.periods { accounts_for_in(trace, calibration, period) }
+}
+
+pub spec fn accounts_for_in(trace: Trace, calibration: Calibration, period: Period) -> Bool {
+  (not is_use_in(calibration, period) or reports(trace, calibration))
+    and (not could_end(calibration, period)
+      or exposes(trace, calibration.instrument, calibration.at))
 }
 
 // Whether a calibration is from this period's instrument, during the period or at either end of it.
