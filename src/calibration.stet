@@ -25,6 +25,10 @@ pub fn Calibration.precedes(self, other: Calibration) -> Bool {
   @certificate < other.certificate
 }
 
+pub spec fn Calibration.mentions(self, instrument: Str) -> Bool {
+  @instrument == instrument or @reference == instrument
+}
+
 // Reads an RFC 3339 timestamp, or a date, which stands for its midnight in UTC.
 pub fn parse_time(text: Str) -> Moment? {
   if time.Date.parse(text) is some(date) { date.start_of_day() } else { time.parse(text) }

@@ -100,6 +100,10 @@ pub fn History.first(edit self, range: Range) -> Calibration? {
 
 // Whether any calibration is of this instrument or from it.
 pub fn History.knows(edit self, instrument: Str) -> Bool {
+  claim every all: List<Calibration> {
+    if succeeds and @agrees_with(all) { result == all.any(each => each.mentions(instrument)) }
+  }
+
   @first(Range { order: :reference, name: instrument }) is not none
     or @first(Range { order: :instrument, name: instrument }) is not none
 }

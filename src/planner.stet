@@ -3,11 +3,14 @@
 // The time index says how much a sweep could have to read. Nothing says how far a fault has spread,
 // short of following it. So the probes go first, and are dropped once those that are known to be
 // needed would cost more than the sweep. At worst, that takes about twice as long as a full sweep.
+import ./calibration { Calibration }
 import ./history { History, Range }
 import ./probe
 import ./refusal { Refusal }
+import ./rules { is_right }
 import ./sweep
 import ./trace { Fault, Trace }
+import ./uniqueness { have_same_findings, right_traces_agree }
 
 // A sweep reads about this many calibrations in the time of one probe of one segment.
 const probe_cost = 64
@@ -30,7 +33,31 @@ pub fn Plan.describe(self) -> Text {
 pub data Outcome { trace: Trace, plan: Plan }
 
 pub fn run(edit history: History, fault: Fault, forced: Strategy? = none) -> Outcome {
-  claim if succeeds { result.trace.has_sound_chains() }
+  claim if succeeds {
+    result.trace.has_sound_chains() and result.trace.fault == fault
+  }
+
+  claim every all: List<Calibration> {
+    if succeeds and history.agrees_with(all) { is_right(result.trace, fault, all) }
+  }
+
+  // So whichever strategy it uses, it has the periods and certificates that the other would find.
+  claim every all: List<Calibration> {
+    every other: Trace {
+      if succeeds and history.agrees_with(all) and is_right(other, fault, all) {
+        have_same_findings(result.trace, other)
+      }
+    }
+  } by {
+    if succeeds { right_traces_agree(result.trace, other, fault, all) }
+  }
+
+  // It refuses only an instrument that no calibration names.
+  claim every all: List<Calibration> {
+    if fails Refusal and history.agrees_with(all) {
+      not all.any(each => each.mentions(fault.instrument))
+    }
+  }
 
   // A mistyped name would otherwise look like a fault that spread nowhere.
   if not history.knows(fault.instrument) { fail Refusal.unknown_instrument(fault.instrument) }

@@ -1,5 +1,4 @@
 import system { FakeDisk }
-import ./calibration { Calibration }
 import ./fixtures { history_of }
 import ./model { day }
 
@@ -18,6 +17,9 @@ test "a narrow fault is probed and a wide one is swept, unless the caller choose
   chosen = run(edit history, fault)
   expect chosen.plan.strategy == best and chosen.plan.sweep_size == 899
   expect chosen.trace.links.size == links
+  reason = if best is :probe { "took no more than" } else { "would take more than" }
+  expect chosen.plan.describe()
+    == "Strategy: {best.name}, since it {reason} 14 probes. Calibrations since the fault: 899."
   for strategy in Strategy.all {
     forced = run(edit history, fault, strategy)
     expect forced.plan.strategy == strategy and forced.trace == chosen.trace
