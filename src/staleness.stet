@@ -3,7 +3,9 @@
 // The tracer passes over a calibration unless its instrument or its reference is suspect at the
 // time. So a trace stands as long as no new calibration mentions an instrument within its periods.
 import ./calibration { Calibration }
-import ./trace { Period }
+import ./rules { is_right }
+import ./trace { Fault, Period, Trace }
+import ./uniqueness { have_same_findings, right_traces_agree }
 
 // A calibration mentions two instruments: the one that it's of, and the one that it's from.
 data Mention { instrument: Str, at: Moment, certificate: Str }
@@ -53,15 +55,43 @@ pub spec fn touches(calibration: Calibration, period: Period) -> Bool {
     and not (period.cleared_by is some(last) and last.at < calibration.at)
 }
 
+pub spec fn is_untouched(periods: [Period], calibrations: [Calibration]) -> Bool {
+  every period in periods {
+    every each in calibrations { not touches(each, period) }
+  }
+}
+
+pub spec fn is_touched_by(
+  periods: [Period],
+  calibrations: [Calibration],
+  certificate: Str,
+) -> Bool {
+  any period in periods {
+    any each in calibrations { each.certificate == certificate and touches(each, period) }
+  }
+}
+
+// A right trace that no new calibration touches is still right, so it has the periods and the
+// certificates that tracing again would find.
+pub proof fn untouched_trace_stands(
+  saved: Trace,
+  again: Trace,
+  fault: Fault,
+  stored: [Calibration],
+  fresh: [Calibration],
+) {
+  require is_right(saved, fault, stored), is_untouched(saved.periods, fresh)
+  claim is_right(saved, fault, stored + fresh)
+  claim if is_right(again, fault, stored + fresh) { have_same_findings(saved, again) } by {
+    right_traces_agree(saved, again, fault, stored + fresh)
+  }
+}
+
 // Returns a certificate that could alter the trace that has these periods, if there is one.
 pub fn Batch.could_alter(self, periods: [Period]) -> Text? {
   claim match result {
-    none => every period in periods {
-      every each in @calibrations { not touches(each, period) }
-    }
-    some(certificate) => any period in periods {
-      any each in @calibrations { each.certificate == certificate and touches(each, period) }
-    }
+    none => is_untouched(periods, @calibrations)
+    some(certificate) => is_touched_by(periods, @calibrations, certificate)
   }
 
   for period in periods {

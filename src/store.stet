@@ -10,7 +10,7 @@ import ./planner { Outcome, Strategy }
 import ./refusal { Refusal }
 import ./saved_trace { SavedTrace }
 import ./segment
-import ./staleness { Batch }
+import ./staleness { Batch, is_touched_by, is_untouched }
 import ./trace { Fault, Trace }
 
 // Holds the folder's lock until it's dropped.
@@ -64,6 +64,14 @@ pub fn Store.enter(edit self, take calibrations: List<Calibration>) -> Receipt {
   // Nothing is committed until the saved traces have been marked and the segment has been written.
   claim before Store.commit(_, _) { mark_outdated returned _ and segment.write returned _ }
 
+  // What's committed is that one new segment, with the marks that its calibrations call for.
+  claim before Manifest.save(next, _) {
+    any segment.write(_, _, fresh) returned written {
+      next.segments == old @manifest.segments + [written]
+        and are_marked(old @manifest.traces, next.traces, fresh)
+    }
+  }
+
   offered = calibrations.size
   fresh = @without_repeats(calibrations)
   if fresh.is_empty() { return Receipt { stored: 0, repeated: offered } }
@@ -97,12 +105,48 @@ fn Store.without_repeats(self, take calibrations: List<Calibration>) -> List<Cal
   fresh
 }
 
+// Whether `after` is `before` with the marks that new calibrations call for, and no other change.
+spec fn are_marked(before: [SavedTrace], after: [SavedTrace], fresh: [Calibration]) -> Bool {
+  after.size == before.size and every i in 0..before.size { is_marked(before[i], after[i], fresh) }
+}
+
+// A trace stays current only if its periods were read, and none of them is touched. A new mark
+// names a certificate that touches one, and an old mark is kept.
+spec fn is_marked(before: SavedTrace, after: SavedTrace, fresh: [Calibration]) -> Bool {
+  after == SavedTrace { ..before, outdated_by: after.outdated_by }
+    and if before.outdated_by is not none {
+      after == before
+    } else {
+      any SavedTrace.load_periods(saved, _) returned periods {
+        saved == before and match after.outdated_by {
+          none => is_untouched(periods, fresh)
+          some(certificate) => is_touched_by(periods, fresh, certificate)
+        }
+      }
+    }
+}
+
 // Returns the names of the traces that it marks.
 fn mark_outdated(edit traces: [SavedTrace], folder: io.Folder, fresh: [Calibration]) -> List<Text> {
+  claim if succeeds { are_marked(old traces, traces, fresh) }
+  claim every name: Text {
+    if succeeds {
+      result.has(name)
+        == any i in 0..traces.size { traces[i].name == name and traces[i] != (old traces)[i] }
+    }
+  }
+
   var names = List<Text>()
   if traces.all(saved => saved.outdated_by is not none) { return names }
   batch = Batch.new(fresh)
-  for edit saved in traces {
+  for done, edit saved in traces {
+    invariant every i in 0..done { is_marked((old traces)[i], traces[i], fresh) }
+    invariant every i in done..traces.size { traces[i] == (old traces)[i] }
+    invariant every name: Text {
+      names.has(name)
+        == any i in 0..done { traces[i].name == name and traces[i] != (old traces)[i] }
+    }
+
     if saved.outdated_by is none
         and batch.could_alter(saved.load_periods(folder)) is some(certificate) {
       saved.outdated_by = certificate
