@@ -4,6 +4,7 @@ import io
 import system
 import ./blocks { Damaged }
 import ./calibration { Calibration }
+import ./manifest
 import ./options { Command, Options, TraceOptions }
 import ./planner
 import ./refusal { Refusal }
@@ -17,6 +18,15 @@ import ./trace { Fault, Trace }
 const exit_refused: u8 = 1
 const exit_file_trouble: u8 = 3
 const exit_out_of_date: u8 = 4
+
+// Each of these has a claim about what it commits. A new way to change a store needs one too.
+claim never uses manifest.Manifest.save except [
+  store.create,
+  Store.enter,
+  Store.trace_and_save,
+  Store.forget_trace,
+  Store.tidy,
+]
 
 fn main() -> u8 {
   given = cli.read<Options>("caltrace") catch e { return cli.report(e) }
@@ -113,6 +123,15 @@ fn load_saved(path: Path, name: Str) -> (SavedTrace, Trace) {
 }
 
 fn show(path: Path, name: Str, has_short_chains: Bool) -> u8 {
+  // It exits with 0 just if the manifest has no mark on a trace of this name.
+  claim if succeeds {
+    any manifest.load(_) returned current {
+      any saved in current.traces {
+        saved.name == name and (result == 0) == (saved.outdated_by is none)
+      }
+    }
+  }
+
   (saved, found) = load_saved(path, name)
   io.with_stdout(print => {
     print("The saved trace {name} is {report.describe_state(saved)}.\n")

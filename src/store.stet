@@ -18,6 +18,8 @@ pub type Store { folder: io.Folder, _lock: io.Lock, manifest: Manifest }
 
 // Leaves a store that's already there as it is.
 pub fn create(path: Path) {
+  claim before Manifest.save(_, _) { io.Folder.exists(_, manifest.file_name) returned false }
+
   folder = io.Folder.open_or_create(path)
   _lock = folder.lock()
   if folder.exists(manifest.file_name) {
@@ -174,6 +176,22 @@ pub fn Store.trace_and_save(
   fault: Fault,
   forced: Strategy? = none,
 ) -> Outcome {
+  // What's saved is the trace that was just run on all of the segments. No other trace changes.
+  claim before History.open(_, segments) { segments == old @manifest.segments }
+  claim before planner.run(_, traced, _) { traced == fault }
+  claim before saved_trace.write(_, _, _, trace) {
+    last planner.run returned outcome and outcome.trace == trace
+  }
+
+  claim before Manifest.save(next, _) {
+    next.segments == old @manifest.segments and any saved_trace.write(_, _, _, _) returned written {
+      written.name == name and every saved: SavedTrace {
+        next.traces.has(saved)
+          == if saved.name == name { saved == written } else { (old @manifest.traces).has(saved) }
+      }
+    }
+  }
+
   if @manifest.traces.any(saved => saved.name == name and saved.fault != fault) {
     fail Refusal.trace_name_taken(name)
   }
@@ -189,6 +207,11 @@ pub fn Store.trace_and_save(
 }
 
 pub fn Store.forget_trace(edit self, name: Str) {
+  claim before Manifest.save(next, _) {
+    next.segments == old @manifest.segments
+      and next.traces == (old @manifest.traces).filter(saved => saved.name != name)
+  }
+
   _ = @saved_trace(name)
   var next = copy @manifest
   next.traces.retain(saved => saved.name != name)
@@ -204,6 +227,14 @@ fn Store.commit(edit self, take next: Manifest) {
 // Merges segments and frees space, without changing what the store holds. It removes files first
 // too, since a merge may need their space.
 pub fn Store.tidy(edit self) {
+  // It changes no mark, and drops only the segments that it has merged.
+  claim before Manifest.save(next, _) {
+    next.traces == old @manifest.traces and any merging.merge(_, _, inputs) returned merged {
+      next.segments.last() == merged
+        and next.segments[..next.segments.size - 1] + inputs == old @manifest.segments
+    }
+  }
+
   @remove_leftovers()
   first = merging.first_to_merge(@manifest.segments.map(each => each.count())) else return
   var next = copy @manifest
