@@ -80,11 +80,73 @@ pub spec fn Trace.time_of(self, cause: Cause) -> Moment {
   }
 }
 
+// Whether each of these links is the cause of the next, and the last is `cause`.
+pub spec fn Trace.leads_to(self, chain: [Size], cause: Cause) -> Bool {
+  (every position in chain { position < @links.size })
+    and (every i in 1..chain.size { @links[chain[i]].cause == :link(chain[i - 1]) })
+    and if chain.last() is some(last) { cause == :link(last) }
+}
+
+// Whether a chain goes all the way back to the fault.
+pub spec fn Trace.is_whole(self, chain: [Size], cause: Cause) -> Bool {
+  if chain.first() is some(first) {
+    @links.get(first)?.cause is some(:fault)
+  } else {
+    cause is :fault
+  }
+}
+
+// Whether a chain keeps the rule as its reader would check it, from each step to the next.
+pub spec fn Trace.runs_forward(self, chain: [Size]) -> Bool {
+  require every position in chain { position < @links.size }
+
+  every i in 0..chain.size {
+    step = @links[chain[i]].calibration
+    if i > 0 {
+      @can_follow(
+        step,
+        @links[chain[i - 1]].calibration.instrument,
+        @links[chain[i - 1]].calibration.at,
+      )
+    } else {
+      @links[chain[0]].cause is :link(_) or @can_follow(step, @fault.instrument, @fault.since)
+    }
+  }
+}
+
+// Whether `step` used this instrument no earlier than `since`, and it was suspect all the while.
+pub spec fn Trace.can_follow(self, step: Calibration, instrument: Str, since: Moment) -> Bool {
+  step.reference == instrument and since <= step.at and any period in @periods {
+    period.instrument == instrument
+      and period.start <= since
+      and not (period.cleared_by is some(last) and last.at < step.at)
+  }
+}
+
 // Returns the positions of the links that lead from the fault to `cause`, in that order. If there
 // are more than `max_links`, it leaves out the earliest.
 pub fn Trace.chain(self, cause: Cause, max_links: Size) -> List<Size> {
+  claim @leads_to(result, cause) and result.size <= max_links
+  claim @is_whole(result, cause) or result.size == max_links
+  claim if @has_sound_chains() { @runs_forward(result) }
+  claim if @has_sound_chains() and is_among(cause, @links.size) and max_links >= @links.size {
+    @is_whole(result, cause)
+  }
+
   var chain = List<Size>(), current = cause
   while chain.size < max_links and current is :link(position) {
+    invariant chain.size <= max_links and every each in chain { each < @links.size }
+    invariant every i in 1..chain.size { @links[chain[i - 1]].cause == :link(chain[i]) }
+    invariant if chain.is_empty() {
+      current == cause
+    } else {
+      cause == :link(chain[0]) and current == @links[chain[chain.size - 1]].cause
+    }
+
+    invariant if @has_sound_chains() and is_among(cause, @links.size) {
+      is_among(current, @links.size - chain.size)
+    }
+
     chain.push(position)
     current = @links[position].cause
   }
