@@ -74,8 +74,22 @@ pub fn Store.enter(edit self, take calibrations: List<Calibration>) -> Receipt {
     }
   }
 
+  // That segment has just the offered calibrations that aren't repeats, and it's committed if
+  // there are any.
+  claim before History.open(_, segments) { segments == old @manifest.segments }
+  claim before segment.write(_, _, written) {
+    any without_repeats(_, given) returned fresh { given == calibrations and fresh == written }
+  }
+
+  claim if succeeds {
+    any without_repeats(_, _) returned fresh {
+      result.stored == fresh.size and (fresh.is_empty() or Manifest.save returned _)
+    }
+  }
+
   offered = calibrations.size
-  fresh = @without_repeats(calibrations)
+  var history = @history()
+  fresh = without_repeats(edit history, calibrations)
   if fresh.is_empty() { return Receipt { stored: 0, repeated: offered } }
 
   // The marks go in the same commit as the calibrations, so no crash can part them.
@@ -88,10 +102,42 @@ pub fn Store.enter(edit self, take calibrations: List<Calibration>) -> Receipt {
   receipt
 }
 
-fn Store.without_repeats(self, take calibrations: List<Calibration>) -> List<Calibration> {
+fn without_repeats(
+  edit history: History,
+  take calibrations: List<Calibration>,
+) -> List<Calibration> {
+  claim if succeeds {
+    every each in result { calibrations.has(each) }
+  }
+
+  // No calibration is lost, and no certificate is stored twice.
+  claim every stored: List<Calibration> {
+    if succeeds and history.agrees_with(stored) {
+      every each in calibrations { result.has(each) or stored.has(each) }
+    }
+  }
+
+  claim if succeeds { result.all_distinct(each => each.certificate) }
+  claim every stored: List<Calibration> {
+    if succeeds and history.agrees_with(stored) { shares_no_certificate(result, stored) }
+  }
+
   calibrations.sort_by(each => each.certificate[..])
-  var history = @history(), fresh = List<Calibration>()
-  for calibration in take calibrations {
+  spec sorted = calibrations
+  var fresh = List<Calibration>()
+  for done, calibration in take calibrations {
+    invariant every each in fresh { sorted[..done].has(each) }
+    invariant every i in 0..fresh.size {
+      every j in 0..i { fresh[j].certificate < fresh[i].certificate }
+    }
+
+    invariant every stored: List<Calibration> {
+      if history.agrees_with(stored) {
+        shares_no_certificate(fresh, stored)
+          and every i in 0..done { fresh.has(sorted[i]) or stored.has(sorted[i]) }
+      }
+    }
+
     earlier = if fresh.last() is some(last) and last.certificate == calibration.certificate {
       some(last)
     } else {
@@ -105,6 +151,12 @@ fn Store.without_repeats(self, take calibrations: List<Calibration>) -> List<Cal
   }
 
   fresh
+}
+
+spec fn shares_no_certificate(fresh: [Calibration], stored: [Calibration]) -> Bool {
+  every each in fresh {
+    every known in stored { known.certificate != each.certificate }
+  }
 }
 
 // Whether `after` is `before` with the marks that new calibrations call for, and no other change.
