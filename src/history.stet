@@ -1,6 +1,7 @@
 // The calibrations of several segments, read as one. It keeps their files open, so it stays as it
 // was whatever is entered later.
 import io
+import ./blocks
 import ./calibration { Calibration }
 import ./index { Leaf, Reader }
 import ./segment { Order, Segment }
@@ -65,6 +66,10 @@ pub spec fn History.agrees_with(self, all: [Calibration]) -> Bool {
 }
 
 pub fn History.open(folder: io.Folder, segments: [Segment]) -> History {
+  claim if succeeds {
+    result.parts.map(part => part.segment) == segments and result.answers.is_empty()
+  }
+
   var parts = List<OpenSegment>()
   for segment in segments {
     parts.push(OpenSegment { segment, reader: Reader.new(folder.open(segment.file)) })
@@ -77,6 +82,8 @@ pub fn History.segment_count(self) -> Size { @parts.size }
 
 // Reads only the pages at the two ends of the range.
 pub fn History.count(edit self, range: Range) -> Int {
+  claim if succeeds { blocks.load never failed }
+
   var count = 0
   for edit part in @parts {
     root = part.segment.root(range.order)
@@ -124,6 +131,7 @@ pub fn History.start(edit self, range: Range) -> Scan {
 
 // Returns none at the end of the range.
 pub fn History.next(edit self, edit scan: Scan) -> Calibration? {
+  claim if succeeds { blocks.load never failed }
   claim scan.range == old scan.range
   claim if succeeds {
     scan.rows == if result is some(row) { old scan.rows + [row] } else { old scan.rows }
@@ -153,6 +161,8 @@ fn History.read_next(edit self, edit scan: Scan) -> Calibration? {
 }
 
 pub fn History.scan_all<E>(edit self, order: Order, visit: fn(Calibration) fails E) {
+  claim if succeeds { blocks.load never failed }
+
   var cursors = @cursors_past(order, _ => false)
   while find_least(cursors, order) is some(least) {
     visit(cursors[least].current())
@@ -171,6 +181,8 @@ fn History.cursors_past(
   order: Order,
   is_skipped: fn(Calibration) -> Bool,
 ) -> List<Cursor> {
+  claim if succeeds { blocks.load never failed }
+
   var cursors = List<Cursor>()
   for part in 0..@parts.size {
     edit open = @parts[part]

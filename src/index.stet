@@ -84,6 +84,8 @@ pub fn Reader.leaf_at(edit self, root: Node, position: Size) -> Leaf {
 
 // Goes down to the last leaf that `is_reached`, given each node and the position where it starts.
 fn Reader.descend(edit self, root: Node, is_reached: fn(Node, Size) -> Bool) -> Leaf {
+  claim if succeeds { blocks.load never failed }
+
   var block = root.block, start: Size = 0
   for _ in 0..root.height {
     children = cached_page(edit @branches, @file, block)

@@ -93,6 +93,8 @@ fn enter(path: Path, take calibrations: List<Calibration>) {
 }
 
 fn list(path: Path) {
+  claim if succeeds { blocks.load never failed }
+
   var all = Store.open_to_read(path).history()
   io.with_stdout(print => {
     print(rows.header)

@@ -1,5 +1,6 @@
 // Each change adds a segment, and each search reads them all. Merging keeps them few.
 import io
+import ./blocks
 import ./history { History }
 import ./segment { Segment }
 
@@ -22,6 +23,8 @@ pub fn first_to_merge(counts: [Size]) -> Size? {
 
 // Writes one segment that has the calibrations of all of these, a page at a time.
 pub fn merge(folder: io.Folder, file: Str, segments: [Segment]) -> Segment {
+  claim if succeeds { blocks.load never failed }
+
   var history = History.open(folder, segments)
   segment.write_with(folder, file, (order, edit builder, edit writer) => {
     history.scan_all(order, calibration => builder.add(edit writer, calibration))

@@ -3,6 +3,7 @@
 // The time index says how much a sweep could have to read. Nothing says how far a fault has spread,
 // short of following it. So the probes go first, and are dropped once those that are known to be
 // needed would cost more than the sweep. At worst, that takes about twice as long as a full sweep.
+import ./blocks
 import ./calibration { Calibration }
 import ./history { History, Range }
 import ./probe
@@ -51,6 +52,9 @@ pub fn run(edit history: History, fault: Fault, forced: Strategy? = none) -> Out
   } by {
     if succeeds { right_traces_agree(result.trace, other, fault, all) }
   }
+
+  // A page that can't be read is never taken for an empty one.
+  claim if succeeds { blocks.load never failed }
 
   // It refuses only an instrument that no calibration names.
   claim every all: List<Calibration> {

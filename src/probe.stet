@@ -6,6 +6,7 @@
 // follows.
 part proofs/probe
 
+import ./blocks
 import ./calibration { Calibration }
 import ./history { History, Range }
 import ./rules { accounts_for, accounts_for_in, could_end, exposes, is_right, is_use_in }
@@ -18,6 +19,7 @@ data Exposure { instrument: Text, at: Moment }
 
 // Gives up, and returns none, as soon as it knows of more than `max_probes` exposures to probe.
 pub fn run(edit history: History, fault: Fault, max_probes: Int? = none) -> Trace? {
+  claim if succeeds { blocks.load never failed }
   claim if succeeds and result is some(trace) { trace.has_sound_chains() and trace.fault == fault }
   claim if succeeds and max_probes is none { result is not none }
   claim every all: List<Calibration> {
@@ -63,6 +65,7 @@ fn probe(
   edit waiting: List<Exposure>,
   max_probes: Int?,
 ) -> Bool {
+  claim if succeeds { blocks.load never failed }
   claim if succeeds and max_probes is none { result }
   claim (every each in old found { found.has(each) }) and every each in old seen { seen.has(each) }
   claim every each in old waiting { waiting.has(each) }

@@ -31,12 +31,16 @@ pub fn write(folder: io.Folder, file: Str, name: Str, trace: Trace) -> SavedTrac
 }
 
 pub fn SavedTrace.load_periods(self, folder: io.Folder) -> List<Period> {
+  claim if succeeds { blocks.load never failed }
+
   blocks.load<List<Period>>(folder.open(@file), @periods) catch e {
     fail Unreadable { name: @name, reason: "{e}" }
   }
 }
 
 pub fn SavedTrace.load(self, folder: io.Folder) -> Trace {
+  claim if succeeds { blocks.load never failed }
+
   links = blocks.load<List<Link>>(folder.open(@file), @links) catch e {
     fail Unreadable { name: @name, reason: "{e}" }
   }

@@ -2,6 +2,7 @@
 // alone.
 import file_trees
 import io
+import ./blocks
 import ./calibration { Calibration }
 import ./history { History, Range }
 import ./manifest { Manifest }
@@ -39,6 +40,8 @@ pub fn Store.open_to_read(path: Path) -> Store {
 }
 
 pub fn Store.open_to_edit(path: Path) -> Store {
+  claim if succeeds { io.Folder.sync returned _ }
+
   if not io.exists(path) { fail Refusal.no_store }
   store = Store.open(io.Folder.open_to_edit(path), shared: false)
 
@@ -86,6 +89,9 @@ pub fn Store.enter(edit self, take calibrations: List<Calibration>) -> Receipt {
       result.stored == fresh.size and (fresh.is_empty() or Manifest.save returned _)
     }
   }
+
+  // Nothing is committed on the strength of a page that couldn't be read.
+  claim before Manifest.save(_, _) { blocks.load never failed }
 
   offered = calibrations.size
   var history = @history()

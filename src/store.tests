@@ -1,6 +1,7 @@
 import system { FakeDisk }
 import ./blocks { Damaged }
 import ./model { Day, Event, Gauge, day, expect_right, fault_of }
+import ./saved_trace { Unreadable }
 
 with Fs, Disk, FileInfo, FileControl = FakeDisk.new()
 
@@ -13,6 +14,11 @@ fn enter(calibrations: [Calibration]) -> Receipt {
   receipt = store.enter(copy calibrations)
   store.tidy()
   receipt
+}
+
+fn save_trace(name: Str, fault: Fault) {
+  var store = Store.open_to_edit("lab")
+  _ = store.trace_and_save(name, fault)
 }
 
 fn stored() -> List<Calibration> {
@@ -85,6 +91,48 @@ test "a change to any byte of the manifest is noticed" {
     changed[position] ^= 1
     Fs.files["lab/manifest"] = changed
     expect stored() fails Damaged { .. }
+  }
+}
+
+// Reads each index from end to end, and the saved trace.
+fn read_everything() {
+  store = Store.open_to_read("lab")
+  var history = store.history()
+  for order in segment.Order.all {
+    history.scan_all(order, _ => {})
+  }
+
+  _ = store.load_trace("recall")
+}
+
+test "a segment or a saved trace that's changed, cut short or missing is reported" {
+  create("lab")
+  _ = enter(List.filled_by(120, numbered))
+  _ = enter([numbered(120)])
+  save_trace("recall", Fault { instrument: "a", since: day(110) })
+
+  expect read_everything() succeeds
+  name = each("lab/1.segment", "lab/2.segment", "lab/3.trace")
+  is_trace = name.ends_with(".trace")
+  whole = copy Fs.files[name]
+  for position in 0..whole.size by 1 + whole.size / 40 {
+    var changed = copy whole
+    changed[position] ^= 1
+    for contents in [changed, copy whole[..position]] {
+      Fs.files[name] = contents
+      expect if is_trace {
+        read_everything() fails Unreadable { .. }
+      } else {
+        read_everything() fails Damaged { .. }
+      }
+    }
+  }
+
+  _ = Fs.files.swap_remove(name)
+  expect if is_trace {
+    read_everything() fails Unreadable { .. }
+  } else {
+    read_everything() fails io.Error { reason: :missing, .. }
   }
 }
 

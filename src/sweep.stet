@@ -1,4 +1,5 @@
 // The first strategy: one pass through time, from the fault until nothing is suspect.
+import ./blocks
 import ./calibration { Calibration }
 import ./history { History, Range }
 import ./rules { accounts_for, is_over, is_right }
@@ -6,6 +7,7 @@ import ./trace { Fault, Trace }
 import ./tracer { Tracer }
 
 pub fn run(edit history: History, fault: Fault) -> Trace {
+  claim if succeeds { blocks.load never failed }
   claim if succeeds { result.has_sound_chains() and result.fault == fault }
   claim every all: List<Calibration> {
     if succeeds and history.agrees_with(all) { is_right(result, fault, all) }
