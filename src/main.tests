@@ -70,7 +70,14 @@ test "columns can come in any order, among others" with scenarios {
 test "one bad row stops a whole import" with scenarios {
   with_lab(() => {
     before = lab("list")
-    row = each("C5,2026-13-01,jig,mic", "C5,2026-06-01,jig,", "C5,2026-06-01,jig", "C5,\"2026")
+    row = each(
+      ",2026-06-01,jig,mic",
+      "C5,2026-06-01,jig ,mic",
+      "C5,2026-13-01,jig,mic",
+      "C5,2026-06-01,jig,",
+      "C5,2026-06-01,jig",
+      "C5,\"2026",
+    )
     outcome = run_command("lab import -", input: more_rows + row)
     expect outcome.exit_code == 1 and outcome.stderr.contains("line 5")
     expect lab("list") == before
@@ -129,6 +136,12 @@ test "a chain is whole unless short ones are asked for" with scenarios {
     short = lab("{trace_gauge} --short-chains")
     expect short.contains("  gauge > mic (C1) > mic (C2) > mic (C3)\n")
     expect short.ends_with("  ... > mic (C2) > mic (C3) > mic (C4)\n")
+
+    whole = lab("{trace_gauge} --save recall")
+    for (option, expected) in [("", whole), (" --short-chains", short)] {
+      expect lab("refresh recall{option}") == expected
+      expect lab("show recall{option}") == "The saved trace recall is current.\n{expected}"
+    }
   })
 }
 
@@ -228,9 +241,42 @@ test "a backdated calibration makes a saved trace out of date, until it's refres
   })
 }
 
+test "each trace that a calibration makes out of date is named, once" with scenarios {
+  with_saved_trace(() => {
+    _ = lab("trace gauge --since 2026-02-10 --save second")
+    _ = lab("trace gauge --since 2026-02-20 --save third")
+    expect lab(add_backdated) == """
+      Stored 1 calibration.
+      The saved trace recall is now out of date.
+      The saved trace second is now out of date.
+
+      """
+    expect lab("add C6 --instrument scale --reference gauge --at 2026-02-25")
+      == "Stored 1 calibration.\nThe saved trace third is now out of date.\n"
+  })
+}
+
+test "a change that can't be merged is still stored, with a warning" with scenarios {
+  with_lab(() => {
+    // The first page is in the time index, which a merge reads and an entry doesn't.
+    intact = read_file_bytes("lab/1.segment") else panic("the store has that file")
+    var damaged = copy intact
+    damaged[20] ^= 1
+    write_file("lab/1.segment", damaged)
+    expect run_command("lab {add_earlier}") == CommandResult {
+      stdout: "Stored 1 calibration.\n",
+      stderr: "caltrace: that's done, but the store couldn't be tidied: lab/1.segment is damaged\n",
+    }
+
+    write_file("lab/1.segment", intact)
+    expect lab(add_earlier) == "Stored 0 calibrations, and skipped 1 repeat.\n"
+    expect lab("list").lines().size == 3
+  })
+}
+
 test "a name belongs to one fault, until it's forgotten" with scenarios {
   with_saved_trace(() => {
-    another = "trace mic --since 2026-02-01 --save recall"
+    another = "trace {each("mic --since 2026-02-01", "gauge --since 2026-02-02")} --save recall"
     expect run_command("lab {another}") == refused("the saved trace recall is of a different fault")
     expect lab("forget recall") == ""
     expect run_command("lab {each("show", "refresh", "forget")} recall")

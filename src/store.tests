@@ -39,11 +39,12 @@ test "a certificate can't record two calibrations, and its whole batch is refuse
   create("lab")
   _ = enter([numbered(1)])
   taken = each(1, 2)
-  expect enter([
-    numbered(0),
-    numbered(2),
+  clash = each(
     Calibration { ..numbered(taken), reference: "c" },
-  ]) fails Refusal.certificate_taken(_)
+    Calibration { ..numbered(taken), instrument: "c" },
+    Calibration { ..numbered(taken), at: day(taken) + 1us },
+  )
+  expect enter([numbered(0), numbered(2), clash]) fails Refusal.certificate_taken(_)
   expect stored() == [numbered(1)]
 }
 
@@ -80,6 +81,14 @@ test "tidying removes only the store's own leftovers" {
   _ = enter([numbered(1)])
   expect io.list_names("lab") == ["1.segment", "manifest", "my.segment", "notes"]
   expect stored() == [numbered(1)]
+}
+
+test "tidying removes what's left of a save that was cut short" {
+  create("lab")
+  leftover = ".partial-tree-of-site"  // This is the sort of name that std gives one.
+  io.save("lab/{leftover}", "junk")
+  _ = enter([numbered(1)])
+  expect io.list_names("lab") == ["1.segment", "manifest"]
 }
 
 test "a change to any byte of the manifest is noticed" {
