@@ -116,6 +116,8 @@ fn without_repeats(
     every each in result { calibrations.has(each) }
   }
 
+  claim if succeeds { blocks.load never failed }
+
   // No calibration is lost, and no certificate is stored twice.
   claim every stored: List<Calibration> {
     if succeeds and history.agrees_with(stored) {
@@ -189,6 +191,7 @@ spec fn is_marked(before: SavedTrace, after: SavedTrace, fresh: [Calibration]) -
 // Returns the names of the traces that it marks.
 fn mark_outdated(edit traces: [SavedTrace], folder: io.Folder, fresh: [Calibration]) -> List<Text> {
   claim if succeeds { are_marked(old traces, traces, fresh) }
+  claim if succeeds { blocks.load never failed }
   claim every name: Text {
     if succeeds {
       result.has(name)
@@ -243,7 +246,7 @@ pub fn Store.trace_and_save(
 
   claim before Manifest.save(next, _) {
     next.segments == old @manifest.segments and any saved_trace.write(_, _, _, _) returned written {
-      written.name == name and every saved: SavedTrace {
+      written.name == name and written.fault == fault and every saved: SavedTrace {
         next.traces.has(saved)
           == if saved.name == name { saved == written } else { (old @manifest.traces).has(saved) }
       }
