@@ -9,7 +9,7 @@ part proofs/probe
 import ./blocks
 import ./calibration { Calibration }
 import ./history { History, Range }
-import ./rules { accounts_for, accounts_for_in, could_end, exposes, is_right, is_use_in }
+import ./rules { accounts_for_in, could_end, is_right, is_use_in }
 import ./segment { Order }
 import ./trace { Fault, Period, Trace }
 import ./tracer { Tracer }
@@ -125,7 +125,8 @@ fn follow_in_order(fault: Fault, take found: List<Calibration>) -> Trace {
   }
 
   prove tracer.followed == found
-  prove every each in given { found.has(each) }
-  prove every each in found { given.has(each) }
+
+  // Sorting and dropping repeats has lost nothing, and added nothing.
+  prove (every each in given { found.has(each) }) and every each in found { given.has(each) }
   tracer.into_trace()
 }

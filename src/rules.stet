@@ -134,8 +134,6 @@ pub proof fn is_cleared_soundly(trace: Trace, fault: Fault, all: [Calibration], 
       and period.start < last.at
       and not is_from_suspect(trace, last)
   }
-
-  if period.cleared_by is some(last) { no_exposure_at_end(trace, period, last) }
 }
 
 // It's also the first such one, and a period stays open only if there's none. The one exception is
@@ -151,8 +149,6 @@ pub proof fn is_cleared_at_once(trace: Trace, fault: Fault, all: [Calibration], 
       }
     }
   }
-
-  reports_just_the_affected(trace, fault, all)
 }
 
 // An instrument is never put right in an instant when the fault reached it.

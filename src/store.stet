@@ -202,14 +202,7 @@ fn mark_outdated(edit traces: [SavedTrace], folder: io.Folder, fresh: [Calibrati
   var names = List<Text>()
   if traces.all(saved => saved.outdated_by is not none) { return names }
   batch = Batch.new(fresh)
-  for done, edit saved in traces {
-    invariant every i in 0..done { is_marked((old traces)[i], traces[i], fresh) }
-    invariant every i in done..traces.size { traces[i] == (old traces)[i] }
-    invariant every name: Text {
-      names.has(name)
-        == any i in 0..done { traces[i].name == name and traces[i] != (old traces)[i] }
-    }
-
+  for edit saved in traces {
     if saved.outdated_by is none
         and batch.could_alter(saved.load_periods(folder)) is some(certificate) {
       saved.outdated_by = certificate

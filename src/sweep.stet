@@ -2,7 +2,7 @@
 import ./blocks
 import ./calibration { Calibration }
 import ./history { History, Range }
-import ./rules { accounts_for, is_over, is_right }
+import ./rules { is_over, is_right }
 import ./trace { Fault, Trace }
 import ./tracer { Tracer }
 
@@ -58,8 +58,6 @@ fn since(fault: Fault) -> Range { Range { order: :time, from: fault.since } }
 proof fn can_start_late(trace: Trace, fault: Fault, rows: [Calibration], all: [Calibration]) {
   require is_right(trace, fault, rows), since(fault).lists(rows, true, all)
   claim is_right(trace, fault, all)
-
-  prove every period in trace.periods { fault.since <= period.start }
 }
 
 // Nor does anything after the last period has ended.
@@ -73,9 +71,4 @@ proof fn can_stop_early(
   require is_right(trace, fault, rows), since(fault).lists(rows + [next], false, all)
   require is_over(trace), every row in rows { row.at < next.at }
   claim is_right(trace, fault, all)
-
-  prove every period in trace.periods { fault.since <= period.start }
-  prove every each in all {
-    rows.has(each) or each.at < fault.since or next.at <= each.at
-  }
 }

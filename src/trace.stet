@@ -135,7 +135,6 @@ pub fn Trace.chain(self, cause: Cause, max_links: Size) -> List<Size> {
 
   var chain = List<Size>(), current = cause
   while chain.size < max_links and current is :link(position) {
-    invariant chain.size <= max_links and every each in chain { each < @links.size }
     invariant every i in 1..chain.size { @links[chain[i - 1]].cause == :link(chain[i]) }
     invariant if chain.is_empty() {
       current == cause

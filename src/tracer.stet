@@ -3,8 +3,8 @@ part proofs/tracer
 
 import ./calibration { Calibration }
 import ./rules {
-  accounts_for, is_over, could_end, is_use_in, exposes, is_consistent, is_drawn_from,
-  is_left_suspect, is_right, links_are_in_order, periods_are_apart, reports,
+  accounts_for, could_end, exposes, is_consistent, is_left_suspect, is_over, is_right,
+  links_are_in_order, periods_are_apart, reports,
 }
 import ./trace { Cause, Fault, Link, Period, Trace, is_among }
 
@@ -136,25 +136,11 @@ fn State.follow(edit self, instant: [Calibration]) {
 
   @now = instant[0].at
   @spread(instant)
-  spec spread = self
-  prove every i in first_new..@trace.links.size {
-    reaches(@trace.links, first_new, @trace.links.size, @trace.links[i].calibration.instrument)
-  }
-
-  prove every name, suspicion in @suspects { suspicion.since < @now or exposes(@trace, name, @now) }
   @put_right(instant)
   prove every i in first_new..@trace.links.size {
     is_left_suspect(@trace, @trace.links[i].calibration.instrument, @now)
   } by {
     prove @suspects.has(@trace.links[i].calibration.instrument)
-  }
-
-  prove every each in instant {
-    every i in 0..@trace.periods.size {
-      if is_use_in(each, @trace.periods[i]) { reports(@trace, each) }
-    }
-  } by {
-    prove spread.suspects.has(each.reference)
   }
 
   prove every each in instant {
@@ -232,10 +218,6 @@ fn State.spread(edit self, instant: [Calibration]) {
     invariant every name: Text {
       reaches(@trace.links, first_new, next, name)
         or @suspects.get(name) == (old @suspects).get(name)
-    }
-
-    invariant if instant.all(each => not (old @suspects).has(each.reference)) {
-      @trace == old @trace and @suspects == old @suspects
     }
 
     if @suspect(next) {

@@ -32,6 +32,7 @@ pub proof fn right_traces_agree(a: Trace, b: Trace, fault: Fault, all: [Calibrat
     shares_period(a, b, fault, all, period)
   }
 
+  // And likewise the other way round.
   prove every period in b.periods { has_period(a, period) } by {
     shares_period(b, a, fault, all, period)
   }
@@ -49,8 +50,6 @@ proof fn shares_links(a: Trace, b: Trace, fault: Fault, all: [Calibration], coun
   link = a.links[count - 1]
   reference = link.calibration.reference
   since = a.time_of(link.cause)
-  prove exposes(b, reference, since)
-  prove accounts_for(b, link.calibration)
   prove every period in b.periods {
     if period.instrument == reference and outlasts(period, since) { reports(b, link.calibration) }
   } by {
@@ -58,6 +57,8 @@ proof fn shares_links(a: Trace, b: Trace, fault: Fault, all: [Calibration], coun
       no_exposure_at_end(b, period, last)
       prove accounts_for(a, last)
       prove exposes(a, reference, last.at)
+
+      // That can't be, so b's period lasts until the link.
       prove exposes(b, reference, last.at)
     }
   }
@@ -68,12 +69,13 @@ spec fn have_same_links(a: Trace, b: Trace) -> Bool {
     and every link in b.links { reports(a, link.calibration) }
 }
 
+// The other trace has a period over the same exposure, and neither can start or end before the
+// other.
 proof fn shares_period(a: Trace, b: Trace, fault: Fault, all: [Calibration], period: Period) {
   require is_right(a, fault, all), is_right(b, fault, all), have_same_links(a, b)
   require a.periods.has(period)
   claim has_period(b, period)
 
-  prove exposes(b, period.instrument, period.start)
   prove every other in b.periods {
     if other.instrument == period.instrument and outlasts(other, period.start) {
       other.start == period.start and other.cleared_by == period.cleared_by
@@ -88,7 +90,6 @@ proof fn shares_period(a: Trace, b: Trace, fault: Fault, all: [Calibration], per
       ends_no_later(a, b, fault, all, own, other)
     }
 
-    prove other.start == period.start
     ends_no_later(a, b, fault, all, period, other)
     ends_no_later(b, a, fault, all, other, period)
   }
@@ -107,11 +108,5 @@ proof fn ends_no_later(
   require a.periods.has(own), b.periods.has(other), own.instrument == other.instrument
   claim if own.cleared_by is some(last) and other.start < last.at {
     other.cleared_by is some(end) and not last.precedes(end)
-  }
-
-  if own.cleared_by is some(last) {
-    no_exposure_at_end(a, own, last)
-    prove not exposes(b, own.instrument, last.at)
-    prove accounts_for(b, last)
   }
 }

@@ -60,7 +60,6 @@ proof fn finds_all_that_matter(
   } by {
     start = Exposure { instrument: period.instrument, at: period.start }
     if is_use_in(each, period) or could_end(each, period) {
-      prove seen.has(start)
       is_reached(trace, fault, found, seen, all, period, start, each.at)
     }
   }
@@ -83,7 +82,6 @@ proof fn links_are_seen(
   links_are_seen(trace, fault, found, seen, all, count - 1)
   link = trace.links[count - 1]
   start = Exposure { instrument: link.calibration.reference, at: trace.time_of(link.cause) }
-  prove seen.has(start)
   is_reached(trace, fault, found, seen, all, trace.periods[link.period], start, link.calibration.at)
 }
 
@@ -113,13 +111,8 @@ proof fn is_reached(
       and lasts_until(last, at, all)
   }
 
-  prove is_probed(start, found, seen, all)
-
+  // If nothing that was found comes in between, then nothing does, and `start` itself lasts.
   if found.first_where(each => is_later(each, start) and each.at < at) is some(next) {
-    prove accounts_for(trace, next)
-    prove exposes(trace, next.instrument, next.at)
     is_reached(trace, fault, found, seen, all, period, exposure_of(next), at)
-  } else {
-    prove lasts_until(start, at, all)
   }
 }

@@ -42,6 +42,4 @@ proof fn stays_right(
 
   prove is_left_suspect(after, after.fault.instrument, after.fault.since)
   prove is_consistent(after)
-  prove is_drawn_from(after, followed + instant)
-  prove every each in followed { accounts_for(after, each) } by { prove accounts_for(before, each) }
 }
