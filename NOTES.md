@@ -5,13 +5,14 @@
   often. We take the worst order, since a needless recheck costs less than a missed one. An
   instrument counts as suspect both at the instant when its period starts and at the one when it
   ends, so a chain never goes back in time, but two of its links may have the same time.
+  Nor does a sound calibration put an instrument right if it had an affected one in that instant.
 - **Can a calibration be corrected or withdrawn?** The spec speaks only of entering them, so a stored
   one never changes.
 - **Should a date stand for its whole day?** It's taken as its midnight in UTC. So where dates and
   timestamps are mixed, a calibration with only a date comes before the others of that day.
 
 ## Rules that must always hold
-1. Every certificate that was issued from a suspect reference is reported, and no other is.
+1. Every certificate that was issued from a suspect reference is reported once, and no other is.
 2. Every chain starts at the faulty gauge, runs forward in time, and uses each instrument only while
    it was suspect.
 3. Only a later calibration from a sound reference ends a suspicion, and the first such one does.
@@ -24,6 +25,8 @@
 ## Other rules
 - The faulty gauge is put right like any other instrument, by its first sound calibration after the
   time that `--since` gives. If it was wrong again after that, that's another fault to trace.
+- If several calibrations put an instrument right in one instant, "cleared by" names the one that
+  `list` prints first. That goes by reference, and then by certificate.
 - A reference is sound if the fault being traced hasn't made it suspect. Other traces don't count.
 - A calibration has one reference. To record one that used two, enter two certificates with the same
   time. An instrument may be its own reference, which never puts it right.

@@ -73,24 +73,49 @@ in memory, but the store isn't.
 
 ## What's proved, and what's tested
 
-**Proved:**
-- In every trace, each link follows on from the fault or an earlier link, never goes back in time,
-  and uses its reference within one of that instrument's reported periods.
-- Among the calibrations that it's given for an instant, the executor misses no use of a suspect. It
-  keeps an instrument suspect until a later calibration, and clears it then unless one of its
-  calibrations in that instant is affected. An instant that mentions no suspect changes nothing.
-- The search for a reason to mark a trace finds one just if a new calibration is of an instrument, or
-  from one, during one of that instrument's periods.
-- New calibrations are committed only after the marking and the writing of their segment succeeded.
+src/rules.stet says what makes a trace right. The proofs start from what the indexes give: they
+suppose that each scan gave the stored calibrations in its range (`History.agrees_with`), and that
+part is only tested.
 
-**Checked at run time:** that the executor gets its calibrations in order, and the checksum of
-everything that's read from the store.
+**Proved of every trace, by either strategy:**
+- It's of the fault that was asked for. Every calibration from a suspect reference is reported, and
+  no other is. No certificate is reported twice.
+- The fault and each affected calibration leave their instrument suspect, and nothing else does.
+- The certificate under "cleared by" is the instrument's first later one from a sound reference, and
+  a period is open only if there's none. A sound one doesn't count if the instrument had an affected
+  one in the same instant.
+- Each link follows on from the fault or an earlier link, never goes back in time, and uses its
+  reference within one of that instrument's periods.
+- The sweep and the probes find the same periods, ended by the same certificates, and the same
+  affected certificates, whatever order the calibrations were entered in.
+- The planner refuses a fault only if no calibration names its instrument.
+
+**Proved of the report:** each line that's put together has the chain that leads to its own period or
+certificate, in order, and all the way from the gauge unless short chains were asked for. Dots stand
+for the gauge just if links were left out.
+
+**Proved of the store:**
+- An entry stores each offered calibration that isn't there already, and no certificate twice.
+- The commit that adds calibrations also marks each current trace that has a period in which one of
+  them is of that instrument or from it, and marks no other. A right trace that's left unmarked still
+  has the periods and certificates that tracing again would find.
+- Saving a trace saves the one that was just run. No other change adds a trace or takes a mark off one,
+  and a merge drops only the segments that it was given.
+- `show` exits with 0 just if the trace has no mark.
+
+**Proved of damage:** no trace, list, entry, merge or saved trace carries on without a page that
+couldn't be read.
+
+**Checked at run time:** that the executor gets its calibrations in order and none twice, and the
+checksum of everything that's read from the store.
 
 **Only tested:**
-- That the indexes and both strategies find every calibration that matters, and so give identical
-  traces. They're compared with each other and with a slow model on generated histories, and with a
-  plain replay on half a million calibrations.
-- That a saved trace which isn't marked is what tracing again would give.
-- That a kill, a power cut or a failing disk leaves all of a change or none, and that commands which
-  run at once act as if they took turns.
-- Reading CSV and times, printing reports and their chains, merging, and the planner's choice.
+- That a segment, a merged segment or a saved trace reads back as it was written, and that a scan
+  gives just its range. Scans are compared with a plain list, and whole traces with a slow model on
+  generated histories and with a plain replay on half a million calibrations.
+- That both strategies, or an unmarked trace and a new one, also have their rows in the same order,
+  and choose the same chain where several would do.
+- That a kill, a power cut or a failing disk leaves all of a change or none, that commands which run
+  at once act as if they took turns, and that the checksums notice damage.
+- The command line and what each command passes on, reading CSV and times, which entries are refused,
+  the planner's choice, and printing, including that a report has each row once.
