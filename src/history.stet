@@ -130,7 +130,7 @@ pub fn History.start(edit self, range: Range) -> Scan {
 }
 
 // Returns none at the end of the range.
-pub fn History.next(edit self, edit scan: Scan) -> Calibration? {
+pub inline fn History.next(edit self, edit scan: Scan) -> Calibration? {
   claim if succeeds { blocks.load never failed }
   claim scan.range == old scan.range
   claim if succeeds {
@@ -152,7 +152,7 @@ pub fn History.next(edit self, edit scan: Scan) -> Calibration? {
   row
 }
 
-fn History.read_next(edit self, edit scan: Scan) -> Calibration? {
+inline fn History.read_next(edit self, edit scan: Scan) -> Calibration? {
   least = try find_least(scan.cursors, scan.range.order)
   if scan.range.ends_before(scan.cursors[least].current()) { return none }
   calibration = copy scan.cursors[least].current()
@@ -194,12 +194,12 @@ fn History.cursors_past(
 }
 
 // This merges the segments. There are few of them, so it compares every cursor at each step.
-fn find_least(cursors: [Cursor], order: Order) -> Int? {
+inline fn find_least(cursors: [Cursor], order: Order) -> Int? {
   cursors.find_min_by(cursor => order.key(cursor.current()))
 }
 
 // Moves one cursor on, and removes it at the end of its index.
-fn History.advance(edit self, edit cursors: List<Cursor>, which: Int, order: Order) {
+inline fn History.advance(edit self, edit cursors: List<Cursor>, which: Int, order: Order) {
   edit cursor = cursors[which]
   cursor.position += 1
   if cursor.position < cursor.leaf.start + cursor.leaf.calibrations.value.size { return }
