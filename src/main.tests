@@ -190,6 +190,24 @@ test "a bad name or time is a wrong command line" with scenarios {
   })
 }
 
+test "an option that's given twice is a wrong command line" with scenarios {
+  with_lab(() => {
+    before = lab("list")
+    add = "add C2 --instrument mic --reference gauge --at 2026-03-11"
+    (command, option, value) = each(
+      (add, "--reference", "NPL"),
+      (add, "--instrument", "jig"),
+      (add, "--at", "2026-03-12"),
+      (trace_gauge, "--since", "2026-04-01"),
+      ("{trace_gauge} --save recall", "--save", "other"),
+    )
+
+    expect run_command("lab {command} {option} {value}")
+      == CommandResult { exit_code: 2, stderr: "caltrace: {option} was given twice (see --help)\n" }
+    expect lab("list") == before
+  })
+}
+
 test "a damaged file is named" with scenarios {
   with_lab(() => {
     // A list is printed as it's read, so it can get as far as the damage.
