@@ -30,6 +30,7 @@
 - A reference is sound if the fault being traced hasn't made it suspect. Other traces don't count.
 - A calibration has one reference. To record one that used two, enter two certificates with the same
   time. An instrument may be its own reference, which never puts it right.
+- An option that's given twice, such as a second `--reference`, is a wrong command line.
 - Instruments aren't declared, but tracing one that no calibration names is refused.
 - Names are compared exactly, including case. One can't be empty, have control characters, or start
   or end with a space.

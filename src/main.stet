@@ -29,7 +29,7 @@ claim never uses manifest.Manifest.save except [
 ]
 
 fn main() -> u8 {
-  given = cli.read<Options>("caltrace") catch e { return cli.report(e) }
+  given = cli.read<Options>("caltrace", reject_repeats: true) catch e { return cli.report(e) }
   run(given.store.path(), given.command) catch failure {
     match failure {
       Refusal(reason) => report_error(exit_refused, reason.message())
