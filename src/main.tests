@@ -67,6 +67,17 @@ test "columns can come in any order, among others" with scenarios {
   })
 }
 
+test "a spreadsheet's export is imported, even if its other columns share a name" with scenarios {
+  with_lab(() => {
+    write_file("in.csv", concat([
+      "\u{feff}certificate,at,signed,instrument,reference,signed,notes\r\n",
+      "C9,2026-06-01T09:30:00+02:00,Zoë,\"6\"\" jig\",mic,Ann,\"worn,\nbut usable\"\r\n",
+    ]))
+    expect lab("import in.csv") == "Stored 1 calibration.\n"
+    expect lab("list").ends_with("\nC9,2026-06-01T07:30:00Z,\"6\"\" jig\",mic\n")
+  })
+}
+
 test "one bad row stops a whole import" with scenarios {
   with_lab(() => {
     before = lab("list")
