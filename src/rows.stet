@@ -18,22 +18,31 @@ Row is csv.Csv
 // Columns are found by the names in the header, and any others are ignored.
 pub fn parse(contents: [u8]) -> List<Calibration> {
   text = contents.utf8() else fail Refusal.bad_csv("it isn't UTF-8")
-  var reader = csv.named_reader(text, ',') catch e { fail Refusal.bad_csv("{e}") }
+  var first_line = csv.reader(text, ',')
+  _ = first_line.next() catch e { fail Refusal.bad_csv("{e}") }
 
-  // Otherwise a file of one row and no header would seem to have been imported.
+  // Otherwise a file of one row and no header would seem to have been imported, and one of two
+  // references would be dropped.
   for column in csv.column_names<Row>() {
-    if not reader.names.has(column) {
-      fail Refusal.bad_csv("its first line has no column named {column}")
+    match first_line.row.count(name => name == column) {
+      0 => fail Refusal.bad_csv("its first line has no column named {column}")
+      1 => {}
+      else => fail Refusal.bad_csv("its first line has more than one column named {column}")
     }
   }
 
-  read_rows(edit reader) catch e { fail Refusal.bad_csv("{e}") }
+  read_rows(text) catch e { fail Refusal.bad_csv("{e}") }
 }
 
-fn read_rows(edit reader: csv.Reader) -> List<Calibration> {
+fn read_rows(text: Str) -> List<Calibration> {
+  options = csv.Options {
+    header_rules: csv.HeaderRules { duplicate_names: :first },
+    max_row_bytes: text.size,
+  }
+
   var calibrations = List<Calibration>()
-  while reader.next() {
-    Row { certificate, at, instrument, reference } = reader.decode<Row>()
+  for row in take csv.decode_with<Row>(text, options) {
+    Row { certificate, at, instrument, reference } = take row
     calibrations.push(Calibration { certificate, at: at.moment, instrument, reference })
   }
 
