@@ -1,6 +1,7 @@
 // These tests run the real main on a simulated machine.
 import server/scenarios {
-  CommandResult, check_all_or_nothing, check_concurrent, read_file_bytes, run_command, write_file,
+  CommandResult, check_all_or_nothing, check_concurrent, main_host, read_file_bytes, run_command,
+  write_file,
 }
 
 // Runs a command on the store, which has to succeed quietly, and returns what it printed.
@@ -373,5 +374,20 @@ test "whatever fails, a saved trace is the old one or the new one" with scenario
     // change.
     command = each(Sample.save, Sample.refresh, Sample.forget).arguments
     check_all_or_nothing(command, reads: reads, ignored_files: ["lab/4.trace"])
+  })
+}
+
+fn set_free_bytes(count: Int) {
+  main_host().edit_disk(disk => { disk.free_bytes = count })
+}
+
+test "an import that doesn't fit leaves room for a change that does" with scenarios {
+  with_saved_trace(() => {
+    set_free_bytes(2000)
+    many = List.filled_by(100, n => "D{n},2026-01-01,jig,NPL\n").join("")
+    expect run_command("lab import -", input: "{rows.header}{many}")
+      == CommandResult { exit_code: 3, stderr: "caltrace: lab/5.segment: the disk is full\n" }
+    expect lab("refresh recall") == gauge_report
+    expect lab("forget recall") == ""
   })
 }
