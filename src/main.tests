@@ -391,3 +391,29 @@ test "an import that doesn't fit leaves room for a change that does" with scenar
     expect lab("forget recall") == ""
   })
 }
+
+// The files in the store's folder that its manifest doesn't name.
+fn spare_files() -> List<Text> {
+  current = manifest.load(io.Folder.open_to_read("lab"))
+  named = current.segments.map(each => copy each.file) + current.traces.map(each => copy each.file)
+  io.list_names("lab").filter(name => name != "manifest" and not named.has(name))
+}
+
+test "wherever the disk fills up, a command keeps only the files that the store uses"
+    with scenarios {
+  with_saved_trace(() => {
+    write_file("late.csv", late_rows)
+    command = each(Sample.add, Sample.batch, Sample.save, Sample.refresh, Sample.forget).arguments
+
+    // Each try has a little more room, until there's enough for the change and its merge.
+    var room = 0
+    loop {
+      set_free_bytes(room)
+      outcome = run_command(command)
+      expect spare_files() == []
+      if outcome.exit_code == 0 and outcome.stderr == "" { break }
+      expect outcome.stderr.ends_with("the disk is full\n")
+      room += 50
+    }
+  })
+}
