@@ -48,3 +48,4 @@
 - Only `init` makes a store, in an empty or missing folder. It leaves an existing store as it is.
 - A command waits for one that's changing the store. If it can't merge or remove old files after its
   own change, it warns and still exits with 0, and the next change tries again.
+- A change or a merge that fills the disk gives that space back.

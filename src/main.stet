@@ -68,12 +68,16 @@ fn run(path: Path, command: Command) -> u8 {
 }
 
 // Makes a change, and lets the store go before anything is printed.
-fn change<T: Owned, E>(path: Path, make: fn(edit Store) -> T fails E) -> T {
+fn change<T: Owned, E>(path: Path, make: fn(edit Store) -> T fails E | io.Error) -> T {
   var opened = Store.open_to_edit(path)
-  outcome = make(edit opened)
+  outcome = make(edit opened) catch io.Error(e) {
+    opened.give_back_space(e)
+    fail e
+  }
 
   // The change is safe by now, and the next one will tidy whatever this can't.
   opened.tidy() catch e {
+    if e is io.Error(failure) { opened.give_back_space(failure) }
     io.print_error("caltrace: that's done, but the store couldn't be tidied: {e}")
   }
 

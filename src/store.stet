@@ -299,6 +299,22 @@ pub fn Store.tidy(edit self) {
   @remove_leftovers()
 }
 
+// A change that filled the disk would otherwise keep it full, so that no other change could be
+// made.
+pub fn Store.give_back_space(edit self, failure: io.Error) {
+  // A commit that failed may still have replaced the manifest, so it goes by the one on the disk.
+  claim before Store.remove_leftovers(store) {
+    io.Folder.sync returned _ and last manifest.load returned current and store.manifest == current
+  }
+
+  if failure.reason is not :full { return }
+  {
+    @folder.sync()
+    @manifest = manifest.load(@folder)
+    @remove_leftovers()
+  } catch _ {}  // The first failure is the one to report.
+}
+
 fn Store.remove_leftovers(self) {
   for name in @folder.list_names() {
     if @manifest.is_leftover(name) or file_trees.is_unfinished(name) {
