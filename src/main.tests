@@ -327,6 +327,25 @@ test "a damaged trace holds up new calibrations only until it's refreshed" with 
   })
 }
 
+test "a manifest from an older backup is reported, and what came after it is kept" with scenarios {
+  with_saved_trace(() => {
+    many = List.filled_by(20, n => "D{n},2026-01-01,jig,NPL\n").join("")
+    expect run_command("lab import -", input: "{rows.header}{many}").exit_code == 0
+    backup = read_file_bytes("lab/manifest") else panic("the store has that file")
+    _ = lab(add_backdated)
+    _ = lab(add_earlier)
+    listed = lab("list")
+    latest = read_file_bytes("lab/manifest") else panic("the store has that file")
+
+    write_file("lab/manifest", backup)
+    problem = "lab/9.segment is newer than the manifest, so restore a later one or move that file"
+    expect run_command("lab {each("show recall", trace_gauge, "list", "forget recall", "init")}")
+      == CommandResult { exit_code: 3, stderr: "caltrace: {problem}\n" }
+    write_file("lab/manifest", latest)
+    expect lab("list") == listed
+  })
+}
+
 // Every command that writes, and some that read.
 table Sample | arguments: Str {
   init       | "lab init"
