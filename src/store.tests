@@ -91,6 +91,29 @@ test "tidying removes what's left of a save that was cut short" {
   expect io.list_names("lab") == ["1.segment", "manifest"]
 }
 
+// A crash leaves one entry uncommitted at most, so more than that can't be taken for a leftover.
+test "a manifest that lacks two entries or more is never used" (earlier: u8, later: u8) {
+  create("lab")
+  _ = enter(List.filled_by(Int(earlier), numbered))
+  backup = io.read("lab/manifest")
+  for number in 0..2 + Int(later) % 8 { _ = enter([numbered(1000 + number)]) }
+
+  Fs.files["lab/manifest"] = backup
+  files = copy Fs.files
+  expect Store.open_to_read("lab") fails _
+  expect enter([numbered(2000)]) fails _
+  expect Fs.files == files
+}
+
+test "a file that the store can't have made is never removed" {
+  create("lab")
+  _ = enter([numbered(1)])
+  name = "lab/{each("3", "2026", "01", "+1", "1.1")}{each(".segment", ".trace")}"
+  Fs.files[name] = copy "mine".bytes
+  _ = enter([numbered(2)]) catch _ {}
+  expect Fs.files.get(name) == "mine".bytes
+}
+
 test "a change to any byte of the manifest is noticed" {
   create("lab")
   _ = enter([numbered(1)])
