@@ -4,7 +4,7 @@ import io
 import system
 import ./blocks { Damaged }
 import ./calibration { Calibration }
-import ./manifest
+import ./manifest { NewerFile }
 import ./options { Command, Options, TraceOptions }
 import ./planner
 import ./refusal { Refusal }
@@ -34,6 +34,7 @@ fn main() -> u8 {
     match failure {
       Refusal(reason) => report_error(exit_refused, reason.message())
       Damaged(damage) => report_error(exit_file_trouble, "{damage}")
+      NewerFile(newer) => report_error(exit_file_trouble, "{newer}")
       Unreadable(saved) => report_error(exit_file_trouble, "{saved}")
       io.Error(reason) => report_error(exit_file_trouble, reason.unquoted())
     }

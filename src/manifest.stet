@@ -23,16 +23,29 @@ pub data Manifest is Bytes {
   traces: List<SavedTrace> = [],
 }
 
+pub data NewerFile { file: Text }
+
+pub NewerFile is Shown {
+  fn text(self) -> Text {
+    "{@file} is newer than the manifest, so restore a later one or move that file"
+  }
+}
+
 // Returns a name that no committed file has had.
 pub fn Manifest.new_file(edit self, kind: FileKind) -> Text {
   @files_made += 1
   "{@files_made}{kind.suffix}"
 }
 
+// Returns none unless this is a name that `new_file` could give.
+fn number_in(name: Str) -> u64? {
+  number = try name.cut('.').0.to_u64()
+  if FileKind.all.any(kind => name == "{number}{kind.suffix}") { number } else { none }
+}
+
 // Whether this is a file of the store's own making that it has no more use for.
 pub fn Manifest.is_leftover(self, name: Str) -> Bool {
-  is_ours = FileKind.all.any(kind => name.strip_suffix(kind.suffix)?.to_u64() is not none)
-  is_ours
+  number_in(name) is not none
     and not @segments.any(segment => segment.file == name)
     and not @traces.any(saved => saved.file == name)
 }
@@ -43,7 +56,17 @@ pub fn Manifest.save(self, folder: io.Folder) {
 }
 
 pub fn load(folder: io.Folder) -> Manifest {
-  decode(folder.read(file_name)) else fail Damaged { file: folder.name_of(file_name) }
+  current = decode(folder.read(file_name)) else fail Damaged { file: folder.name_of(file_name) }
+
+  // Each commit adds one file at most, so a crash can leave only the next number. A later one may
+  // hold calibrations that this manifest doesn't know of.
+  for name in folder.list_names() {
+    if number_in(name) is some(number) and number > u64(current.files_made + 1) {
+      fail NewerFile { file: folder.name_of(name) }
+    }
+  }
+
+  current
 }
 
 fn decode(contents: [u8]) -> Manifest? {

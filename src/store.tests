@@ -77,7 +77,7 @@ test "making a store harms nothing that's there" {
 
 test "tidying removes only the store's own leftovers" {
   create("lab")
-  for name in ["1.segment", "7.segment", "my.segment", "notes"] { io.save("lab/{name}", "junk") }
+  for name in ["1.segment", "1.trace", "my.segment", "notes"] { io.save("lab/{name}", "junk") }
   _ = enter([numbered(1)])
   expect io.list_names("lab") == ["1.segment", "manifest", "my.segment", "notes"]
   expect stored() == [numbered(1)]
