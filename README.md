@@ -99,8 +99,9 @@ for the gauge just if links were left out.
 - The commit that adds calibrations also marks each current trace that has a period in which one of
   them is of that instrument or from it, and marks no other. A right trace that's left unmarked still
   has the periods and certificates that tracing again would find.
-- Saving a trace saves the one that was just run. No other change adds a trace or takes a mark off one,
-  and a merge drops only the segments that it was given.
+- Saving a trace commits the one that was just run. No other change adds a trace or takes a mark off
+  one, and a merge drops only the segments that it was given.
+- Freeing space never removes a segment or a saved trace that the store still has.
 - `show` exits with 0 just if the trace has no mark.
 
 **Proved of damage:** no trace, list, entry, merge or saved trace carries on without a page that
@@ -117,5 +118,6 @@ checksum of everything that's read from the store.
   and choose the same chain where several would do.
 - That a kill, a power cut or a failing disk leaves all of a change or none, that commands which run
   at once act as if they took turns, and that the checksums notice damage.
+- That a full disk gets its space back, and that a manifest from an old backup is noticed.
 - The command line and what each command passes on, reading CSV and times, which entries are refused,
   the planner's choice, and printing, including that a report has each row once.

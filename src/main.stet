@@ -28,6 +28,9 @@ claim never uses manifest.Manifest.save except [
   Store.tidy,
 ]
 
+// This has a claim about what it removes.
+claim never uses io.Folder.remove except [Store.remove_leftovers]
+
 fn main() -> u8 {
   given = cli.read<Options>("caltrace", reject_repeats: true) catch e { return cli.report(e) }
   run(given.store.path(), given.command) catch failure {

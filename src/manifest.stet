@@ -2,6 +2,7 @@
 // saving it is what commits a change.
 import bytes { Bytes }
 import crc
+import file_trees
 import io
 import ./blocks { Damaged }
 import ./saved_trace { SavedTrace }
@@ -45,7 +46,7 @@ fn number_in(name: Str) -> u64? {
 
 // Whether this is a file of the store's own making that it has no more use for.
 pub fn Manifest.is_leftover(self, name: Str) -> Bool {
-  number_in(name) is not none
+  (number_in(name) is not none or file_trees.is_unfinished(name))
     and not @segments.any(segment => segment.file == name)
     and not @traces.any(saved => saved.file == name)
 }

@@ -32,6 +32,7 @@ pub fn write(folder: io.Folder, file: Str, name: Str, trace: Trace) -> SavedTrac
 
 pub fn SavedTrace.load_periods(self, folder: io.Folder) -> List<Period> {
   claim if succeeds { blocks.load never failed }
+  claim if succeeds { blocks.load<List<Period>>(_, @periods) returned result }
 
   blocks.load<List<Period>>(folder.open(@file), @periods) catch e {
     fail Unreadable { name: @name, reason: "{e}" }
@@ -40,6 +41,11 @@ pub fn SavedTrace.load_periods(self, folder: io.Folder) -> List<Period> {
 
 pub fn SavedTrace.load(self, folder: io.Folder) -> Trace {
   claim if succeeds { blocks.load never failed }
+  claim if succeeds {
+    result.fault == @fault
+      and SavedTrace.load_periods(self, _) returned result.periods
+      and blocks.load<List<Link>>(_, @links) returned result.links
+  }
 
   links = blocks.load<List<Link>>(folder.open(@file), @links) catch e {
     fail Unreadable { name: @name, reason: "{e}" }

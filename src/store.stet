@@ -93,6 +93,9 @@ pub fn Store.enter(edit self, take calibrations: List<Calibration>) -> Receipt {
   // Nothing is committed on the strength of a page that couldn't be read.
   claim before Manifest.save(_, _) { blocks.load never failed }
 
+  // Its one new file is counted, so the next change won't write over it.
+  claim before Manifest.save(next, _) { next.files_made == old @manifest.files_made + 1 }
+
   offered = calibrations.size
   var history = @history()
   fresh = without_repeats(edit history, calibrations)
@@ -246,6 +249,11 @@ pub fn Store.trace_and_save(
     }
   }
 
+  claim if succeeds { Manifest.save returned _ }
+
+  // Its one new file is counted, so the next change won't write over it.
+  claim before Manifest.save(next, _) { next.files_made == old @manifest.files_made + 1 }
+
   if @manifest.traces.any(saved => saved.name == name and saved.fault != fault) {
     fail Refusal.trace_name_taken(name)
   }
@@ -262,9 +270,12 @@ pub fn Store.trace_and_save(
 
 pub fn Store.forget_trace(edit self, name: Str) {
   claim before Manifest.save(next, _) {
-    next.segments == old @manifest.segments
+    next.files_made == old @manifest.files_made
+      and next.segments == old @manifest.segments
       and next.traces == (old @manifest.traces).filter(saved => saved.name != name)
   }
+
+  claim if succeeds { Manifest.save returned _ }
 
   _ = @saved_trace(name)
   var next = copy @manifest
@@ -288,6 +299,9 @@ pub fn Store.tidy(edit self) {
         and next.segments[..next.segments.size - 1] + inputs == old @manifest.segments
     }
   }
+
+  // Its one new file is counted, so the next change won't write over it.
+  claim before Manifest.save(next, _) { next.files_made == old @manifest.files_made + 1 }
 
   @remove_leftovers()
   first = merging.first_to_merge(@manifest.segments.map(each => each.count())) else return
@@ -316,9 +330,13 @@ pub fn Store.give_back_space(edit self, failure: io.Error) {
 }
 
 fn Store.remove_leftovers(self) {
+  // It never removes a segment or a saved trace that the store still has.
+  claim before io.Folder.remove(_, name, _) {
+    (every each in @manifest.segments { each.file != name })
+      and every saved in @manifest.traces { saved.file != name }
+  }
+
   for name in @folder.list_names() {
-    if @manifest.is_leftover(name) or file_trees.is_unfinished(name) {
-      @folder.remove(name, durable: false)
-    }
+    if @manifest.is_leftover(name) { @folder.remove(name, durable: false) }
   }
 }
