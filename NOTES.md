@@ -5,11 +5,25 @@
   often. We take the worst order, since a needless recheck costs less than a missed one. An
   instrument counts as suspect both at the instant when its period starts and at the one when it
   ends, so a chain never goes back in time, but two of its links may have the same time.
-  Nor does a sound calibration put an instrument right if it had an affected one in that instant.
+  Nor does a sound calibration put an instrument right if it had an affected one in that instant,
+  since the two may be one calibration with two references. So a gauge that's put right and checked
+  against itself on the same date stays suspect, though in either order it would be sound.
 - **Can a calibration be corrected or withdrawn?** The spec speaks only of entering them, so a stored
-  one never changes.
+  one never changes. But a mistyped reference or year can clear a suspect for good, and so can an
+  import that's cut off in its last cell, as `gau` for `gauge`. The only cure is to edit what `list`
+  prints and import it into a new store. Withdrawing one would mark traces as entering one does.
 - **Should a date stand for its whole day?** It's taken as its midnight in UTC. So where dates and
   timestamps are mixed, a calibration with only a date comes before the others of that day.
+  That can miss certificates: a fault since 2026-03-10T09:00:00Z doesn't reach a use of the gauge
+  that's dated 2026-03-10. We could take the worst time in that day, or refuse to mix the two forms.
+- **Are names that look alike one instrument?** They're compared exactly, so `gauge` with a zero-width
+  space after it is another one, and so is `Gauge`, or `ä` typed as two characters. A chain through
+  such a name is missed without warning. We could refuse a new name that looks like a known one.
+- **Should one fault's trace know of the others?** It doesn't, so "cleared by" can name a certificate
+  that another saved trace lists as affected. We could trace several faults together.
+- **Should a damaged segment be repaired?** It's only reported, though each calibration is in it four
+  times. Merges that need it fail with a warning, so each entry then leaves one more file, and entries
+  stop at the system's limit on open files.
 
 ## Rules that must always hold
 1. Every certificate that was issued from a suspect reference is reported once, and no other is.

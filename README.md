@@ -54,7 +54,9 @@ A TIME is a date or an RFC 3339 timestamp. If chains are long, `--short-chains` 
 three links of each, and the earliest of those has a line of its own that goes further back.
 
 The exit code is 1 if a request is refused, 2 for a wrong command line, 3 if a file is damaged or
-can't be used, and 4 if `show` printed a trace that's out of date. NOTES.md has the finer rules.
+can't be used, and 4 if `show` printed a trace that's out of date. A change is made before anything is
+printed, so it stands even if its output is lost, which gives 3 or 101, or 141 for a closed pipe.
+NOTES.md has the finer rules.
 
 ## How it works
 
