@@ -50,8 +50,10 @@ The jig isn't suspect, since it was calibrated from the micrometer before that w
 | `traces` | Lists the saved traces, and says which are out of date |
 | `show NAME`, `refresh NAME`, `forget NAME` | Prints a saved trace, runs it again, or removes it |
 
-A TIME is a date or an RFC 3339 timestamp. If chains are long, `--short-chains` prints just the last
-three links of each, and the earliest of those has a line of its own that goes further back.
+A TIME is a date or an RFC 3339 timestamp. A self-check, whose instrument is its own reference, has
+its own line if it's affected, but is left out of every other line's chain. If chains are still long,
+`--short-chains` prints just the last three links of each, and the earliest of those has a line of its
+own that goes further back.
 
 The exit code is 1 if a request is refused, 2 for a wrong command line, 3 if a file is damaged or
 can't be used, and 4 if `show` printed a trace that's out of date. A change is made before anything is

@@ -25,6 +25,8 @@ pub fn Calibration.precedes(self, other: Calibration) -> Bool {
   @certificate < other.certificate
 }
 
+pub fn Calibration.is_self_check(self) -> Bool { @instrument == @reference }
+
 pub spec fn Calibration.mentions(self, instrument: Str) -> Bool {
   @instrument == instrument or @reference == instrument
 }

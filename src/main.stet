@@ -119,7 +119,16 @@ fn trace_fault(path: Path, fault: Fault, how: TraceOptions) {
   }
 
   if how.explain { io.print_error(outcome.plan.describe()) }
-  io.with_stdout(print => report.print_trace(outcome.trace, how.short_chains, print))
+  print_report(outcome.trace, how.short_chains)
+}
+
+// Self-checks are left out here and not by the tracer, since older saved traces have them too.
+fn print_report(take found: Trace, has_short_chains: Bool, heading: Str = "") {
+  shown = found.bypass_self_checks()
+  io.with_stdout(print => {
+    print(heading)
+    report.print_trace(shown, has_short_chains, print)
+  })
 }
 
 fn list_traces(path: Path) {
@@ -143,16 +152,13 @@ fn show(path: Path, name: Str, has_short_chains: Bool) -> u8 {
   }
 
   (saved, found) = load_saved(path, name)
-  io.with_stdout(print => {
-    print("The saved trace {name} is {report.describe_state(saved)}.\n")
-    report.print_trace(found, has_short_chains, print)
-  })
-
+  heading = "The saved trace {name} is {report.describe_state(saved)}.\n"
+  print_report(found, has_short_chains, heading)
   if saved.outdated_by is none { 0 } else { exit_out_of_date }
 }
 
 fn refresh(path: Path, name: Str, has_short_chains: Bool) {
   outcome =
     change(path, (edit opened) => opened.trace_and_save(name, opened.saved_trace(name).fault))
-  io.with_stdout(print => report.print_trace(outcome.trace, has_short_chains, print))
+  print_report(outcome.trace, has_short_chains)
 }

@@ -140,20 +140,85 @@ test "either strategy gives that report, and says so if asked" with scenarios {
 
 test "a chain is whole unless short ones are asked for" with scenarios {
   with_lab(() => {
-    for n in 2..=4 {
-      _ = lab("add C{n} --instrument mic --reference mic --at 2026-04-0{n}")
+    for (n, instrument, reference) in [(2, "jig", "mic"), (3, "mic", "jig"), (4, "jig", "mic")] {
+      _ = lab("add C{n} --instrument {instrument} --reference {reference} --at 2026-04-0{n}")
     }
 
-    expect lab(trace_gauge).ends_with("  gauge > mic (C1) > mic (C2) > mic (C3) > mic (C4)\n")
+    expect lab(trace_gauge).ends_with("  gauge > mic (C1) > jig (C2) > mic (C3) > jig (C4)\n")
     short = lab("{trace_gauge} --short-chains")
-    expect short.contains("  gauge > mic (C1) > mic (C2) > mic (C3)\n")
-    expect short.ends_with("  ... > mic (C2) > mic (C3) > mic (C4)\n")
+    expect short.contains("  gauge > mic (C1) > jig (C2) > mic (C3)\n")
+    expect short.ends_with("  ... > jig (C2) > mic (C3) > jig (C4)\n")
 
     whole = lab("{trace_gauge} --save recall")
     for (option, expected) in [("", whole), (" --short-chains", short)] {
       expect lab("refresh recall{option}") == expected
       expect lab("show recall{option}") == "The saved trace recall is current.\n{expected}"
     }
+  })
+}
+
+const mass_rows = """
+  certificate,at,instrument,reference
+  S0,2026-01-03,mass,mass
+  C1,2026-01-05,balance,mass
+  S1,2026-01-06,balance,balance
+  S2,2026-01-07,balance,balance
+  C2,2026-01-08,pipette,balance
+  S3,2026-01-09,pipette,pipette
+  C3,2026-01-10,flask,pipette
+  C4,2026-01-11,burette,flask
+  C5,2026-02-01,mass,NPL
+  C6,2026-02-02,balance,mass
+
+  """
+
+const mass_report = """
+  Fault: mass was wrong from 2026-01-01.
+
+  Suspect periods: 5
+    instrument  from        until          cleared by  chain
+    mass        2026-01-01  2026-02-01     C5          mass
+    balance     2026-01-05  2026-02-02     C6          mass > balance (C1)
+    pipette     2026-01-08  still suspect  -           mass > balance (C1) > pipette (C2)
+    flask       2026-01-10  still suspect  -           mass > balance (C1) > pipette (C2) > flask (C3)
+    burette     2026-01-11  still suspect  -           mass > balance (C1) > pipette (C2) > flask (C3) > burette (C4)
+
+  Affected certificates: 8
+    certificate  at          instrument  reference  chain
+    S0           2026-01-03  mass        mass       mass > mass (S0)
+    C1           2026-01-05  balance     mass       mass > balance (C1)
+    S1           2026-01-06  balance     balance    mass > balance (C1) > balance (S1)
+    S2           2026-01-07  balance     balance    mass > balance (C1) > balance (S2)
+    C2           2026-01-08  pipette     balance    mass > balance (C1) > pipette (C2)
+    S3           2026-01-09  pipette     pipette    mass > balance (C1) > pipette (C2) > pipette (S3)
+    C3           2026-01-10  flask       pipette    mass > balance (C1) > pipette (C2) > flask (C3)
+    C4           2026-01-11  burette     flask      mass > balance (C1) > pipette (C2) > flask (C3) > burette (C4)
+
+  """
+
+// Runs a scene with a store in which a mass, a balance and a pipette have all had self-checks.
+fn with_self_checks(scene: fn()) {
+  scenarios.run(main, autostart: false, () => {
+    expect lab("init") == ""
+    expect run_command("lab import -", input: mass_rows)
+      == CommandResult { stdout: "Stored 10 calibrations.\n" }
+    scene()
+  })
+}
+
+test "a self-check is in a chain only as its last link" with scenarios {
+  with_self_checks(() => {
+    // The flask's chain has three links once its self-checks are gone, so it needs no dots.
+    short = mass_report.replace(
+      "mass > balance (C1) > pipette (C2) > flask (C3) > burette (C4)",
+      "... > pipette (C2) > flask (C3) > burette (C4)",
+    )
+
+    (option, expected) = each(("", mass_report), ("--short-chains", short))
+    expect lab("trace mass --since 2026-01-01 {option}") == expected
+    expect lab("trace mass --since 2026-01-01 --save recall {option}") == expected
+    expect lab("show recall {option}") == "The saved trace recall is current.\n{expected}"
+    expect lab("refresh recall {option}") == expected
   })
 }
 

@@ -1,8 +1,9 @@
 import system { FakeDisk }
 import ./calibration { Calibration, parse_time }
 import ./fixtures { history_of }
-import ./model { Day, Events, Gauge, calibrations_of, fault_of }
+import ./model { Day, Event, Events, Gauge, calibrations_of, expect_right, fault_of }
 import ./sweep
+import ./trace { Fault }
 
 with Fs, Disk, FileInfo, FileControl = FakeDisk.new()
 
@@ -29,6 +30,13 @@ fn read_chain(chain: Str, gauge: Str, all: [Calibration]) -> List<Calibration> {
   })
 }
 
+// Prints a trace as the commands do.
+fn report_of(found: Trace, has_short_chains: Bool) -> Text {
+  var printed = List<u8>()
+  print_trace(found.bypass_self_checks(), has_short_chains, line => printed.extend(line))
+  printed.into_text() else panic("a report is text")
+}
+
 test "each row is printed once, with a chain that leads to it" (
   events: Events,
   gauge: Gauge,
@@ -36,10 +44,9 @@ test "each row is printed once, with a chain that leads to it" (
 ) {
   all = calibrations_of(events)
   fault = fault_of(gauge, since)
-  var history = history_of(all), printed = List<u8>()
+  var history = history_of(all)
   found = sweep.run(edit history, fault)
-  print_trace(found, false, line => printed.extend(line))
-  report = printed.into_text() else panic("a report is text")
+  report = report_of(found, false)
 
   periods = table_in(report, "Suspect periods")
   expect periods.size == found.periods.size
@@ -65,4 +72,53 @@ test "each row is printed once, with a chain that leads to it" (
     expect Calibration { certificate, at: moment, instrument, reference } == link.calibration
     expect read_chain(chain, gauge.name, all).last() == link.calibration
   }
+}
+
+// Writes out the tracer's whole chain, and then strikes out what isn't to be printed.
+fn expected_chain(found: Trace, cause: Cause, has_short_chains: Bool) -> Text {
+  whole = found.chain(cause, found.links.size).map(at => copy found.links[at].calibration)
+  kept = whole.filter(step => step.instrument != step.reference or step == whole.last())
+  steps = kept.map(step => " > {step.instrument} ({step.certificate})")
+  if has_short_chains and steps.size > 3 { return "...{steps.last_items(3).join("")}" }
+  "{found.fault.instrument}{steps.join("")}"
+}
+
+fn expect_chains(events: [Event], fault: Fault) {
+  all = calibrations_of(events)
+  var history = history_of(all)
+  found = sweep.run(edit history, fault)
+  expect_right(found.bypass_self_checks(), all, fault)
+  for is_short in [false, true] {
+    report = report_of(found, is_short)
+    expect table_in(report, "Suspect periods").map(row => copy row[4])
+      == found.periods.map(period => expected_chain(found, period.cause, is_short))
+    expect table_in(report, "Affected certificates").map(row => copy row[4])
+      == List.filled_by(found.links.size, row => expected_chain(found, :link(row), is_short))
+  }
+}
+
+test "a printed chain lacks just its self-checks, and still keeps the rule for chains" (
+  events: Events,
+  gauge: Gauge,
+  since: Day,
+) {
+  expect_chains(events, fault_of(gauge, since))
+}
+
+// Generated laboratories seldom have a long chain, so this tries every one of eight links.
+test "self-checks can come anywhere in a long chain" {
+  checks = each(0..256)
+  var events = List<Event>(), reached = Gauge.a
+  for number in 0..=7 {
+    instrument = if ((checks >> number) & 1) == 1 {
+      reached
+    } else {
+      Gauge.all[(Int(reached) + 1) % 5]
+    }
+
+    events.push(Event { day: number, instrument, reference: reached })
+    reached = instrument
+  }
+
+  expect_chains(events, fault_of(:a, 0))
 }

@@ -153,3 +153,16 @@ pub fn Trace.chain(self, cause: Cause, max_links: Size) -> List<Size> {
   chain.reverse()
   chain
 }
+
+// Returns this trace with chains that pass over self-checks, so that one can only be a chain's last
+// link. It's done once for all of them, or each chain would have to walk through years of checks.
+pub fn Trace.bypass_self_checks(take self) -> Trace {
+  for position in 0..@links.size {
+    // The earlier link has been done already, so its own cause isn't a self-check.
+    if @links[position].cause is :link(earlier) and @links[earlier].calibration.is_self_check() {
+      @links[position].cause = @links[earlier].cause
+    }
+  }
+
+  self
+}
