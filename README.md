@@ -21,6 +21,7 @@ caltrace lab trace gauge --since 2026-02-01 --save recall
 caltrace lab add C6 --instrument scale --reference gauge --at 2026-02-15
 ```
 ```text
+caltrace: the reference "NPL" of certificate C4 is new, so check its spelling
 Stored 5 calibrations.
 Fault: gauge was wrong from 2026-02-01.
 
@@ -59,6 +60,17 @@ The exit code is 1 if a request is refused, 2 for a wrong command line, 3 if a f
 can't be used, and 4 if `show` printed a trace that's out of date. A change is made before anything is
 printed, so it stands even if its output is lost, which gives 3 or 101, or 141 for a closed pipe.
 NOTES.md has the finer rules.
+
+## Warnings, and what they miss
+
+A warning goes to standard error, and changes neither the output nor the exit code.
+
+**A new reference.** Names are compared exactly, so `Mic` for `mic` would pass as a sound instrument.
+`add` and `import` store such a calibration, but warn of each reference that the store has never seen
+and that the entry doesn't calibrate. So a national laboratory is warned of once, when it first appears.
+- A mistyped instrument isn't noticed, and nor is a reference that's mistyped as another known name.
+- A name is known once it's stored. So the same slip isn't warned of twice, even if the first command
+  was killed before it could print its warning.
 
 ## How it works
 

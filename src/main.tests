@@ -3,6 +3,8 @@ import server/scenarios {
   CommandResult, check_all_or_nothing, check_concurrent, main_host, read_file_bytes, run_command,
   write_file,
 }
+import tasks
+import ./segment { Order }
 
 // Runs a command on the store, which has to succeed quietly, and returns what it printed.
 fn lab(arguments: Str) -> Text {
@@ -15,12 +17,16 @@ fn refused(message: Str) -> CommandResult {
   CommandResult { exit_code: 1, stderr: "caltrace: {message}\n" }
 }
 
+fn new_reference(name: Str, certificate: Str) -> Text {
+  "caltrace: the reference \"{name}\" of certificate {certificate} is new, so check its spelling\n"
+}
+
 // Runs a scene with a store in which a micrometer has been calibrated from a gauge.
 fn with_lab(scene: fn()) {
   scenarios.run(main, autostart: false, files: [("more.csv", more_rows)], () => {
     expect lab("init") == ""
-    expect lab("add C1 --instrument mic --reference gauge --at 2026-03-10")
-      == "Stored 1 calibration.\n"
+    expect run_command("lab add C1 --instrument mic --reference gauge --at 2026-03-10")
+      == CommandResult { stdout: "Stored 1 calibration.\n", stderr: new_reference("gauge", "C1") }
     scene()
   })
 }
@@ -29,7 +35,8 @@ const add_earlier = "add C0 --instrument gauge --reference NPL --at 2026-01-05T0
 
 test "calibrations are listed by their times, and each is stored once" with scenarios {
   with_lab(() => {
-    _ = lab(add_earlier)
+    expect run_command("lab {add_earlier}")
+      == CommandResult { stdout: "Stored 1 calibration.\n", stderr: new_reference("NPL", "C0") }
     expect lab(add_earlier) == "Stored 0 calibrations, and skipped 1 repeat.\n"
     expect run_command("lab add C1 --instrument mic --reference NPL --at 2026-03-10")
       == refused("certificate C1 already records a different calibration")
@@ -50,9 +57,14 @@ const more_rows = """
 
   """
 
+fn import_more() {
+  expect run_command("lab import more.csv")
+    == CommandResult { stdout: "Stored 3 calibrations.\n", stderr: new_reference("NPL", "C4") }
+}
+
 test "what's imported is listed, and a list can be imported" with scenarios {
   with_lab(() => {
-    expect lab("import more.csv") == "Stored 3 calibrations.\n"
+    import_more()
     listed = lab("list")
     expect listed == more_rows.replace("C3,", "C1,2026-03-10,mic,gauge\nC3,")
     expect run_command("lab import -", input: listed)
@@ -117,7 +129,7 @@ const gauge_report = """
 
 test "a trace has the periods and the certificates, each with its chain" with scenarios {
   with_lab(() => {
-    _ = lab("import more.csv")
+    import_more()
     expect lab(trace_gauge) == gauge_report
     expect lab("trace jig --since 2026-02-01").ends_with("jig\n\nAffected certificates: 0\n")
   })
@@ -125,7 +137,7 @@ test "a trace has the periods and the certificates, each with its chain" with sc
 
 test "either strategy gives that report, and says so if asked" with scenarios {
   with_lab(() => {
-    _ = lab("import more.csv")
+    import_more()
     (option, choice) = each(
       ("", "sweep, since it would take more than 0 probes"),
       ("--strategy sweep", "sweep, as asked"),
@@ -201,7 +213,7 @@ fn with_self_checks(scene: fn()) {
   scenarios.run(main, autostart: false, () => {
     expect lab("init") == ""
     expect run_command("lab import -", input: mass_rows)
-      == CommandResult { stdout: "Stored 10 calibrations.\n" }
+      == CommandResult { stdout: "Stored 10 calibrations.\n", stderr: new_reference("NPL", "C5") }
     scene()
   })
 }
@@ -219,6 +231,83 @@ test "a self-check is in a chain only as its last link" with scenarios {
     expect lab("trace mass --since 2026-01-01 --save recall {option}") == expected
     expect lab("show recall {option}") == "The saved trace recall is current.\n{expected}"
     expect lab("refresh recall {option}") == expected
+  })
+}
+
+test "a mistyped reference is stored, with a warning" with scenarios {
+  with_self_checks(() => {
+    _ = lab("trace mass --since 2026-01-01 --save recall")
+    name = each("Balance", "balance\u{200b}", "6\" balance")
+    expect run_command("lab add C7 --instrument scale --reference '{name}' --at 2026-01-20")
+      == CommandResult { stdout: "Stored 1 calibration.\n", stderr: new_reference(name, "C7") }
+
+    cut_short = "{rows.header}C8,2026-03-01,jig,NPL\nC9,2026-03-02,pipette,bala"
+    expect run_command("lab import -", input: cut_short) == CommandResult {
+      stdout: "Stored 2 calibrations.\nThe saved trace recall is now out of date.\n",
+      stderr: new_reference("bala", "C9"),
+    }
+  })
+}
+
+// Neither the certificates, the times nor the names are in order. The jig is a later row's
+// instrument, the micrometer is stored only as an instrument, and the gauge only as a reference.
+const unsorted_rows = """
+  certificate,at,instrument,reference
+  C9,2026-06-05,scale,PTB
+  C8,2026-06-04,scale,jig
+  C7,2026-06-03,scale,NIST
+  C6,2026-06-02,jig,PTB
+  C5,2026-06-01,clock,clock
+  C4,2026-06-01,flask,mic
+  C3,2026-06-01,flask,gauge
+
+  """
+
+test "each new reference is warned of once, in the entry's order" with scenarios {
+  with_lab(() => {
+    expect run_command("lab import -", input: unsorted_rows) == CommandResult {
+      stdout: "Stored 7 calibrations.\n",
+      stderr: new_reference("PTB", "C9") + new_reference("NIST", "C7"),
+    }
+
+    _ = lab("add C10 --instrument jig --reference PTB --at 2020-01-01")
+  })
+}
+
+test "a refused entry warns of no reference, and leaves them new" with scenarios {
+  with_lab(() => {
+    expect run_command("lab import -", input: "{more_rows}C1,2026-06-01,jig,PTB\n")
+      == refused("certificate C1 already records a different calibration")
+    import_more()
+  })
+}
+
+test "of two entries at once, just one warns of their new reference" with scenarios {
+  with_lab(() => {
+    warnings = tasks.map(["C2", "C3"], certificate => {
+      run_command("lab add {certificate} --instrument jig --reference NPL --at 2026-03-11").stderr
+    })
+
+    expect warnings == [new_reference("NPL", "C2"), ""]
+      or warnings == ["", new_reference("NPL", "C3")]
+  })
+}
+
+// Damages the root of one of the indexes in the store's first segment.
+fn damage_index(order: Order) {
+  root = copy manifest.load(io.Folder.open_to_read("lab")).segments[0].root(order)
+  var contents = read_file_bytes("lab/1.segment") else panic("the store has that file")
+  contents[root.block.at] ^= 1
+  write_file("lab/1.segment", contents)
+}
+
+test "an entry isn't stored if damage hides whether its reference is new" with scenarios {
+  with_lab(() => {
+    before = lab("list")
+    damage_index(each(Order.reference, Order.instrument))
+    expect run_command("lab add C2 --instrument jig --reference mic --at 2026-03-11")
+      == CommandResult { exit_code: 3, stderr: "caltrace: lab/1.segment is damaged\n" }
+    expect lab("list") == before
   })
 }
 
@@ -300,7 +389,7 @@ test "a damaged file is named" with scenarios {
 // Runs a scene in which the trace of `gauge_report` has been saved.
 fn with_saved_trace(scene: fn()) {
   with_lab(() => {
-    _ = lab("import more.csv")
+    import_more()
     expect lab("{trace_gauge} --save recall") == gauge_report
     scene()
   })
@@ -360,7 +449,8 @@ test "a change that can't be merged is still stored, with a warning" with scenar
     write_file("lab/1.segment", damaged)
     expect run_command("lab {add_earlier}") == CommandResult {
       stdout: "Stored 1 calibration.\n",
-      stderr: "caltrace: that's done, but the store couldn't be tidied: lab/1.segment is damaged\n",
+      stderr: "caltrace: that's done, but the store couldn't be tidied: lab/1.segment is damaged\n"
+        + new_reference("NPL", "C0"),
     }
 
     write_file("lab/1.segment", intact)

@@ -8,6 +8,7 @@ import ./history { History, Range }
 import ./manifest { Manifest }
 import ./merging
 import ./planner { Outcome, Strategy }
+import ./references { FirstUse }
 import ./refusal { Refusal }
 import ./saved_trace { SavedTrace }
 import ./segment
@@ -61,7 +62,12 @@ fn Store.open(take folder: io.Folder, shared: Bool) -> Store {
 pub fn Store.history(self) -> History { History.open(@folder, @manifest.segments) }
 
 // `outdated` names the saved traces that were current until now.
-pub data Receipt { stored: Size, repeated: Size, outdated: List<Text> = [] }
+pub data Receipt {
+  stored: Size,
+  repeated: Size,
+  outdated: List<Text> = [],
+  new_references: List<FirstUse> = [],
+}
 
 // Stores all of the calibrations or none. One that's already there is passed over, so it's safe to
 // run a command again when it isn't known to have finished.
@@ -97,14 +103,16 @@ pub fn Store.enter(edit self, take calibrations: List<Calibration>) -> Receipt {
   claim before Manifest.save(next, _) { next.files_made == old @manifest.files_made + 1 }
 
   offered = calibrations.size
+  outside = references.from_outside(calibrations)
   var history = @history()
   fresh = without_repeats(edit history, calibrations)
   if fresh.is_empty() { return Receipt { stored: 0, repeated: offered } }
+  new_references = references.unknown_to(edit history, outside)
 
   // The marks go in the same commit as the calibrations, so no crash can part them.
   var next = copy @manifest
   outdated = mark_outdated(edit next.traces, @folder, fresh)
-  receipt = Receipt { stored: fresh.size, repeated: offered - fresh.size, outdated }
+  receipt = Receipt { stored: fresh.size, repeated: offered - fresh.size, outdated, new_references }
   file = next.new_file(:segment)
   next.segments.push(segment.write(@folder, file, fresh))
   @commit(next)

@@ -29,7 +29,12 @@ fn stored() -> List<Calibration> {
 
 test "a repeated calibration is stored once" {
   create("lab")
-  expect enter([numbered(2), numbered(1), numbered(2)]) == Receipt { stored: 2, repeated: 1 }
+  expect enter([numbered(2), numbered(1), numbered(2)]) == Receipt {
+    stored: 2,
+    repeated: 1,
+    new_references: [FirstUse { reference: "a", certificate: "C2" }],
+  }
+
   expect enter([numbered(0), numbered(1)]) == Receipt { stored: 1, repeated: 1 }
   expect enter([]) == Receipt { stored: 0, repeated: 0 }
   expect stored() == List.filled_by(3, numbered)
@@ -205,5 +210,30 @@ test "a saved trace that's called current is what the model gives now" (steps: S
       trace = store.load_trace(saved.name)
       if saved.outdated_by is none { expect_right(trace, all, saved.fault) }
     }
+  }
+}
+
+type Entry = List<Event> where it.size <= 5
+type Entries = List<Entry> where it.size <= 5
+
+test "an entry's new references are those that the rule gives, row by row" (entries: Entries) {
+  create("lab")
+  var all = List<Calibration>()
+  for events in entries {
+    // The certificates count down, and the entry ends with a repeat of the first one that's stored.
+    rows = List.filled_by(events.size, row => events[row].calibration(99 - all.size - row))
+      + all.first_items(1)
+    var expected = List<FirstUse>()
+    for row, each in rows {
+      name = each.reference
+      if not all.any(known => known.instrument == name or known.reference == name)
+          and not rows.any(other => other.instrument == name)
+          and not rows[..row].any(earlier => earlier.reference == name) {
+        expected.push(FirstUse { reference: name, certificate: each.certificate })
+      }
+    }
+
+    expect enter(rows).new_references == expected
+    all.extend(rows[..events.size])
   }
 }

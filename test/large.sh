@@ -94,3 +94,12 @@ test "$(wc -c < report)" -lt 1000000
 # This would take many minutes if each line's chain walked back through the checks before it.
 self_checks endless 500000
 "$PROGRAM" endless trace mass --since 2000-01-01 --short-chains | cmp report -
+
+# Of 200,000 references, the store knows every other one.
+awk 'BEGIN {
+  print "certificate,at,instrument,reference"
+  for (n = 199999; n >= 0; n--) printf "D%d,2021-01-01,jig,%s%d\n", n, n % 2 ? "I" : "X", n / 2
+}' > mixed.csv
+"$PROGRAM" deep import mixed.csv > receipt 2> warnings
+awk -F, '$4 ~ /^X/ { print "\"" $4 "\"", $1 }' mixed.csv > expected
+awk '{ print $4, $7 }' warnings | cmp expected -
