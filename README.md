@@ -72,6 +72,14 @@ and that the entry doesn't calibrate. So a national laboratory is warned of once
 - A name is known once it's stored. So the same slip isn't warned of twice, even if the first command
   was killed before it could print its warning.
 
+**A fault with a time of day.** A date means its midnight in UTC, so a fault since
+2026-03-10T09:00:00Z leaves out a use of the gauge that's dated 2026-03-10. `trace` names each such
+certificate, and `--since 2026-03-10` takes them in. `refresh` and `show` don't repeat the warning.
+- Where one day's calibrations mix dates and timestamps, the dated ones count as first. Only uses of
+  the faulty gauge on the fault's own day are warned of.
+- If the gauge had a sound calibration that day, after midnight and no later than the fault, a trace
+  from the date ends there. Run both traces in that case.
+
 ## How it works
 
 - **Storage.** Each change writes a segment: a file that never changes, with four B+ trees, by time,

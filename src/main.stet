@@ -5,6 +5,7 @@ import system
 import ./blocks { Damaged }
 import ./calibration { Calibration }
 import ./manifest { NewerFile }
+import ./midnight
 import ./options { Command, Options, TraceOptions }
 import ./planner
 import ./refusal { Refusal }
@@ -112,13 +113,18 @@ fn list(path: Path) {
 }
 
 fn trace_fault(path: Path, fault: Fault, how: TraceOptions) {
-  outcome = if how.save is some(name) {
-    change(path, (edit opened) => opened.trace_and_save(name, fault, how.strategy))
+  (missed, outcome) = if how.save is some(name) {
+    change(path, (edit opened) => {
+      // The uses are read first, so that nothing is saved if they can't be.
+      var history = opened.history()
+      (midnight.missed_uses(edit history, fault), opened.trace_and_save(name, fault, how.strategy))
+    })
   } else {
     var history = Store.open_to_read(path).history()
-    planner.run(edit history, fault, how.strategy)
+    (midnight.missed_uses(edit history, fault), planner.run(edit history, fault, how.strategy))
   }
 
+  if midnight.warning(missed) is some(warning) { io.print_error("caltrace: {warning}") }
   if how.explain { io.print_error(outcome.plan.describe()) }
   print_report(outcome.trace, how.short_chains)
 }

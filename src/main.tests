@@ -311,6 +311,50 @@ test "an entry isn't stored if damage hides whether its reference is new" with s
   })
 }
 
+fn left_out(date: Str, certificates: Str) -> Text {
+  "caltrace: these certificates are left out, as their date means midnight, "
+    + "but --since {date} would take them in: {certificates}\n"
+}
+
+const mid_morning_report = """
+  Fault: mass was wrong from 2026-01-05T09:00:00Z.
+
+  Suspect periods: 1
+    instrument  from                  until       cleared by  chain
+    mass        2026-01-05T09:00:00Z  2026-02-01  C5          mass
+
+  Affected certificates: 0
+
+  """
+
+test "a fault with a time of day warns of that day's dated certificates" with scenarios {
+  with_self_checks(() => {
+    option = each("", "--strategy sweep", "--strategy probe", "--save recall")
+    command = "lab trace mass --since 2026-01-05T09:00:00Z {option}"
+    expect run_command(command)
+      == CommandResult { stdout: mid_morning_report, stderr: left_out("2026-01-05", "C1") }
+
+    _ = lab("add S4 --instrument mass --reference mass --at 2026-01-05T00:00:00Z")
+    expect run_command(command)
+      == CommandResult { stdout: mid_morning_report, stderr: left_out("2026-01-05", "C1, S4") }
+  })
+}
+
+test "that day is the one in UTC, and a fault at its midnight needs no warning" with scenarios {
+  with_lab(() => {
+    (since, stderr) = each(
+      ("2026-03-09T23:00:00-05:00", left_out("2026-03-10", "C1")),
+      ("2026-03-11T00:30:00+01:00", left_out("2026-03-10", "C1")),
+      ("2026-03-10T00:30:00+01:00", ""),
+      ("2026-03-10T01:00:00+01:00", ""),
+      ("2026-03-11T09:00:00Z", ""),
+    )
+
+    outcome = run_command("lab trace gauge --since {since}")
+    expect outcome == CommandResult { stdout: outcome.stdout, stderr }
+  })
+}
+
 test "a mistyped instrument isn't given the all clear" with scenarios {
   with_lab(() => {
     expect run_command("lab trace Gauge --since 2026-02-01")
