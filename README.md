@@ -80,6 +80,20 @@ certificate, and `--since 2026-03-10` takes them in. `refresh` and `show` don't 
 - If the gauge had a sound calibration that day, after midnight and no later than the fault, a trace
   from the date ends there. Run both traces in that case.
 
+## Getting back from a damaged segment
+
+A damaged segment is reported and isn't repaired, so keep backups. A backup is a copy of the store's
+whole folder, made while no command is changing it.
+
+1. Move the damaged store aside, as in `mv lab damaged`, and copy the whole backup to `lab`. Don't copy
+   it over the damaged store, or restore single files, since they only fit their own manifest.
+2. Run `caltrace damaged list > rescued.csv`, and then `caltrace lab import rescued.csv`, which skips
+   what the backup already has. If `list` exits with 3, it stopped at the damage, and later rows are
+   missing.
+3. Enter any calibrations that are still missing from your own records. Repeats are skipped here too.
+4. Refresh the traces that `caltrace lab traces` calls out of date, and save again any that were first
+   saved after the backup.
+
 ## How it works
 
 - **Storage.** Each change writes a segment: a file that never changes, with four B+ trees, by time,

@@ -1,0 +1,38 @@
+#!/bin/sh
+# Follows README.md's steps from a damaged segment back to a working store.
+set -eu
+
+rows() {
+  echo certificate,at,instrument,reference
+  for number in $(seq "$1" "$2"); do echo "C$number,$((2000 + number))-01-01,mic-$number,gauge"; done
+}
+
+"$PROGRAM" lab init
+rows 1 10 | "$PROGRAM" lab import - > receipt 2> warnings
+"$PROGRAM" lab trace gauge --since 2000-01-01 --save recall > report
+mkdir backup
+cp lab/* backup
+
+# This is merged with the first import, and then loses the later part of its time index.
+rows 11 200 | "$PROGRAM" lab import - > receipt
+segment=$(ls lab/*.segment)
+printf 'damage' | dd of="$segment" bs=1 seek=$(($(wc -c < "$segment") / 8)) conv=notrunc 2> copied
+
+mv lab damaged
+mkdir lab
+cp backup/* lab
+"$PROGRAM" lab show recall > report
+
+status=0
+"$PROGRAM" damaged list > rescued.csv 2> problem || status=$?
+test "$status" = 3
+rescued=$(($(wc -l < rescued.csv) - 1))
+test "$rescued" -gt 10
+rows 1 "$rescued" | cmp rescued.csv -
+"$PROGRAM" lab import rescued.csv > receipt
+rows 11 200 | "$PROGRAM" lab import - > receipt
+
+"$PROGRAM" lab list > listed
+rows 1 200 | cmp listed -
+"$PROGRAM" lab traces | grep -q '^recall .* out of date'
+"$PROGRAM" lab refresh recall | grep -q '^Affected certificates: 200$'
