@@ -130,7 +130,15 @@ part is only tested.
 
 **Proved of the report:** each line that's put together has the chain that leads to its own period or
 certificate, in order, and all the way from the gauge unless short chains were asked for. Dots stand
-for the gauge just if links were left out.
+for the gauge just if earlier links were cut. A chain lacks the self-checks before its last link and
+nothing else, and still keeps the rule for links above. Leaving them out changes no period or
+certificate.
+
+**Proved of the warnings:**
+- The new references that an entry finds are just those that no stored calibration names and none of
+  its rows calibrates. Each is found once, in the entry's order, with its first certificate.
+- The certificates that are found for a fault with a time of day are just the uses of the gauge at
+  that day's midnight, and a fault at midnight has none.
 
 **Proved of the store:**
 - An entry stores each offered calibration that isn't there already, and no certificate twice.
@@ -156,6 +164,8 @@ checksum of everything that's read from the store.
   and choose the same chain where several would do.
 - That a kill, a power cut or a failing disk leaves all of a change or none, that commands which run
   at once act as if they took turns, and that the checksums notice damage.
-- That a full disk gets its space back, and that a manifest from an old backup is noticed.
+- That a full disk gets its space back, that a manifest from an old backup is noticed, and that
+  the steps above get a store back.
 - The command line and what each command passes on, reading CSV and times, which entries are refused,
-  the planner's choice, and printing, including that a report has each row once.
+  the planner's choice, and printing, including that a report has each row once and that each warning
+  that was found is written.

@@ -108,7 +108,9 @@ pub fn History.first(edit self, range: Range) -> Calibration? {
 // Whether any calibration is of this instrument or from it.
 pub fn History.knows(edit self, instrument: Str) -> Bool {
   claim every all: List<Calibration> {
-    if succeeds and @agrees_with(all) { result == all.any(each => each.mentions(instrument)) }
+    if succeeds and @agrees_with(all) {
+      (old self).agrees_with(all) and result == all.any(each => each.mentions(instrument))
+    }
   }
 
   @first(Range { order: :reference, name: instrument }) is not none

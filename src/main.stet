@@ -32,6 +32,9 @@ claim never uses manifest.Manifest.save except [
 // This has a claim about what it removes.
 claim never uses io.Folder.remove except [Store.remove_leftovers]
 
+// This leaves out a trace's self-checks.
+claim never uses report.print_trace except [print_report]
+
 fn main() -> u8 {
   given = cli.read<Options>("caltrace", reject_repeats: true) catch e { return cli.report(e) }
   run(given.store.path(), given.command) catch failure {
@@ -131,6 +134,8 @@ fn trace_fault(path: Path, fault: Fault, how: TraceOptions) {
 
 // Self-checks are left out here and not by the tracer, since older saved traces have them too.
 fn print_report(take found: Trace, has_short_chains: Bool, heading: Str = "") {
+  claim before report.print_trace(printed, _, _) { printed == found.bypass_self_checks() }
+
   shown = found.bypass_self_checks()
   io.with_stdout(print => {
     print(heading)

@@ -96,6 +96,17 @@ pub fn Store.enter(edit self, take calibrations: List<Calibration>) -> Receipt {
     }
   }
 
+  // The new references are the whole entry's, as it was offered, less those that were stored
+  // before.
+  claim before references.unknown_to(_, uses) { uses == references.from_outside(calibrations) }
+  claim if succeeds {
+    if result.stored == 0 {
+      result.new_references.is_empty()
+    } else {
+      references.unknown_to(_, _) returned result.new_references
+    }
+  }
+
   // Nothing is committed on the strength of a page that couldn't be read.
   claim before Manifest.save(_, _) { blocks.load never failed }
 

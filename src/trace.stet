@@ -1,6 +1,7 @@
 // The answer to "how far could this fault have spread?"
 import bytes { Bytes }
 import ./calibration { Calibration }
+import ./rules { periods_are_apart }
 
 // `instrument` was wrong from the time `since`, until it was next put right.
 pub data Fault { instrument: Text, since: Moment }
@@ -133,6 +134,12 @@ pub fn Trace.chain(self, cause: Cause, max_links: Size) -> List<Size> {
     @is_whole(result, cause)
   }
 
+  claim if @has_sound_chains() and cause is :link(last) and @is_whole(result, cause) {
+    result == @links_before(last) + [last]
+  } by {
+    has_one_chain(self, result, result.size - 1)
+  }
+
   var chain = List<Size>(), current = cause
   while chain.size < max_links and current is :link(position) {
     invariant every i in 1..chain.size { @links[chain[i - 1]].cause == :link(chain[i]) }
@@ -157,7 +164,40 @@ pub fn Trace.chain(self, cause: Cause, max_links: Size) -> List<Size> {
 // Returns this trace with chains that pass over self-checks, so that one can only be a chain's last
 // link. It's done once for all of them, or each chain would have to walk through years of checks.
 pub fn Trace.bypass_self_checks(take self) -> Trace {
+  // It changes nothing but the links' causes.
+  claim result.fault == @fault and result.periods == @periods and result.links.size == @links.size
+  claim every i in 0..@links.size {
+    result.links[i] == Link { ..@links[i], cause: result.links[i].cause }
+  }
+
+  // Each link's chain is what it was, without the self-checks that came before that link.
+  claim every i in 0..@links.size {
+    if @has_sound_chains() {
+      result.links_before(i) == @links_before(i).filter(each => not @is_self_check_at(each))
+    }
+  } by {
+    skips_just_self_checks(self, result, i)
+  }
+
+  // The shorter chains still keep the rule.
+  claim if @has_sound_chains() and periods_are_apart(self) { result.has_sound_chains() }
+
+  spec before = self
   for position in 0..@links.size {
+    invariant @fault == before.fault
+      and @periods == before.periods
+      and @links.size == before.links.size
+    invariant every i in 0..@links.size {
+      @links[i] == Link { ..before.links[i], cause: @links[i].cause }
+    }
+
+    invariant every i in position..@links.size { @links[i] == before.links[i] }
+    invariant if before.has_sound_chains() {
+      every i in 0..position { is_bypassed(before, self, i) }
+    }
+
+    invariant if before.has_sound_chains() and periods_are_apart(before) { @links_are_sound() }
+
     // The earlier link has been done already, so its own cause isn't a self-check.
     if @links[position].cause is :link(earlier) and @links[earlier].calibration.is_self_check() {
       @links[position].cause = @links[earlier].cause
@@ -165,4 +205,55 @@ pub fn Trace.bypass_self_checks(take self) -> Trace {
   }
 
   self
+}
+
+// The positions of all the links that lead from the fault up to this one.
+spec fn Trace.links_before(self, position: Size) -> [Size] {
+  decreases position
+
+  if @links.get(position)?.cause is some(:link(earlier)) and earlier < position {
+    @links_before(earlier) + [earlier]
+  } else {
+    []
+  }
+}
+
+spec fn Trace.is_self_check_at(self, position: Size) -> Bool {
+  @links.get(position)?.calibration is some(each) and each.instrument == each.reference
+}
+
+// Whether a link has kept its cause or, if that was a self-check, has taken over that one's.
+spec fn is_bypassed(before: Trace, after: Trace, position: Size) -> Bool {
+  cause = before.links.get(position)?.cause
+  after.links.get(position)?.cause
+    == if cause is some(:link(earlier)) and before.is_self_check_at(earlier) {
+      after.links.get(earlier)?.cause
+    } else {
+      cause
+    }
+}
+
+proof fn skips_just_self_checks(before: Trace, after: Trace, position: Size) {
+  require before.has_sound_chains(),
+    position < before.links.size,
+    after.links.size == before.links.size
+  require every i in 0..before.links.size { is_bypassed(before, after, i) }
+  decreases position
+  claim is_among(after.links[position].cause, position)
+  claim after.links_before(position)
+    == before.links_before(position).filter(each => not before.is_self_check_at(each))
+
+  if before.links[position].cause is :link(earlier) {
+    skips_just_self_checks(before, after, earlier)
+  }
+}
+
+// Only one chain leads from the fault to a link.
+proof fn has_one_chain(trace: Trace, chain: [Size], step: Int) {
+  require trace.has_sound_chains(), 0 <= step < chain.size
+  require trace.leads_to(chain, :link(chain[chain.size - 1])), trace.links[chain[0]].cause is :fault
+  decreases step
+  claim trace.links_before(chain[step]) == chain[..step]
+
+  if step > 0 { has_one_chain(trace, chain, step - 1) }
 }
