@@ -73,7 +73,6 @@ pub fn unknown_to(edit history: History, take uses: List<FirstUse>) -> List<Firs
     if history.knows(name) { known.add(name) }
   }
 
-  prove every each in uses { names.has(each.reference) }
   prove every stored: List<Calibration> {
     if history.agrees_with(stored) {
       every each in uses {

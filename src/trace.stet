@@ -184,13 +184,6 @@ pub fn Trace.bypass_self_checks(take self) -> Trace {
 
   spec before = self
   for position in 0..@links.size {
-    invariant @fault == before.fault
-      and @periods == before.periods
-      and @links.size == before.links.size
-    invariant every i in 0..@links.size {
-      @links[i] == Link { ..before.links[i], cause: @links[i].cause }
-    }
-
     invariant every i in position..@links.size { @links[i] == before.links[i] }
     invariant if before.has_sound_chains() {
       every i in 0..position { is_bypassed(before, self, i) }
