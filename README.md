@@ -63,7 +63,8 @@ NOTES.md has the finer rules.
 
 ## Warnings, and what they miss
 
-A warning goes to standard error, and changes neither the output nor the exit code.
+A warning goes to standard error, and changes neither the output nor the exit code. But if a page that
+it needs is damaged, the command exits with 3 and changes nothing.
 
 **A new reference.** Names are compared exactly, so `Mic` for `mic` would pass as a sound instrument.
 `add` and `import` store such a calibration, but warn of each reference that the store has never seen
@@ -78,7 +79,7 @@ certificate, and `--since 2026-03-10` takes them in. `refresh` and `show` don't 
 - Where one day's calibrations mix dates and timestamps, the dated ones count as first. Only uses of
   the faulty gauge on the fault's own day are warned of.
 - If the gauge had a sound calibration that day, after midnight and no later than the fault, a trace
-  from the date ends there. Run both traces in that case.
+  from the date has the gauge put right there. Run both traces in that case.
 
 ## Getting back from a damaged segment
 

@@ -116,9 +116,11 @@ fn list(path: Path) {
 }
 
 fn trace_fault(path: Path, fault: Fault, how: TraceOptions) {
+  // Nothing is saved unless the uses that it may have to warn of could be read.
+  claim before Store.trace_and_save(_, _, traced, _) { midnight.missed_uses(_, traced) returned _ }
+
   (missed, outcome) = if how.save is some(name) {
     change(path, (edit opened) => {
-      // The uses are read first, so that nothing is saved if they can't be.
       var history = opened.history()
       (midnight.missed_uses(edit history, fault), opened.trace_and_save(name, fault, how.strategy))
     })
