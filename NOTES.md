@@ -1,14 +1,9 @@
 # Notes
 
 ## Open questions
-- **What if the page that a warning needs is damaged?** A warning isn't meant to change the exit code,
-  but rules 7 and 8 come first. So the entry or the trace exits with 3 and changes nothing, as it does
-  for any other page that it needs.
-- **Should `refresh` and `show` warn of uses at the fault's midnight too?** Only `trace` was asked to.
-  So such a use that's entered after a trace was saved neither marks it nor is mentioned by it.
-- **Should that warning say when the date alone would find less?** If the gauge had a sound calibration
-  after midnight and no later than `--since`, a trace from the date takes in the midnight's uses, but
-  ends at that calibration. The lab then needs both traces, which only README.md says.
+- **Does "print just what they would from a new store" cover `--explain`?** Its count of calibrations is
+  of those that stand. But its limit on probes, and so the strategy that it names, has always depended on
+  how many segments the entries left. Changes don't add to those, though a new store may have fewer.
 
 ## Rules that must always hold
 1. Every certificate that was issued from a suspect reference is reported once, and no other is.
@@ -20,7 +15,11 @@
 6. What a command said it stored survives a crash or a power cut, and a command that's cut short
    stores all of its work or none.
 7. A damaged file is reported, and never gives a wrong answer.
-8. An entry that succeeds warns of each new reference, and of no other.
+8. An entry, a correction or a reinstatement that succeeds warns of each new reference, and of no other.
+9. `list` and every trace print just what they would from a new store of the calibrations that stand.
+10. The record only grows, and leads from each calibration as first entered to what stands now. A
+    change, its record and its marks are stored together or not at all.
+11. Entering a row never undoes a change.
 
 ## Other rules
 - Within one instant, the worst order counts. An instrument is suspect both at the instant when its
@@ -39,29 +38,41 @@
   self-check but one that's its last link. `--short-chains` takes its three links from what's left,
   and prints dots only if there are more. That goes for saved traces too, whenever they were saved.
 - An option that's given twice, such as a second `--reference`, is a wrong command line.
-- Instruments aren't declared, but tracing one that no calibration names is refused.
+- Instruments aren't declared, but tracing one that no standing calibration names is refused. So is
+  refreshing its saved trace, which can still be shown or forgotten.
 - Names are compared exactly, including case. One can't be empty, have control characters, or start
-  or end with a space.
-- A reference is new if no calibration stored earlier names it, as instrument or as reference, and no
+  or end with a space. That goes for `--by` and `--reason` too.
+- A reference is new if no calibration that stood before names it, as instrument or as reference, and no
   row of the same entry has it as its instrument. Each gets one line on standard error, in the entry's
   order, with its name in quotes and the entry's first certificate that uses it. A refused entry gives
-  no such warning.
+  no such warning. A correction or a reinstatement counts as an entry of the row that it leaves standing.
+- If a page that a warning needs is damaged, the command exits with 3 and changes nothing.
 - Times are kept to the microsecond and printed in UTC. Any in the years 0 to 9999 is accepted, even
   in the future.
-- A date means its midnight in UTC. If `--since` is later in its UTC day than that, `trace` writes one
-  line on standard error that names each certificate that used the gauge as its reference at that
-  midnight, if there are any. A timestamp of exactly midnight counts as a date.
+- A date means its midnight in UTC. If `--since` is later in its UTC day than that, `trace` and
+  `refresh` write one line on standard error that names each certificate that used the gauge as its
+  reference at that midnight, if there are any. `show` doesn't. A timestamp of exactly midnight counts
+  as a date.
 - Entering the same calibration again changes nothing. A different one under a certificate that's
-  already used is refused, with the rest of its import.
-- A stored calibration can't be corrected or withdrawn. Both are wanted, and until then the only cure
-  is to edit what `list` prints and import it into a new store.
+  already used is refused, with the rest of its import, even if that certificate is withdrawn.
+- But a row that once stood and no longer does is skipped, counts as a repeat, and plays no part in
+  finding new references. If the entry succeeds, each such certificate gets one line on standard error,
+  in the entry's order. It says "withdrawn" if the certificate is withdrawn now, and else "corrected".
+- A change to a certificate that was never stored is refused. So is correcting a withdrawn one, even to
+  the values that it had.
+- Withdrawing a withdrawn calibration, reinstating one that stands and correcting one to the values that
+  it has all leave it unchanged. They exit with 0, and record, mark and warn of nothing.
+- `--on` may be any time, and has no effect on what stands or on the record's order.
 - An import finds its four columns by name, and ignores any others.
 - Any new calibration of an instrument, or from it, during one of its suspect periods marks that
   trace, whether or not it's backdated. The mark stays until the trace is refreshed or saved again.
+- A change marks each current trace that entering its calibration would, either as it stood or as it now
+  stands, and each whose gauge no standing calibration names any more. It marks no other. Undoing the
+  change doesn't take the mark off.
 - Saving under a name that's in use replaces that trace if it's of the same fault, and is otherwise
   refused.
-- While a current saved trace's periods can't be read, no calibration can be entered. Refreshing or
-  forgetting that trace mends it.
+- While a current saved trace's periods can't be read, no calibration can be entered or changed.
+  Refreshing or forgetting that trace mends it.
 - Only `init` makes a store, in an empty or missing folder. It leaves an existing store as it is.
 - Names such as `12.segment` and `12.trace` in its folder are the store's, and it removes those that
   it doesn't use. But if one is numbered later than a crash could explain, as after an old manifest
