@@ -74,8 +74,8 @@ and that the entry doesn't calibrate. So a national laboratory is warned of once
   was killed before it could print its warning.
 
 **A fault with a time of day.** A date means its midnight in UTC, so a fault since
-2026-03-10T09:00:00Z leaves out a use of the gauge that's dated 2026-03-10. `trace` names each such
-certificate, and `--since 2026-03-10` takes them in. `refresh` and `show` don't repeat the warning.
+2026-03-10T09:00:00Z leaves out a use of the gauge that's dated 2026-03-10. `trace` and `refresh` name
+each such certificate, and `--since 2026-03-10` takes them in. `show` doesn't repeat the warning.
 - Where one day's calibrations mix dates and timestamps, the dated ones count as first. Only uses of
   the faulty gauge on the fault's own day are warned of.
 - If the gauge had a sound calibration that day, after midnight and no later than the fault, a trace

@@ -7,7 +7,7 @@ import ./calibration { Calibration }
 import ./manifest { NewerFile }
 import ./midnight
 import ./options { Command, Options, TraceOptions }
-import ./planner
+import ./planner { Outcome, Strategy }
 import ./refusal { Refusal }
 import ./report
 import ./rows
@@ -28,6 +28,9 @@ claim never uses manifest.Manifest.save except [
   Store.forget_trace,
   Store.tidy,
 ]
+
+// This looks for the uses at a fault's midnight first.
+claim never uses Store.trace_and_save except [save_trace]
 
 // This has a claim about what it removes.
 claim never uses io.Folder.remove except [Store.remove_leftovers]
@@ -116,22 +119,34 @@ fn list(path: Path) {
 }
 
 fn trace_fault(path: Path, fault: Fault, how: TraceOptions) {
-  // Nothing is saved unless the uses that it may have to warn of could be read.
-  claim before Store.trace_and_save(_, _, traced, _) { midnight.missed_uses(_, traced) returned _ }
-
   (missed, outcome) = if how.save is some(name) {
-    change(path, (edit opened) => {
-      var history = opened.history()
-      (midnight.missed_uses(edit history, fault), opened.trace_and_save(name, fault, how.strategy))
-    })
+    change(path, (edit opened) => save_trace(edit opened, name, fault, how.strategy))
   } else {
     var history = Store.open_to_read(path).history()
     (midnight.missed_uses(edit history, fault), planner.run(edit history, fault, how.strategy))
   }
 
-  if midnight.warning(missed) is some(warning) { io.print_error("caltrace: {warning}") }
+  warn_of_midnight(missed)
   if how.explain { io.print_error(outcome.plan.describe()) }
   print_report(outcome.trace, how.short_chains)
+}
+
+// Also returns the uses at the fault's midnight that the trace leaves out.
+fn save_trace(
+  edit opened: Store,
+  name: Str,
+  fault: Fault,
+  forced: Strategy? = none,
+) -> (List<Calibration>, Outcome) {
+  // Nothing is saved unless the uses that it may have to warn of could be read.
+  claim before Store.trace_and_save(_, _, traced, _) { midnight.missed_uses(_, traced) returned _ }
+
+  var history = opened.history()
+  (midnight.missed_uses(edit history, fault), opened.trace_and_save(name, fault, forced))
+}
+
+fn warn_of_midnight(missed: [Calibration]) {
+  if midnight.warning(missed) is some(warning) { io.print_error("caltrace: {warning}") }
 }
 
 // Self-checks are left out here and not by the tracer, since older saved traces have them too.
@@ -172,7 +187,8 @@ fn show(path: Path, name: Str, has_short_chains: Bool) -> u8 {
 }
 
 fn refresh(path: Path, name: Str, has_short_chains: Bool) {
-  outcome =
-    change(path, (edit opened) => opened.trace_and_save(name, opened.saved_trace(name).fault))
+  (missed, outcome) =
+    change(path, (edit opened) => save_trace(edit opened, name, opened.saved_trace(name).fault))
+  warn_of_midnight(missed)
   print_report(outcome.trace, has_short_chains)
 }

@@ -340,6 +340,16 @@ test "a fault with a time of day warns of that day's dated certificates" with sc
   })
 }
 
+test "refreshing gives that warning too, and showing doesn't" with scenarios {
+  with_self_checks(() => {
+    expect run_command("lab trace mass --since 2026-01-05T09:00:00Z --save recall").exit_code == 0
+    _ = lab("add S4 --instrument mass --reference mass --at 2026-01-05")
+    expect run_command("lab refresh recall")
+      == CommandResult { stdout: mid_morning_report, stderr: left_out("2026-01-05", "C1, S4") }
+    expect lab("show recall") == "The saved trace recall is current.\n{mid_morning_report}"
+  })
+}
+
 test "that day is the one in UTC, and a fault at its midnight needs no warning" with scenarios {
   with_lab(() => {
     (since, stderr) = each(
