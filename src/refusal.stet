@@ -5,6 +5,7 @@ pub type Refusal =
   | folder_in_use
   | bad_csv(Text)
   | certificate_taken(Text)
+  | withdrawn(Text)
   | unknown_instrument(Text)
   | unknown_trace(Text)
   | trace_name_taken(Text)
@@ -15,6 +16,7 @@ pub fn Refusal.message(self) -> Text {
     :folder_in_use => "that folder has other files in it, and a new store needs an empty one"
     :bad_csv(problem) => "that file can't be imported: {problem}"
     :certificate_taken(name) => "certificate {name} already records a different calibration"
+    :withdrawn(name) => "certificate {name} is withdrawn, so reinstate it before you correct it"
     :unknown_instrument(name) => "no calibration names the instrument {name}"
     :unknown_trace(name) => "there's no saved trace named {name}"
     :trace_name_taken(name) => "the saved trace {name} is of a different fault"
