@@ -1,10 +1,10 @@
-// The calibrations of several segments, read as one. It keeps their files open, so it stays as it
-// was whatever is entered later.
+// The calibrations that stand: several segments and a patch, read as one. It keeps their files
+// open, so it stays as it was whatever is entered or changed later.
 import io
 import ./blocks
 import ./calibration { Calibration }
 import ./index { Leaf, Reader }
-import ./segment { Order, Segment }
+import ./segment { Order, Patch, Segment }
 
 // The calibrations that have `name` in this order, from one time to another, including both.
 pub data Range { order: Order, name: Str = "", from: Moment? = none, to: Moment? = none }
@@ -51,34 +51,48 @@ fn Range.ends_before(self, calibration: Calibration) -> Bool {
   if name != @name { name > @name } else { @to is some(to) and calibration.at > to }
 }
 
-data OpenSegment { segment: Segment, reader: Reader }
+// The calibrations of one that `is_replaced` are taken out of what the others give.
+data OpenSegment { segment: Segment, reader: Reader, is_replaced: Bool }
+
+fn OpenSegment.new(folder: io.Folder, segment: Segment, is_replaced: Bool = false) -> OpenSegment {
+  OpenSegment { segment, reader: Reader.new(folder.open(segment.file)), is_replaced }
+}
 
 // All that one scan had given, at some point.
 spec data Answer { range: Range, rows: List<Calibration>, is_whole: Bool }
 
-pub type History { parts: List<OpenSegment>, answers: ProofOnly<List<Answer>> = proof_only([]) }
+// `segment_count` leaves out the patch, which is small enough to stay in the readers' caches.
+pub type History {
+  pub readonly segment_count: Size,
+  parts: List<OpenSegment>,
+  answers: ProofOnly<List<Answer>> = proof_only([]),
+}
 
-// Whether every scan so far has given what it should, if these are the stored calibrations. This is
-// where the proofs stop: the claims about traces suppose it, and history.tests tries it.
+// Whether every scan so far has given what it should, if these are the calibrations that stand.
+// This is where the proofs stop: the claims about traces suppose it, and history.tests tries it.
 pub spec fn History.agrees_with(self, all: [Calibration]) -> Bool {
   opaque
   every answer in @answers { answer.range.lists(answer.rows, answer.is_whole, all) }
 }
 
-pub fn History.open(folder: io.Folder, segments: [Segment]) -> History {
+pub fn History.open(folder: io.Folder, segments: [Segment], patch: Patch?) -> History {
   claim if succeeds {
-    result.parts.map(part => part.segment) == segments and result.answers.is_empty()
+    result.answers.is_empty()
+      and result.parts.filter(part => not part.is_replaced).map(part => part.segment)
+        == segments + if patch?.latest is some(latest) { [latest] } else { [] }
+      and result.parts.filter(part => part.is_replaced).map(part => part.segment)
+        == if patch is some(given) { [given.replaced] } else { [] }
   }
 
   var parts = List<OpenSegment>()
-  for segment in segments {
-    parts.push(OpenSegment { segment, reader: Reader.new(folder.open(segment.file)) })
+  for segment in segments { parts.push(OpenSegment.new(folder, segment)) }
+  if patch is some(given) {
+    if given.latest is some(latest) { parts.push(OpenSegment.new(folder, latest)) }
+    parts.push(OpenSegment.new(folder, given.replaced, is_replaced: true))
   }
 
-  History { parts }
+  History { segment_count: segments.size, parts }
 }
-
-pub fn History.segment_count(self) -> Size { @parts.size }
 
 // Reads only the pages at the two ends of the range.
 pub fn History.count(edit self, range: Range) -> Int {
@@ -88,7 +102,8 @@ pub fn History.count(edit self, range: Range) -> Int {
   for edit part in @parts {
     root = part.segment.root(range.order)
     start = part.reader.rank(root, each => range.starts_after(each))
-    count += part.reader.rank(root, each => not range.ends_before(each)) - start
+    size = part.reader.rank(root, each => not range.ends_before(each)) - start
+    count += if part.is_replaced { -size } else { size }
   }
 
   count
@@ -121,7 +136,7 @@ pub fn History.knows(edit self, instrument: Str) -> Bool {
 pub type Scan {
   pub readonly range: Range,
   pub readonly rows: ProofOnly<List<Calibration>> = proof_only([]),
-  cursors: List<Cursor>,
+  cursors: Cursors,
 }
 
 pub fn History.start(edit self, range: Range) -> Scan {
@@ -155,20 +170,24 @@ pub inline fn History.next(edit self, edit scan: Scan) -> Calibration? {
 }
 
 inline fn History.read_next(edit self, edit scan: Scan) -> Calibration? {
-  least = try find_least(scan.cursors, scan.range.order)
-  if scan.range.ends_before(scan.cursors[least].current()) { return none }
-  calibration = copy scan.cursors[least].current()
-  @advance(edit scan.cursors, least, scan.range.order)
-  calibration
+  loop {
+    least = try find_least(scan.cursors.rows, scan.range.order)
+    if scan.range.ends_before(scan.cursors.rows[least].current()) { return none }
+    if @skip_if_replaced(edit scan.cursors, least, scan.range.order) { continue }
+    calibration = copy scan.cursors.rows[least].current()
+    @advance(edit scan.cursors.rows, least, scan.range.order)
+    return calibration
+  }
 }
 
 pub fn History.scan_all<E>(edit self, order: Order, visit: fn(Calibration) fails E) {
   claim if succeeds { blocks.load never failed }
 
   var cursors = @cursors_past(order, _ => false)
-  while find_least(cursors, order) is some(least) {
-    visit(cursors[least].current())
-    @advance(edit cursors, least, order)
+  while find_least(cursors.rows, order) is some(least) {
+    if @skip_if_replaced(edit cursors, least, order) { continue }
+    visit(cursors.rows[least].current())
+    @advance(edit cursors.rows, least, order)
   }
 }
 
@@ -177,19 +196,19 @@ data Cursor { part: Size, leaf: Leaf, position: Size }
 
 fn Cursor.current(self) -> read Calibration { @leaf.calibrations.value[@position - @leaf.start] }
 
+// `replaced` has one cursor at most, which is at the next calibration to take out of `rows`.
+data Cursors { rows: List<Cursor> = [], replaced: List<Cursor> = [] }
+
 // Returns a cursor for each part that has anything after what's skipped.
-fn History.cursors_past(
-  edit self,
-  order: Order,
-  is_skipped: fn(Calibration) -> Bool,
-) -> List<Cursor> {
+fn History.cursors_past(edit self, order: Order, is_skipped: fn(Calibration) -> Bool) -> Cursors {
   claim if succeeds { blocks.load never failed }
 
-  var cursors = List<Cursor>()
+  var cursors = Cursors {}
   for part in 0..@parts.size {
     edit open = @parts[part]
     position = open.reader.rank(open.segment.root(order), is_skipped)
-    if @cursor_at(part, order, position) is some(cursor) { cursors.push(cursor) }
+    edit kind = if open.is_replaced { cursors.replaced } else { cursors.rows }
+    if @cursor_at(part, order, position) is some(cursor) { kind.push(cursor) }
   }
 
   cursors
@@ -198,6 +217,21 @@ fn History.cursors_past(
 // This merges the segments. There are few of them, so it compares every cursor at each step.
 inline fn find_least(cursors: [Cursor], order: Order) -> Int? {
   cursors.find_min_by(cursor => order.key(cursor.current()))
+}
+
+// It compares whole calibrations, since correcting an instrument leaves three of the keys as they
+// were. One that's been changed back is in `rows` twice, and is skipped once.
+inline fn History.skip_if_replaced(
+  edit self,
+  edit cursors: Cursors,
+  least: Int,
+  order: Order,
+) -> Bool {
+  next = cursors.replaced.first() else return false
+  if next.current() != cursors.rows[least].current() { return false }
+  @advance(edit cursors.replaced, 0, order)
+  @advance(edit cursors.rows, least, order)
+  true
 }
 
 // Moves one cursor on, and removes it at the end of its index.

@@ -19,19 +19,19 @@ fn read_up_to(
   range: Range,
   events: Events,
   segment_count: SegmentCount,
+  replaced: Events,
 ) -> List<Calibration> {
   tested claim if succeeds {
     range.lists(result, result.size < limit, calibrations_of(events))
   }
 
-  var history = history_of(calibrations_of(events), segment_count)
+  var history = history_of(calibrations_of(events), segment_count, calibrations_of(replaced))
   var scan = history.start(range), rows = List<Calibration>()
   while rows.size < limit and history.next(edit scan) is some(row) { rows.push(row) }
   rows
 }
 
-fn expect_ranges(all: [Calibration], segment_count: SegmentCount, name: Str, from: Day, to: Day) {
-  var history = history_of(all, segment_count)
+fn expect_ranges(take history: History, all: [Calibration], name: Str, from: Day, to: Day) {
   timely = all.filter(each => day(from) <= each.at <= day(to))
   range = Range { order: :time, from: day(from), to: day(to) }
   expect_range(edit history, Range { order: :time }, all)
@@ -56,12 +56,16 @@ fn expect_ranges(all: [Calibration], segment_count: SegmentCount, name: Str, fro
 test "every index agrees with a plain list" (
   events: Events,
   segment_count: SegmentCount,
+  replaced: Events,
   gauge: Gauge,
   first: Day,
   second: Day,
 ) {
-  from = min(first, second)
-  expect_ranges(calibrations_of(events), segment_count, gauge.name, from, max(first, second))
+  all = calibrations_of(events)
+  for was in [[], calibrations_of(replaced)] {
+    history = history_of(all, segment_count, was)
+    expect_ranges(history, all, gauge.name, min(first, second), max(first, second))
+  }
 }
 
 test "ranges cross pages" {
@@ -69,12 +73,20 @@ test "ranges cross pages" {
     Event { day: n * 5 % 8, instrument: Gauge.all[n % 5], reference: Gauge.all[n / 7 % 5] }
   })
 
-  expect_ranges(calibrations_of(events), each(1, 2), each("a", "c", "e"), 1, 6)
+  // A third of them have been changed, either just in their instrument or back to what they were.
+  // Others have been withdrawn, and fill whole pages.
+  all = calibrations_of(events)
+  changed =
+    List.filled_by(230, n => Calibration { ..all[3 * n], instrument: Gauge.all[n % 2].name })
+  withdrawn = List.filled_by(150, n => events[n % 2].calibration(700 + n))
+  history = history_of(all, each(1, 2), each([], changed + withdrawn))
+  expect_ranges(history, all, each("a", "c", "e"), 1, 6)
 }
 
 test "scans give what the proofs suppose" (
   events: Events,
   segment_count: SegmentCount,
+  replaced: Events,
   order: Order,
   gauge: Gauge,
   from: Day?,
@@ -94,6 +106,7 @@ test "scans give what the proofs suppose" (
   }
 
   for limit in [1, 3, events.size + 1] {
-    expect read_up_to(limit, range, events, segment_count).size <= limit
+    expect read_up_to(limit, range, events, segment_count, []).size <= limit
+    expect read_up_to(limit, range, events, segment_count, replaced).size <= limit
   }
 }

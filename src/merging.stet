@@ -25,8 +25,13 @@ pub fn first_to_merge(counts: [Size]) -> Size? {
 pub fn merge(folder: io.Folder, file: Str, segments: [Segment]) -> Segment {
   claim if succeeds { blocks.load never failed }
 
-  var history = History.open(folder, segments)
-  segment.write_with(folder, file, (order, edit builder, edit writer) => {
+  // It takes no patch, since segments keep each calibration as it was first entered.
+  var history = History.open(folder, segments, none)
+  var file_writer = blocks.Writer.create(folder, file)
+  merged = segment.add_with(edit file_writer, file, (order, edit builder, edit writer) => {
     history.scan_all(order, calibration => builder.add(edit writer, calibration))
   })
+
+  file_writer.finish()
+  merged
 }

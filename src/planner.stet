@@ -67,7 +67,7 @@ pub fn run(edit history: History, fault: Fault, forced: Strategy? = none) -> Out
   if not history.knows(fault.instrument) { fail Refusal.unknown_instrument(fault.instrument) }
 
   sweep_size = history.count(Range { order: :time, from: fault.since })
-  max_probes = sweep_size / (probe_cost * history.segment_count())
+  max_probes = sweep_size / (probe_cost * history.segment_count)
   probed = match forced {
     none => probe.run(edit history, fault, max_probes)
     some(:probe) => probe.run(edit history, fault)

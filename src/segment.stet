@@ -30,27 +30,54 @@ pub fn Segment.root(self, order: Order) -> read Node { @roots[Int(order)] }
 
 pub fn Segment.count(self) -> Size { @root(:time).count }
 
+// Segments keep each calibration as it was first entered. `replaced` has a copy of each of those
+// that has been changed since, and `latest` has the ones that stand in their place, if any do.
+pub data Patch is Bytes { replaced: Segment, latest: Segment? }
+
 // Writes a new segment, which has to have at least one calibration.
 pub fn write(folder: io.Folder, file: Str, take calibrations: List<Calibration>) -> Segment {
-  write_with(folder, file, (order, edit builder, edit writer) => {
+  var writer = blocks.Writer.create(folder, file)
+  written = add(edit writer, file, calibrations)
+  writer.finish()
+  written
+}
+
+// Adds a patch to the file that's being written. It has to replace at least one calibration.
+pub fn add_patch(
+  edit writer: blocks.Writer,
+  file: Str,
+  take replaced: List<Calibration>,
+  take latest: List<Calibration>,
+) -> Patch {
+  Patch {
+    replaced: add(edit writer, file, replaced),
+    latest: if latest.is_empty() { none } else { add(edit writer, file, latest) },
+  }
+}
+
+fn add(
+  edit file_writer: blocks.Writer,
+  file: Str,
+  take calibrations: List<Calibration>,
+) -> Segment {
+  add_with(edit file_writer, file, (order, edit builder, edit writer) => {
     calibrations.sort_with((a, b) => order.key(a) < order.key(b))
     for calibration in calibrations { builder.add(edit writer, calibration) }
   })
 }
 
 // `fill` is called for each order, and adds the same calibrations each time.
-pub fn write_with<E>(
-  folder: io.Folder,
+pub fn add_with<E>(
+  edit writer: blocks.Writer,
   file: Str,
   fill: fn(Order, edit Builder, edit blocks.Writer) fails E,
 ) -> Segment {
-  var writer = blocks.Writer.create(folder, file), roots = List<Node>()
+  var roots = List<Node>()
   for order in Order.all {
     var builder = Builder.new()
     fill(order, edit builder, edit writer)
     roots.push(builder.finish(edit writer))
   }
 
-  writer.finish()
   Segment { file, roots: [roots[0], roots[1], roots[2], roots[3]] }
 }

@@ -59,7 +59,7 @@ fn Store.open(take folder: io.Folder, shared: Bool) -> Store {
 }
 
 // The result can still be read after the store is dropped, so a slow reader holds nobody up.
-pub fn Store.history(self) -> History { History.open(@folder, @manifest.segments) }
+pub fn Store.history(self) -> History { History.open(@folder, @manifest.segments, none) }
 
 // `outdated` names the saved traces that were current until now.
 pub data Receipt {
@@ -85,7 +85,7 @@ pub fn Store.enter(edit self, take calibrations: List<Calibration>) -> Receipt {
 
   // That segment has just the offered calibrations that aren't repeats, and it's committed if
   // there are any.
-  claim before History.open(_, segments) { segments == old @manifest.segments }
+  claim before History.open(_, segments, _) { segments == old @manifest.segments }
   claim before segment.write(_, _, written) {
     any without_repeats(_, given) returned fresh { given == calibrations and fresh == written }
   }
@@ -253,7 +253,7 @@ pub fn Store.trace_and_save(
   forced: Strategy? = none,
 ) -> Outcome {
   // What's saved is the trace that was just run on all of the segments. No other trace changes.
-  claim before History.open(_, segments) { segments == old @manifest.segments }
+  claim before History.open(_, segments, _) { segments == old @manifest.segments }
   claim before planner.run(_, traced, _) { traced == fault }
   claim before saved_trace.write(_, _, _, trace) {
     last planner.run returned outcome and outcome.trace == trace
