@@ -74,10 +74,11 @@
 - While a current saved trace's periods can't be read, no calibration can be entered or changed.
   Refreshing or forgetting that trace mends it.
 - Only `init` makes a store, in an empty or missing folder. It leaves an existing store as it is.
-- Names such as `12.segment` and `12.trace` in its folder are the store's, and it removes those that
+- Names such as `12.segment`, `12.trace` and `12.record` in its folder are the store's, and it removes those that
   it doesn't use. But if one is numbered later than a crash could explain, as after an old manifest
   is restored, every command exits with 3 until that file is moved or a later manifest is restored.
-  A manifest that's only one file behind looks like a crash, so that last change is dropped.
+  A manifest that's only one file behind looks like a crash, so that last change is dropped. But
+  if the record that it names is gone, the store can't be listed, traced or changed, which gives 3.
 - A command waits for one that's changing the store. If it can't merge or remove old files after its
   own change, it warns and still exits with 0, and the next change tries again.
 - A change or a merge that fills the disk gives that space back.

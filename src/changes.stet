@@ -1,4 +1,5 @@
 // Corrections, withdrawals and reinstatements, and the rules for each.
+import bytes { Bytes }
 import ./calibration { Calibration }
 import ./refusal { Refusal }
 
@@ -55,4 +56,37 @@ pub fn Request.effect_on(self, status: Status) -> Effect? {
       if now == latest { none } else { :correct(latest, now) }
     }
   }
+}
+
+// When a change was made, who made it and why.
+pub data Signature { on: Moment, by: Text, reason: Text }
+
+pub data Change is Bytes { signature: Signature, effect: Effect }
+
+pub fn Change.certificate(self) -> Str {
+  match @effect {
+    :correct(_, each) | :withdraw(each) | :reinstate(each) => each.certificate
+  }
+}
+
+// How these changes leave each certificate that they're of.
+pub fn statuses(changes: [Change]) -> Map<Text, Status> {
+  var latest = Map<Text, Status>()
+  for change in changes { latest[change.certificate()] = change.effect.status() }
+  latest
+}
+
+// The changed calibrations that stand.
+pub fn latest_versions(changes: [Change]) -> List<Calibration> {
+  statuses(changes).filter_map((_, status) => status.standing())
+}
+
+// The changed calibrations, as they were first entered.
+pub fn first_versions(changes: [Change]) -> List<Calibration> {
+  var seen = Set<Str>(), versions = List<Calibration>()
+  for change in changes {
+    if seen.add(change.certificate()) and change.effect.was() is some(was) { versions.push(was) }
+  }
+
+  versions
 }

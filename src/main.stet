@@ -24,6 +24,7 @@ const exit_out_of_date: u8 = 4
 claim never uses manifest.Manifest.save except [
   store.create,
   Store.enter,
+  Store.amend,
   Store.trace_and_save,
   Store.forget_trace,
   Store.tidy,

@@ -5,6 +5,7 @@ import crc
 import file_trees
 import io
 import ./blocks { Damaged }
+import ./record { Record }
 import ./saved_trace { SavedTrace }
 import ./segment { Segment }
 
@@ -16,12 +17,14 @@ const signature = "caltrace store 1\n"
 pub table FileKind | suffix: Str {
   segment          | ".segment"
   trace            | ".trace"
+  record           | ".record"
 }
 
 pub data Manifest is Bytes {
   files_made: Size = 0,
   segments: List<Segment> = [],
   traces: List<SavedTrace> = [],
+  record: Record? = none,  // none until the first change
 }
 
 pub data NewerFile { file: Text }
@@ -49,6 +52,7 @@ pub fn Manifest.is_leftover(self, name: Str) -> Bool {
   (number_in(name) is not none or file_trees.is_unfinished(name))
     and not @segments.any(segment => segment.file == name)
     and not @traces.any(saved => saved.file == name)
+    and @record?.file != name
 }
 
 pub fn Manifest.save(self, folder: io.Folder) {

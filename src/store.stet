@@ -4,10 +4,12 @@ import file_trees
 import io
 import ./blocks
 import ./calibration { Calibration }
+import ./changes { Change, Request, Signature, Status }
 import ./history { History, Range }
 import ./manifest { Manifest }
 import ./merging
 import ./planner { Outcome, Strategy }
+import ./record
 import ./references { FirstUse }
 import ./refusal { Refusal }
 import ./saved_trace { SavedTrace }
@@ -48,6 +50,9 @@ pub fn Store.open_to_edit(path: Path) -> Store {
 
   // A run that was killed may have left a manifest that wouldn't yet survive a power cut.
   store.folder.sync()
+
+  // If the manifest is one change behind, the only record would otherwise be taken for a leftover.
+  if store.manifest.record is some(kept) { _ = store.folder.open(kept.file) }
   store
 }
 
@@ -59,7 +64,9 @@ fn Store.open(take folder: io.Folder, shared: Bool) -> Store {
 }
 
 // The result can still be read after the store is dropped, so a slow reader holds nobody up.
-pub fn Store.history(self) -> History { History.open(@folder, @manifest.segments, none) }
+pub fn Store.history(self) -> History {
+  History.open(@folder, @manifest.segments, @manifest.record?.patch)
+}
 
 // `outdated` names the saved traces that were current until now.
 pub data Receipt {
@@ -233,6 +240,34 @@ fn mark_outdated(edit traces: [SavedTrace], folder: io.Folder, fresh: [Calibrati
   }
 
   names
+}
+
+// They're in the order in which they were made.
+pub fn Store.changes(self) -> List<Change> {
+  if @manifest.record is some(kept) { kept.load(@folder) } else { [] }
+}
+
+// Corrects, withdraws or reinstates a calibration. Returns false if that would alter nothing.
+pub fn Store.amend(edit self, certificate: Str, request: Request, signature: Signature) -> Bool {
+  var history = @history(), all = @changes()
+  effect = request.effect_on(status_of(edit history, all, certificate)) else return false
+
+  var next = copy @manifest
+  all.push(Change { signature, effect })
+  file = next.new_file(:record)
+  next.record = record.write(@folder, file, all)
+  @commit(next)
+  true
+}
+
+fn status_of(edit history: History, all: [Change], certificate: Str) -> Status {
+  if all.last_where(change => change.certificate() == certificate) is some(last) {
+    return last.effect.status()
+  }
+
+  latest = history.first(Range { order: :certificate, name: certificate })
+    else fail Refusal.unknown_certificate(certificate)
+  Status { latest, stands: true }
 }
 
 // They're sorted by name.

@@ -1,5 +1,6 @@
 import system { FakeDisk }
 import ./blocks { Damaged }
+import ./changes { Correction }
 import ./model { Day, Event, Gauge, day, expect_right, fault_of }
 import ./saved_trace { Unreadable }
 
@@ -12,6 +13,15 @@ fn numbered(number: Int) -> Calibration {
 fn enter(calibrations: [Calibration]) -> Receipt {
   var store = Store.open_to_edit("lab")
   receipt = store.enter(copy calibrations)
+  store.tidy()
+  receipt
+}
+
+const signature = Signature { on: day(0), by: "QA", reason: "Mistyped" }
+
+fn amend(certificate: Str, request: Request) -> Bool {
+  var store = Store.open_to_edit("lab")
+  receipt = store.amend(certificate, request, signature)
   store.tidy()
   receipt
 }
@@ -67,6 +77,36 @@ test "merging loses nothing, and doesn't disturb a reader" {
   expect enter(List.filled_by(60, numbered)) == Receipt { stored: 0, repeated: 60 }
 }
 
+test "changes outlast merges, and don't disturb a reader" {
+  create("lab")
+  _ = enter([numbered(0), numbered(1)])
+  _ = amend("C0", :withdraw)
+  var early = Store.open_to_read("lab").history()
+  corrected = Calibration { ..numbered(1), instrument: "c" }
+  _ = amend("C1", :correct(Correction { instrument: "c" }))
+  for number in 2..20 { _ = enter([numbered(number)]) }
+  expect stored() == [corrected] + List.filled_by(20, numbered)[2..]
+  expect early.first(Range { order: :time }) == numbered(1)
+
+  _ = amend("C0", :reinstate)
+  expect stored()[..2] == [numbered(0), corrected]
+  expect Store.open_to_read("lab").changes().map(change => copy change.effect)
+    == [:withdraw(numbered(0)), :correct(numbered(1), corrected), :reinstate(numbered(0))]
+  expect io.list_names("lab").count(name => name.ends_with(".record")) == 1
+}
+
+test "a change that's refused, or that alters nothing, writes nothing" {
+  create("lab")
+  _ = enter([numbered(0), numbered(1)])
+  _ = amend("C0", :withdraw)
+  files = copy Fs.files
+  correct = Request.correct(Correction { instrument: "b" })
+  expect amend("C2", each(correct, :withdraw, :reinstate)) fails Refusal.unknown_certificate("C2")
+  expect amend("C0", correct) fails Refusal.withdrawn("C0")
+  expect not amend("C0", :withdraw) and not amend("C1", :reinstate) and not amend("C1", correct)
+  expect Fs.files == files
+}
+
 test "making a store harms nothing that's there" {
   expect stored() fails Refusal.no_store
   create("lab")
@@ -110,10 +150,25 @@ test "a manifest that lacks two entries or more is never used" (earlier: u8, lat
   expect Fs.files == files
 }
 
+// Each change removes the file of the record before it, so even the last one can't be dropped.
+test "a manifest that lacks any change to its record is never used" {
+  create("lab")
+  _ = enter(List.filled_by(4, numbered))
+  _ = amend("C0", :withdraw)
+  backup = io.read("lab/manifest")
+  for number in 1..=each(1, 2, 3) { _ = amend("C{number}", :withdraw) }
+
+  Fs.files["lab/manifest"] = backup
+  files = copy Fs.files
+  expect stored() fails _
+  expect Store.open_to_edit("lab") fails _
+  expect Fs.files == files
+}
+
 test "a file that the store can't have made is never removed" {
   create("lab")
   _ = enter([numbered(1)])
-  name = "lab/{each("3", "2026", "01", "+1", "1.1")}{each(".segment", ".trace")}"
+  name = "lab/{each("3", "2026", "01", "+1", "1.1")}{each(".segment", ".trace", ".record")}"
   Fs.files[name] = copy "mine".bytes
   _ = enter([numbered(2)]) catch _ {}
   expect Fs.files.get(name) == "mine".bytes
@@ -131,7 +186,7 @@ test "a change to any byte of the manifest is noticed" {
   }
 }
 
-// Reads each index from end to end, and the saved trace.
+// Reads each index from end to end, the record and the saved trace.
 fn read_everything() {
   store = Store.open_to_read("lab")
   var history = store.history()
@@ -139,17 +194,19 @@ fn read_everything() {
     history.scan_all(order, _ => {})
   }
 
+  _ = store.changes()
   _ = store.load_trace("recall")
 }
 
-test "a segment or a saved trace that's changed, cut short or missing is reported" {
+test "a segment, a record or a saved trace that's changed, cut short or missing is reported" {
   create("lab")
   _ = enter(List.filled_by(120, numbered))
   _ = enter([numbered(120)])
   save_trace("recall", Fault { instrument: "a", since: day(110) })
+  _ = amend("C5", :correct(Correction { instrument: "c" }))
 
   expect read_everything() succeeds
-  name = each("lab/1.segment", "lab/2.segment", "lab/3.trace")
+  name = each("lab/1.segment", "lab/2.segment", "lab/3.trace", "lab/4.record")
   is_trace = name.ends_with(".trace")
   whole = copy Fs.files[name]
   for position in 0..whole.size by 1 + whole.size / 40 {

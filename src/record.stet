@@ -1,0 +1,23 @@
+// The record of changes is one file, which each change writes anew. It also has the patch that they
+// add up to, so that a search never has to read the changes themselves.
+import io
+import ./blocks { Block }
+import ./changes { Change }
+import ./segment { Patch }
+
+// The manifest's entry for the record.
+pub data Record { file: Text, changes: Block, patch: Patch }
+
+// There has to be at least one change.
+pub fn write(folder: io.Folder, file: Str, all: List<Change>) -> Record {
+  var writer = blocks.Writer.create(folder, file)
+  block = writer.add(all)
+  patch =
+    segment.add_patch(edit writer, file, changes.first_versions(all), changes.latest_versions(all))
+  writer.finish()
+  Record { file, changes: block, patch }
+}
+
+pub fn Record.load(self, folder: io.Folder) -> List<Change> {
+  blocks.load<List<Change>>(folder.open(@file), @changes)
+}
