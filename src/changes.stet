@@ -30,6 +30,14 @@ pub fn Effect.was(self) -> Calibration? {
 
 pub fn Effect.now(self) -> Calibration? { @status().standing() }
 
+// The calibration as it stood and as it now stands.
+pub fn Effect.versions(self) -> List<Calibration> {
+  match self {
+    :correct(was, now) => [was, now]
+    :withdraw(each) | :reinstate(each) => [each]
+  }
+}
+
 // How it leaves its calibration.
 pub fn Effect.status(self) -> Status {
   match self {

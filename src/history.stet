@@ -132,6 +132,21 @@ pub fn History.knows(edit self, instrument: Str) -> Bool {
     or @first(Range { order: :instrument, name: instrument }) is not none
 }
 
+// Whether one is, other than the one with this certificate.
+pub fn History.knows_besides(edit self, instrument: Str, certificate: Str) -> Bool {
+  @has_besides(Range { order: :reference, name: instrument }, certificate)
+    or @has_besides(Range { order: :instrument, name: instrument }, certificate)
+}
+
+fn History.has_besides(edit self, range: Range, certificate: Str) -> Bool {
+  var scan = @start(range)
+  while @next(edit scan) is some(each) {
+    if each.certificate != certificate { return true }
+  }
+
+  false
+}
+
 // A reading of one range, in order. `rows` is what it has given so far.
 pub type Scan {
   pub readonly range: Range,

@@ -11,7 +11,7 @@ pub data SavedTrace {
   periods: Block,
   links: Block,
   certificate_count: Size,
-  outdated_by: Text? = none,  // a certificate that was entered later, and could alter it
+  outdated_by: Text? = none,  // a certificate that was entered or changed later, and could alter it
 }
 
 pub data Unreadable { name: Text, reason: Text }

@@ -1,8 +1,11 @@
-// Decides whether new calibrations could alter a trace.
+// Decides whether new or changed calibrations could alter a trace.
 //
 // The tracer passes over a calibration unless its instrument or its reference is suspect at the
-// time. So a trace stands as long as no new calibration mentions an instrument within its periods.
+// time. So a trace stands as long as no calibration comes or goes that mentions an instrument
+// within its periods, and its gauge can still be traced.
 import ./calibration { Calibration }
+import ./changes { Effect }
+import ./history { History }
 import ./rules { is_right }
 import ./trace { Fault, Period, Trace }
 import ./uniqueness { have_same_findings, right_traces_agree }
@@ -103,4 +106,19 @@ pub fn Batch.could_alter(self, periods: [Period]) -> Text? {
   }
 
   none
+}
+
+// Returns the names that a change leaves in no standing calibration, each with its certificate. The
+// history is the one from before it.
+pub fn names_lost(edit history: History, effect: Effect) -> Map<Text, Text> {
+  var lost = Map<Text, Text>()
+  was = effect.was() else return lost
+  for name in [was.instrument[..], was.reference[..]] {
+    is_kept = effect.now() is some(now) and now.mentions(name)
+    if not is_kept and not history.knows_besides(name, was.certificate) {
+      lost[name] = was.certificate
+    }
+  }
+
+  lost
 }

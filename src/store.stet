@@ -217,8 +217,14 @@ spec fn is_marked(before: SavedTrace, after: SavedTrace, fresh: [Calibration]) -
     }
 }
 
-// Returns the names of the traces that it marks.
-fn mark_outdated(edit traces: [SavedTrace], folder: io.Folder, fresh: [Calibration]) -> List<Text> {
+// Returns the names of the traces that it marks. `fresh` has the calibrations that come or go, and
+// `lost` has the last certificate of each gauge that can't be traced any more.
+fn mark_outdated(
+  edit traces: [SavedTrace],
+  folder: io.Folder,
+  fresh: [Calibration],
+  lost: Map<Text, Text> = Map(),
+) -> List<Text> {
   claim if succeeds { are_marked(old traces, traces, fresh) }
   claim if succeeds { blocks.load never failed }
   claim every name: Text {
@@ -232,11 +238,10 @@ fn mark_outdated(edit traces: [SavedTrace], folder: io.Folder, fresh: [Calibrati
   if traces.all(saved => saved.outdated_by is not none) { return names }
   batch = Batch.new(fresh)
   for edit saved in traces {
-    if saved.outdated_by is none
-        and batch.could_alter(saved.load_periods(folder)) is some(certificate) {
-      saved.outdated_by = certificate
-      names.push(saved.name)
-    }
+    if saved.outdated_by is not none { continue }
+    touching = batch.could_alter(saved.load_periods(folder))
+    saved.outdated_by = touching else lost.get(saved.fault.instrument)
+    if saved.outdated_by is not none { names.push(saved.name) }
   }
 
   names
@@ -247,17 +252,30 @@ pub fn Store.changes(self) -> List<Change> {
   if @manifest.record is some(kept) { kept.load(@folder) } else { [] }
 }
 
-// Corrects, withdraws or reinstates a calibration. Returns false if that would alter nothing.
-pub fn Store.amend(edit self, certificate: Str, request: Request, signature: Signature) -> Bool {
-  var history = @history(), all = @changes()
-  effect = request.effect_on(status_of(edit history, all, certificate)) else return false
+// These mean what they do in a Receipt.
+pub data Amended { outdated: List<Text> = [], new_references: List<FirstUse> = [] }
 
+// Corrects, withdraws or reinstates a calibration. Returns none if that would alter nothing.
+pub fn Store.amend(
+  edit self,
+  certificate: Str,
+  request: Request,
+  signature: Signature,
+) -> Amended? {
+  var history = @history(), all = @changes()
+  effect = try request.effect_on(status_of(edit history, all, certificate))
+  outside = if effect.now() is some(now) { references.from_outside([now]) } else { [] }
+  new_references = references.unknown_to(edit history, outside)
+  lost = staleness.names_lost(edit history, effect)
+
+  // The change, its record and its marks go in one commit.
   var next = copy @manifest
+  outdated = mark_outdated(edit next.traces, @folder, effect.versions(), lost)
   all.push(Change { signature, effect })
   file = next.new_file(:record)
   next.record = record.write(@folder, file, all)
   @commit(next)
-  true
+  Amended { outdated, new_references }
 }
 
 fn status_of(edit history: History, all: [Change], certificate: Str) -> Status {

@@ -19,7 +19,7 @@ fn enter(calibrations: [Calibration]) -> Receipt {
 
 const signature = Signature { on: day(0), by: "QA", reason: "Mistyped" }
 
-fn amend(certificate: Str, request: Request) -> Bool {
+fn amend(certificate: Str, request: Request) -> Amended? {
   var store = Store.open_to_edit("lab")
   receipt = store.amend(certificate, request, signature)
   store.tidy()
@@ -103,8 +103,46 @@ test "a change that's refused, or that alters nothing, writes nothing" {
   correct = Request.correct(Correction { instrument: "b" })
   expect amend("C2", each(correct, :withdraw, :reinstate)) fails Refusal.unknown_certificate("C2")
   expect amend("C0", correct) fails Refusal.withdrawn("C0")
-  expect not amend("C0", :withdraw) and not amend("C1", :reinstate) and not amend("C1", correct)
+  expect amend("C0", :withdraw) is none and amend("C1", each(correct, :reinstate)) is none
   expect Fs.files == files
+}
+
+test "a trace is marked when the last calibration that names its gauge goes, however long ago" {
+  create("lab")
+  _ = enter([numbered(0), numbered(1)])
+  save_trace("of a", Fault { instrument: "a", since: day(5) })
+  save_trace("of b", Fault { instrument: "b", since: day(5) })
+  expect amend("C0", :withdraw) == Amended {}
+  (request, outdated) = each<(Request, List<Text>)>(
+    (:withdraw, ["of a", "of b"]),
+    (:correct(Correction { reference: "b" }), ["of a"]),
+    (:correct(Correction { instrument: "c" }), ["of b"]),
+    (:correct(Correction { instrument: "a", reference: "b" }), []),
+    (:correct(Correction { at: day(4) }), []),
+  )
+
+  expect amend("C1", request) == Amended { outdated }
+}
+
+test "a trace is marked by a calibration that moves out of its periods, or into them" {
+  create("lab")
+  _ = enter([numbered(0), numbered(6)])
+  save_trace("recall", Fault { instrument: "a", since: day(5) })
+  (certificate, to) = each(("C6", 4), ("C0", 5))
+  expect amend(certificate, :correct(Correction { at: day(to) }))
+    == Amended { outdated: ["recall"] }
+  store = Store.open_to_read("lab")
+  expect store.saved_trace("recall").outdated_by == certificate
+}
+
+test "a reference is new again once no standing calibration names it" {
+  create("lab")
+  _ = enter([numbered(0)])
+  new = Amended { new_references: [FirstUse { reference: "a", certificate: "C0" }] }
+  expect amend("C0", :withdraw) == Amended {} and amend("C0", :reinstate) == new
+  expect amend("C0", :correct(Correction { at: day(1) })) == Amended {}
+  expect amend("C0", :correct(Correction { instrument: "c", reference: "c" })) == Amended {}
+  expect amend("C0", :correct(Correction { reference: "a" })) == new
 }
 
 test "making a store harms nothing that's there" {
