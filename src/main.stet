@@ -98,6 +98,7 @@ fn change<T: Owned, E>(path: Path, make: fn(edit Store) -> T fails E | io.Error)
 
 fn enter(path: Path, take calibrations: List<Calibration>) {
   receipt = change(path, (edit opened) => opened.enter(replace(edit calibrations, [])))
+  for each in receipt.skipped { io.print_error("caltrace: {each.warning()}") }
   for first_use in receipt.new_references { io.print_error("caltrace: {first_use.warning()}") }
   repeats = if receipt.repeated > 0 {
     ", and skipped {receipt.repeated.with_noun("repeat", "repeats")}"

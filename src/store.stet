@@ -10,6 +10,7 @@ import ./manifest { Manifest }
 import ./merging
 import ./planner { Outcome, Strategy }
 import ./record
+import ./reentry { Sifted, Skipped }
 import ./references { FirstUse }
 import ./refusal { Refusal }
 import ./saved_trace { SavedTrace }
@@ -74,10 +75,11 @@ pub data Receipt {
   repeated: Size,
   outdated: List<Text> = [],
   new_references: List<FirstUse> = [],
+  skipped: List<Skipped> = [],
 }
 
-// Stores all of the calibrations or none. One that's already there is passed over, so it's safe to
-// run a command again when it isn't known to have finished.
+// Stores all of the calibrations or none. One that stands or once stood is passed over, so it's
+// safe to run a command again when it isn't known to have finished.
 pub fn Store.enter(edit self, take calibrations: List<Calibration>) -> Receipt {
   // Nothing is committed until the saved traces have been marked and the segment has been written.
   claim before Store.commit(_, _) { mark_outdated returned _ and segment.write returned _ }
@@ -121,16 +123,24 @@ pub fn Store.enter(edit self, take calibrations: List<Calibration>) -> Receipt {
   claim before Manifest.save(next, _) { next.files_made == old @manifest.files_made + 1 }
 
   offered = calibrations.size
-  outside = references.from_outside(calibrations)
+  Sifted { rows, skipped } = take reentry.sift(calibrations, @changes())
+  outside = references.from_outside(rows)
   var history = @history()
-  fresh = without_repeats(edit history, calibrations)
-  if fresh.is_empty() { return Receipt { stored: 0, repeated: offered } }
+  fresh = without_repeats(edit history, rows)
+  if fresh.is_empty() { return Receipt { stored: 0, repeated: offered, skipped } }
   new_references = references.unknown_to(edit history, outside)
 
   // The marks go in the same commit as the calibrations, so no crash can part them.
   var next = copy @manifest
   outdated = mark_outdated(edit next.traces, @folder, fresh)
-  receipt = Receipt { stored: fresh.size, repeated: offered - fresh.size, outdated, new_references }
+  receipt = Receipt {
+    stored: fresh.size,
+    repeated: offered - fresh.size,
+    outdated,
+    new_references,
+    skipped,
+  }
+
   file = next.new_file(:segment)
   next.segments.push(segment.write(@folder, file, fresh))
   @commit(next)

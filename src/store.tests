@@ -145,6 +145,51 @@ test "a reference is new again once no standing calibration names it" {
   expect amend("C0", :correct(Correction { reference: "a" })) == new
 }
 
+// C0 is withdrawn, and C1 has gone from the instrument b to c and then to d.
+fn make_changed_store() {
+  create("lab")
+  _ = enter([numbered(0), numbered(1)])
+  _ = amend("C0", :withdraw)
+  for instrument in ["c", "d"] { _ = amend("C1", :correct(Correction { instrument })) }
+}
+
+test "every row that once stood is skipped, and its certificate is named once" {
+  make_changed_store()
+  before = stored()
+  versions = ["b", "c", "d"].map(instrument => Calibration { ..numbered(1), instrument })
+  expect enter(versions + [numbered(0), numbered(0)]) == Receipt {
+    stored: 0,
+    repeated: 5,
+    skipped: [
+      Skipped { certificate: "C1", stands: true },
+      Skipped { certificate: "C0", stands: false },
+    ],
+  }
+
+  expect stored() == before
+  _ = amend("C0", :reinstate)
+  expect enter([numbered(0), versions[2]]) == Receipt { stored: 0, repeated: 2 }
+}
+
+test "a row that never stood is refused, even if its certificate is withdrawn" {
+  make_changed_store()
+  before = stored()
+  clash = Calibration { ..numbered(each(0, 1)), instrument: "e" }
+  expect enter([numbered(0), numbered(2), clash]) fails Refusal.certificate_taken(_)
+  expect stored() == before
+}
+
+test "a skipped row plays no part in finding new references" {
+  create("lab")
+  _ = enter([numbered(0)])
+  _ = amend("C0", :withdraw)
+  reference = each("a", "b")
+  expect enter([
+    numbered(0),
+    Calibration { ..numbered(1), instrument: "c", reference },
+  ]).new_references == [FirstUse { reference, certificate: "C1" }]
+}
+
 test "making a store harms nothing that's there" {
   expect stored() fails Refusal.no_store
   create("lab")
