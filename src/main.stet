@@ -4,10 +4,12 @@ import io
 import system
 import ./blocks { Damaged }
 import ./calibration { Calibration }
+import ./changes { Correction, Request, Signature }
 import ./manifest { NewerFile }
 import ./midnight
-import ./options { Command, Options, TraceOptions }
+import ./options { Command, Options, SignOptions, TraceOptions }
 import ./planner { Outcome, Strategy }
+import ./references { FirstUse }
 import ./refusal { Refusal }
 import ./report
 import ./rows
@@ -68,6 +70,17 @@ fn run(path: Path, command: Command) -> u8 {
       },
     ])
     :import_csv(file) => enter(path, rows.parse(io.reader_or_stdin(file.path()).read_all()))
+    :correct(certificate, to, sign) => {
+      correction = Correction {
+        at: to.at?.moment,
+        instrument: to.instrument,
+        reference: to.reference,
+      }
+
+      amend(path, certificate, :correct(correction), sign)
+    }
+    :withdraw(certificate, sign) => amend(path, certificate, :withdraw, sign)
+    :reinstate(certificate, sign) => amend(path, certificate, :reinstate, sign)
     :list => list(path)
     :trace(instrument, how) => trace_fault(path, Fault { instrument, since: how.since.moment }, how)
     :traces => list_traces(path)
@@ -99,7 +112,7 @@ fn change<T: Owned, E>(path: Path, make: fn(edit Store) -> T fails E | io.Error)
 fn enter(path: Path, take calibrations: List<Calibration>) {
   receipt = change(path, (edit opened) => opened.enter(replace(edit calibrations, [])))
   for each in receipt.skipped { io.print_error("caltrace: {each.warning()}") }
-  for first_use in receipt.new_references { io.print_error("caltrace: {first_use.warning()}") }
+  warn_of_references(receipt.new_references)
   repeats = if receipt.repeated > 0 {
     ", and skipped {receipt.repeated.with_noun("repeat", "repeats")}"
   } else {
@@ -107,7 +120,34 @@ fn enter(path: Path, take calibrations: List<Calibration>) {
   }
 
   Console.print("Stored {receipt.stored.with_noun("calibration", "calibrations")}{repeats}.")
-  for name in receipt.outdated { Console.print("The saved trace {name} is now out of date.") }
+  announce_marks(receipt.outdated)
+}
+
+fn amend(path: Path, certificate: Str, request: Request, sign: SignOptions) {
+  // The clock is read once the store is ours, in case there's a long wait for it.
+  outcome = change(path, (edit opened) => {
+    on = sign.on?.moment else Clock.now()
+    opened.amend(certificate, request, Signature { on, by: sign.by, reason: sign.reason })
+  })
+
+  receipt = outcome else return Console.print("{certificate} is unchanged.")
+  warn_of_references(receipt.new_references)
+  done = match request {
+    :correct(_) => "Corrected"
+    :withdraw => "Withdrew"
+    :reinstate => "Reinstated"
+  }
+
+  Console.print("{done} {certificate}.")
+  announce_marks(receipt.outdated)
+}
+
+fn warn_of_references(first_uses: [FirstUse]) {
+  for first_use in first_uses { io.print_error("caltrace: {first_use.warning()}") }
+}
+
+fn announce_marks(names: [Text]) {
+  for name in names { Console.print("The saved trace {name} is now out of date.") }
 }
 
 fn list(path: Path) {

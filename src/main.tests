@@ -555,6 +555,189 @@ test "a manifest from an older backup is reported, and what came after it is kep
   })
 }
 
+const signed = "--by QA --reason Mistyped --on 2026-06-02"
+
+const export_rows = """
+  certificate,at,instrument,reference
+  C1,2026-03-10,mic,gauge
+  C2,2026-03-20,mic,NPL
+  C3,2026-04-02,caliper,mic
+  C4,2026-03-15,jig,Mic
+  C5,2026-05-01,gauge,NPL
+
+  """
+
+const short_recall = """
+  Fault: gauge was wrong from 2026-02-01.
+
+  Suspect periods: 2
+    instrument  from        until       cleared by  chain
+    gauge       2026-02-01  2026-05-01  C5          gauge
+    mic         2026-03-10  2026-03-20  C2          gauge > mic (C1)
+
+  Affected certificates: 1
+    certificate  at          instrument  reference  chain
+    C1           2026-03-10  mic         gauge      gauge > mic (C1)
+
+  """
+
+const full_recall = """
+  Fault: gauge was wrong from 2026-02-01.
+
+  Suspect periods: 4
+    instrument  from        until          cleared by  chain
+    gauge       2026-02-01  2026-05-01     C5          gauge
+    mic         2026-03-10  2026-05-04     C6          gauge > mic (C1)
+    jig         2026-03-15  still suspect  -           gauge > mic (C1) > jig (C4)
+    caliper     2026-04-02  still suspect  -           gauge > mic (C1) > caliper (C3)
+
+  Affected certificates: 3
+    certificate  at          instrument  reference  chain
+    C1           2026-03-10  mic         gauge      gauge > mic (C1)
+    C4           2026-03-15  jig         mic        gauge > mic (C1) > jig (C4)
+    C3           2026-04-02  caliper     mic        gauge > mic (C1) > caliper (C3)
+
+  """
+
+fn old_row(certificate: Str, state: Str) -> Text {
+  "caltrace: certificate {certificate} has been {state}, so its old row was skipped\n"
+}
+
+// Runs a scene in which two mistakes had cut a saved trace short, and have been put right.
+fn with_changes(scene: fn()) {
+  scenarios.run(main, autostart: false, () => {
+    expect lab("init") == ""
+    expect run_command("lab import -", input: export_rows) == CommandResult {
+      stdout: "Stored 5 calibrations.\n",
+      stderr: new_reference("NPL", "C2") + new_reference("Mic", "C4"),
+    }
+
+    expect lab("{trace_gauge} --save recall") == short_recall
+    expect lab(
+      "correct C4 --reference mic --by QA --on 2026-06-02 --reason 'Mistyped, see worksheet'"
+    ) == "Corrected C4.\nThe saved trace recall is now out of date.\n"
+    expect lab("withdraw C2 --by QA --on 2026-06-01T09:30:00Z --reason 'Booked but never done'")
+      == "Withdrew C2.\n"
+    scene()
+  })
+}
+
+test "a trace goes by what stands, even after an old export is imported" with scenarios {
+  with_changes(() => {
+    expect run_command("lab import -", input: "{export_rows}C6,2026-05-04,mic,gauge\n")
+      == CommandResult {
+        stdout: "Stored 1 calibration, and skipped 5 repeats.\n",
+        stderr: old_row("C2", "withdrawn") + old_row("C4", "corrected"),
+      }
+
+    state = "out of date, as certificate C4 could alter it"
+    expect run_command("lab show recall") == CommandResult {
+      exit_code: 4,
+      stdout: "The saved trace recall is {state}.\n{short_recall}",
+    }
+
+    expect lab("refresh recall") == full_recall
+    expect lab("{trace_gauge} --strategy {each("sweep", "probe")}") == full_recall
+  })
+}
+
+test "adding an old row undoes nothing, and a refused entry doesn't say it skipped one"
+    with scenarios {
+  with_changes(() => {
+    before = lab("list")
+    expect run_command("lab add C2 --instrument mic --reference NPL --at 2026-03-20")
+      == CommandResult {
+        stdout: "Stored 0 calibrations, and skipped 1 repeat.\n",
+        stderr: old_row("C2", "withdrawn"),
+      }
+
+    expect run_command("lab import -", input: "{export_rows}C2,2026-03-21,mic,NPL\n")
+      == refused("certificate C2 already records a different calibration")
+    expect lab("list") == before
+  })
+}
+
+test "a calibration is reinstated as it last stood" with scenarios {
+  with_changes(() => {
+    expect run_command("lab correct C4 --at 2026-01-01 --instrument scale --reference PTB {signed}")
+      == CommandResult { stdout: "Corrected C4.\n", stderr: new_reference("PTB", "C4") }
+    listed = lab("list")
+    expect listed.starts_with("{rows.header}C4,2026-01-01,scale,PTB\nC1,")
+    expect lab("withdraw C4 {signed}") == "Withdrew C4.\n" and not lab("list").contains("C4")
+    expect run_command("lab reinstate C4 {signed}")
+      == CommandResult { stdout: "Reinstated C4.\n", stderr: new_reference("PTB", "C4") }
+    expect lab("list") == listed
+  })
+}
+
+test "a change that can't be made is refused, and one that's been made isn't made again"
+    with scenarios {
+  with_changes(() => {
+    _ = lab("refresh recall")
+    for command in ["correct C9 --at 2026-01-01", "withdraw C9", "reinstate C9"] {
+      expect run_command("lab {command} {signed}") == refused("certificate C9 was never stored")
+    }
+
+    expect run_command("lab correct C2 --reference NPL {signed}")
+      == refused("certificate C2 is withdrawn, so reinstate it before you correct it")
+    expect lab("withdraw C2 {signed}") == "C2 is unchanged.\n"
+    expect lab("reinstate C4 {signed}") == "C4 is unchanged.\n"
+    expect lab("correct C4 --reference mic --at 2026-03-15T01:00:00+01:00 {signed}")
+      == "C4 is unchanged.\n"
+    _ = lab("show recall")
+  })
+}
+
+test "a change needs a name, a reason and something to correct" with scenarios {
+  with_lab(() => {
+    (command, problem) = each(
+      ("correct C1 {signed}", "at least one of --instrument, --reference and --at"),
+      ("correct C1 --at 2026-01-01 --reason Mistyped", "--by"),
+      ("correct C1 --instrument '' {signed}", "--instrument: can't be empty"),
+      ("withdraw C1 --by QA", "--reason"),
+      ("withdraw C1 --by 'QA ' --reason Mistyped", "--by: can't be empty"),
+      ("reinstate C1 --by QA --reason ''", "--reason: can't be empty"),
+      ("withdraw C1 --by QA --reason Mistyped --on today", "--on must be a date"),
+      ("withdraw C1 {signed} --by Ann", "--by was given twice"),
+    )
+
+    outcome = run_command("lab {command}")
+    expect outcome.exit_code == 2 and outcome.stderr.contains(problem)
+  })
+}
+
+test "a gauge that no standing calibration names can't be traced or refreshed" with scenarios {
+  with_lab(() => {
+    saved = lab("trace gauge --since 2027-01-01 --save recall")
+    expect lab("withdraw C1 {signed}")
+      == "Withdrew C1.\nThe saved trace recall is now out of date.\n"
+    expect lab("list") == rows.header
+    expect run_command("lab {each(trace_gauge, "refresh recall")}")
+      == refused("no calibration names the instrument gauge")
+    shown = run_command("lab show recall")
+    expect shown.exit_code == 4 and shown.stdout.ends_with(saved)
+  })
+}
+
+test "the midnight warning goes by what stands" with scenarios {
+  with_changes(() => {
+    command = "lab trace mic --since 2026-03-15T09:00:00Z"
+    expect run_command(command).stderr == left_out("2026-03-15", "C4")
+    _ = lab("withdraw C4 {signed}")
+    expect run_command(command).stderr == ""
+  })
+}
+
+test "a change isn't made if damage hides whether its reference is new" with scenarios {
+  with_lab(() => {
+    before = lab("list")
+    damage_index(each(Order.reference, Order.instrument))
+    expect run_command("lab correct C1 --reference NPL {signed}")
+      == CommandResult { exit_code: 3, stderr: "caltrace: lab/1.segment is damaged\n" }
+    expect lab("list") == before
+  })
+}
+
 // Every command that writes, and some that read.
 table Sample | arguments: Str {
   init       | "lab init"

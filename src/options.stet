@@ -8,20 +8,37 @@ import ./planner { Strategy }
 pub data Options { store: cli.File, command: Command }
 
 pub type Command =
-  | init                                   // make an empty store
-  | add(certificate: Name, AddOptions)     // enter one calibration
-  | import_csv(file: cli.FileOrDash)       // enter every row of a CSV file, or none
-  | list                                   // print every calibration as CSV, oldest first
+  | init  // make an empty store
+  | add(certificate: Name, AddOptions)  // enter one calibration
+  | import_csv(file: cli.FileOrDash)  // enter every row of a CSV file, or none
+  | correct(certificate: Name, CorrectOptions, SignOptions)  // give a calibration other values
+  | withdraw(certificate: Name, SignOptions)  // make a calibration stop counting
+  | reinstate(certificate: Name, SignOptions)  // bring a withdrawn one back as it last stood
+  | list  // print the calibrations that stand as CSV, oldest first
   | trace(instrument: Name, TraceOptions)  // follow a fault in this instrument
-  | traces                                 // list the saved traces, and say which are out of date
-  | show(name: Name, ShowOptions)          // print a saved trace as it was saved
-  | refresh(name: Name, ShowOptions)       // run a saved trace again, and save it
-  | forget(name: Name)                     // remove a saved trace
+  | traces  // list the saved traces, and say which are out of date
+  | show(name: Name, ShowOptions)  // print a saved trace as it was saved
+  | refresh(name: Name, ShowOptions)  // run a saved trace again, and save it
+  | forget(name: Name)  // remove a saved trace
 
 pub data AddOptions {
   instrument: Name,  // what was calibrated
   reference: Name,   // what it was calibrated from
   at: WrittenTime,   // when
+}
+
+pub data CorrectOptions {
+  instrument: Name?,  // what was really calibrated
+  reference: Name?,   // what it was really calibrated from
+  at: WrittenTime?,   // when it really was
+}
+  where instrument is not none or reference is not none or at is not none,
+    "give at least one of --instrument, --reference and --at"
+
+pub data SignOptions {
+  by: Name,          // who is making this change
+  reason: Name,      // why
+  on: WrittenTime?,  // when, if not now
 }
 
 pub data TraceOptions {
@@ -38,6 +55,11 @@ pub data ShowOptions {
 
 pub Options is cli.Cli { store as "STORE", command as "COMMAND" }
 AddOptions is cli.Cli { at as "--at TIME" }
+CorrectOptions is cli.Cli { at as "--at TIME" }
+
+SignOptions is cli.Cli {
+  by as "--by NAME", reason as "--reason TEXT", on as "--on TIME"
+}
 
 TraceOptions is cli.Cli {
   since as "--since TIME", save as "--save NAME", strategy as "--strategy"
