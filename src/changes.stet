@@ -20,6 +20,14 @@ pub type Effect =
   | withdraw(was: Calibration)
   | reinstate(now: Calibration)
 
+pub fn Effect.command(self) -> Str {
+  match self {
+    :correct(_, _) => "correct"
+    :withdraw(_) => "withdraw"
+    :reinstate(_) => "reinstate"
+  }
+}
+
 // Returns none where the calibration didn't stand.
 pub fn Effect.was(self) -> Calibration? {
   match self {

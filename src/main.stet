@@ -3,8 +3,8 @@ import cli
 import io
 import system
 import ./blocks { Damaged }
-import ./calibration { Calibration }
-import ./changes { Correction, Request, Signature }
+import ./calibration { Calibration, Name }
+import ./changes { Change, Correction, Request, Signature }
 import ./manifest { NewerFile }
 import ./midnight
 import ./options { Command, Options, SignOptions, TraceOptions }
@@ -81,6 +81,7 @@ fn run(path: Path, command: Command) -> u8 {
     }
     :withdraw(certificate, sign) => amend(path, certificate, :withdraw, sign)
     :reinstate(certificate, sign) => amend(path, certificate, :reinstate, sign)
+    :changes(certificate) => list_changes(path, certificate)
     :list => list(path)
     :trace(instrument, how) => trace_fault(path, Fault { instrument, since: how.since.moment }, how)
     :traces => list_traces(path)
@@ -158,6 +159,30 @@ fn list(path: Path) {
     print(rows.header)
     all.scan_all(:time, each => print(rows.line_for(each)))
   })
+}
+
+fn list_changes(path: Path, only: Name?) {
+  all = load_changes(path, only)
+  io.with_stdout(print => {
+    print(rows.changes_header)
+    for position, each in all {
+      if only is none or only == each.certificate() {
+        print(rows.line_for_change(position + 1, each))
+      }
+    }
+  })
+}
+
+// Without a certificate to look for, it opens no segment, so it works however damaged those are.
+fn load_changes(path: Path, certificate: Name?) -> List<Change> {
+  opened = Store.open_to_read(path)
+  all = opened.changes()
+  if certificate is some(name) {
+    var history = opened.history()
+    _ = store.status_of(edit history, all, name)
+  }
+
+  all
 }
 
 fn trace_fault(path: Path, fault: Fault, how: TraceOptions) {

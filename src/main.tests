@@ -738,6 +738,43 @@ test "a change isn't made if damage hides whether its reference is new" with sce
   })
 }
 
+const first_changes = """
+  change,on,by,action,certificate,at,instrument,reference,was_at,was_instrument,was_reference,reason
+  1,2026-06-02,QA,correct,C4,2026-03-15,jig,mic,2026-03-15,jig,Mic,"Mistyped, see worksheet"
+  2,2026-06-01T09:30:00Z,QA,withdraw,C2,,,,2026-03-20,mic,NPL,Booked but never done
+
+  """
+
+test "the record is in the order in which changes were made, and keeps its numbers" with scenarios {
+  with_changes(() => {
+    expect lab("changes") == first_changes
+    _ = lab("withdraw C2 {signed}")
+    _ = lab("reinstate C2 --by 'Ann \"QA\" Lee' --reason Found --on 2020-01-01T01:00:00+01:00")
+    third = "3,2020-01-01,\"Ann \"\"QA\"\" Lee\",reinstate,C2,2026-03-20,mic,NPL,,,,Found\n"
+    expect lab("changes") == first_changes + third
+    expect lab("changes C2") == "{rows.changes_header}{first_changes.lines()[2]}\n{third}"
+    expect lab("changes C1") == rows.changes_header
+    expect run_command("lab changes C9") == refused("certificate C9 was never stored")
+  })
+}
+
+test "a change is dated now, unless it says otherwise" with scenarios {
+  with_lab(() => {
+    expect lab("changes") == rows.changes_header
+    start = Clock.now()
+    _ = lab("withdraw C1 --by QA --reason Mistyped")
+    cell = lab("changes C1").lines()[1].split(',').get(1) else panic("a change has a date")
+    expect calibration.parse_time(cell) is some(on) and start <= on <= Clock.now()
+  })
+}
+
+test "the record can be read when a segment is lost" with scenarios {
+  with_changes(() => {
+    io.remove("lab/1.segment")
+    expect lab("changes") == first_changes
+  })
+}
+
 // Every command that writes, and some that read.
 table Sample | arguments: Str {
   init       | "lab init"

@@ -14,6 +14,7 @@ pub type Command =
   | correct(certificate: Name, CorrectOptions, SignOptions)  // give a calibration other values
   | withdraw(certificate: Name, SignOptions)  // make a calibration stop counting
   | reinstate(certificate: Name, SignOptions)  // bring a withdrawn one back as it last stood
+  | changes(certificate: Name?)  // print the record of changes as CSV
   | list  // print the calibrations that stand as CSV, oldest first
   | trace(instrument: Name, TraceOptions)  // follow a fault in this instrument
   | traces  // list the saved traces, and say which are out of date

@@ -1,6 +1,7 @@
-// Calibrations as rows of CSV.
+// Calibrations and their changes as rows of CSV.
 import csv
 import ./calibration { Calibration, Name, WrittenTime, format_time }
+import ./changes { Change }
 import ./refusal { Refusal }
 
 pub const header = "certificate,at,instrument,reference\n"
@@ -10,6 +11,32 @@ pub fn line_for(calibration: Calibration) -> Text {
   var line = ""
   csv.add_exact_row(edit line, [certificate, format_time(at), instrument, reference], ',', :lf)
   line
+}
+
+pub const changes_header = "change,on,by,action,certificate,at,instrument,reference,"
+  + "was_at,was_instrument,was_reference,reason\n"
+
+pub fn line_for_change(number: Int, change: Change) -> Text {
+  Change { signature, effect } = change
+  var cells: List<Text> = [
+    "{number}",
+    format_time(signature.on),
+    signature.by,
+    effect.command(),
+    change.certificate(),
+  ]
+  cells.extend(values_of(effect.now()))
+  cells.extend(values_of(effect.was()))
+  cells.push(signature.reason)
+
+  var line = ""
+  csv.add_exact_row(edit line, cells, ',', :lf)
+  line
+}
+
+fn values_of(calibration: Calibration?) -> [Text; 3] {
+  each = calibration else return ["", "", ""]
+  [format_time(each.at), each.instrument, each.reference]
 }
 
 data Row { certificate: Name, at: WrittenTime, instrument: Name, reference: Name }

@@ -288,7 +288,8 @@ pub fn Store.amend(
   Amended { outdated, new_references }
 }
 
-fn status_of(edit history: History, all: [Change], certificate: Str) -> Status {
+// Refuses a certificate that was never stored.
+pub fn status_of(edit history: History, all: [Change], certificate: Str) -> Status {
   if all.last_where(change => change.certificate() == certificate) is some(last) {
     return last.effect.status()
   }
