@@ -3,6 +3,7 @@ import server/scenarios {
   CommandResult, check_all_or_nothing, check_concurrent, main_host, read_file_bytes, run_command,
   write_file,
 }
+import codec
 import tasks
 import ./segment { Order }
 
@@ -781,6 +782,9 @@ table Sample | arguments: Str {
   add        | "lab add C6 --instrument jig --reference mic --at 2026-03-11"
   clash      | "lab add C6 --instrument mic --reference NPL --at 2026-03-12"
   batch      | "lab import late.csv"
+  correct    | "lab correct C1 --instrument jig --by QA --reason Mistyped --on 2026-06-02"
+  withdraw   | "lab withdraw C1 --by QA --reason Undone --on 2026-06-02"
+  reinstate  | "lab reinstate C3 --by QA --reason Found --on 2026-06-02"
   save       | "lab trace mic --since 2026-01-01 --save other"
   refresh    | "lab refresh recall"
   forget     | "lab forget recall"
@@ -789,7 +793,10 @@ table Sample | arguments: Str {
 }
 
 const late_rows = "{rows.header}C7,2026-02-02,scale,gauge\nC8,2026-02-03,jig,scale\n"
-const reads: List<Text> = ["lab list", "lab traces", "lab show recall", "lab show other"]
+
+const reads: List<Text> = [
+  "lab list", "lab changes", "lab traces", "lab show recall", "lab show other",
+]
 
 test "two commands at once act as if one ran after the other" (first: Sample, second: Sample)
     with scenarios {
@@ -801,6 +808,42 @@ test "two commands at once act as if one ran after the other" (first: Sample, se
 
 test "a calibration can't slip past a trace that's being saved" with scenarios {
   with_saved_trace(() => check_concurrent(Sample.save.arguments, Sample.add.arguments, reads))
+}
+
+// Runs a scene in which C3 is withdrawn, which 5.record says, and the saved trace is current.
+fn with_record(scene: fn()) {
+  with_saved_trace(() => {
+    _ = lab("withdraw C3 {signed}")
+    _ = lab("refresh recall")
+    scene()
+  })
+}
+
+test "a change can't slip past another, an entry of its row or a trace that's being saved"
+    with scenarios {
+  with_record(() => {
+    (first, second) = each(
+      (Sample.correct.arguments, Sample.withdraw.arguments),
+      (Sample.reinstate.arguments, "lab import more.csv"),
+      (Sample.save.arguments, Sample.reinstate.arguments),
+      ("lab changes C1", Sample.correct.arguments),
+      (Sample.list.arguments, Sample.withdraw.arguments),
+    )
+
+    check_concurrent(first, second, reads)
+  })
+}
+
+test "whatever fails, a change, its record and its marks are all stored or none is" with scenarios {
+  with_record(() => {
+    // As with a trace, the old record's file may be left for the next change to remove.
+    command = each(Sample.correct, Sample.withdraw, Sample.reinstate).arguments
+    check_all_or_nothing(command, reads: reads, ignored_files: ["lab/5.record"])
+  })
+}
+
+test "whatever fails, the first change starts the record or isn't made" with scenarios {
+  with_saved_trace(() => check_all_or_nothing(Sample.withdraw.arguments, reads: reads))
 }
 
 test "whatever fails, a store is made or can still be" with scenarios {
@@ -844,14 +887,17 @@ test "an import that doesn't fit leaves room for a change that does" with scenar
 fn spare_files() -> List<Text> {
   current = manifest.load(io.Folder.open_to_read("lab"))
   named = current.segments.map(each => copy each.file) + current.traces.map(each => copy each.file)
-  io.list_names("lab").filter(name => name != "manifest" and not named.has(name))
+  io.list_names("lab")
+    .filter(name => name != "manifest" and not named.has(name) and current.record?.file != name)
 }
 
 test "wherever the disk fills up, a command keeps only the files that the store uses"
     with scenarios {
   with_saved_trace(() => {
     write_file("late.csv", late_rows)
-    command = each(Sample.add, Sample.batch, Sample.save, Sample.refresh, Sample.forget).arguments
+    command = each(
+      Sample.add, Sample.batch, Sample.correct, Sample.save, Sample.refresh, Sample.forget,
+    ).arguments
 
     // Each try has a little more room, until there's enough for the change and its merge.
     var room = 0
@@ -863,5 +909,48 @@ test "wherever the disk fills up, a command keeps only the files that the store 
       expect outcome.stderr.ends_with("the disk is full\n")
       room += 50
     }
+  })
+}
+
+// The files that the build before changes wrote for C1 and a saved trace of its gauge, in base64.
+const old_store: List<(Text, Text)> = [
+  (
+    "lab/manifest",
+    """
+      Y2FsdHJhY2Ugc3RvcmUgMQptpGkKg0hs7oEn2gKhAl97qf2kBG5W/27AkEXkg61Ch6v8+gAbif969xgfAIScJ61CV2Eb
+      qUJDMR4AwFUzoEwGQ21pY0VnYXVnZQGDrUKHq/z6GB8bif969xgfAIScJ61CV2EbqUJDMR4AwFUzoEwGQ21pY0VnYXVn
+      ZQGDrUKHq/z6GD4bif969xgfAIScJ61CV2EbqUJDMR4AwFUzoEwGQ21pY0VnYXVnZQGDrUKHq/z6GF0bif969xgfAISc
+      J61CV2EbqUJDMR4AwFUzoEwGQ21pY0VnYXVnZQFJMS5zZWdtZW50oQeODt8weEwFVCRz6d+p/YOtQoer/PoAG8it6A8Y
+      LUZyZWNhbGyCqxxXYR4A4DTjt0kGRWdhdWdlAYOtQoer/PoYLRvgRWPiGCrgRzIudHJhY2U=
+      """,
+  ),
+  (
+    "lab/1.segment",
+    """
+      oQScJ61CV2EbqUJDMR4AwFUzoEwGQ21pY0VnYXVnZaEEnCetQldhG6lCQzEeAMBVM6BMBkNtaWNFZ2F1Z2WhBJwnrUJX
+      YRupQkMxHgDAVTOgTAZDbWljRWdhdWdloQScJ61CV2EbqUJDMR4AwFUzoEwGQ21pY0VnYXVnZQ==
+      """,
+  ),
+  (
+    "lab/2.trace",
+    """
+      ogSOGldh9GGKnsB4TEVnYXVnZR4A4DTjt0kG4MGyCwBDbWljHgDAVTOgTAbgoQOOGs3eeu3AeEwAhJwnrUJXYRupQkMx
+      HgDAVTOgTAZDbWljRWdhdWdl
+      """,
+  ),
+]
+
+test "a store from before there was a record opens, and can be changed" with scenarios {
+  scenarios.run(main, autostart: false, () => {
+    for (file, text) in old_store {
+      write_file(file, codec.from_base64(text) else panic("that's base64"))
+    }
+
+    expect lab("list") == "{rows.header}C1,2026-03-10,mic,gauge\n"
+    expect lab("changes") == rows.changes_header
+    expect lab("show recall") == "The saved trace recall is current.\n{lab(trace_gauge)}"
+    expect lab("correct C1 --at 2026-01-01 {signed}")
+      == "Corrected C1.\nThe saved trace recall is now out of date.\n"
+    expect lab("list") == "{rows.header}C1,2026-01-01,mic,gauge\n"
   })
 }
