@@ -84,3 +84,5 @@
 - A change or a merge that fills the disk gives that space back.
 - A damaged segment is reported and not repaired. Merges that need it fail with a warning, so each
   entry then leaves one more file, and entries stop at the system's limit on open files.
+- A damaged record isn't repaired either. While its changes can't be read, no calibration can be entered
+  or changed.

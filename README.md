@@ -81,19 +81,30 @@ each such certificate, and `--since 2026-03-10` takes them in. `show` doesn't re
 - If the gauge had a sound calibration that day, after midnight and no later than the fault, a trace
   from the date has the gauge put right there. Run both traces in that case.
 
-## Getting back from a damaged segment
+## Getting back from a damaged segment or record
 
-A damaged segment is reported and isn't repaired, so keep backups. A backup is a copy of the store's
+A damaged segment or record is reported and isn't repaired, so keep backups. A backup is a copy of the store's
 whole folder, made while no command is changing it.
 
 1. Move the damaged store aside, as in `mv lab damaged`, and copy the whole backup to `lab`. Don't copy
    it over the damaged store, or restore single files, since they only fit their own manifest.
-2. Run `caltrace damaged list > rescued.csv`, and then `caltrace lab import rescued.csv`, which skips
+2. Run `caltrace damaged changes > changes.csv`, which needs no segment. In order, make each change
+   again that's numbered after the last in `caltrace lab changes`. Run the command that its `action`
+   names, with its `--on`, `--by` and `--reason`, and for a correction, its `--at`, `--instrument` and
+   `--reference`. If the certificate was never stored in `lab`, first `add` it with the `was_` values.
+   This step has to come before the imports, which would otherwise refuse a corrected row, or take it
+   for the one that was first entered.
+3. Run `caltrace damaged list > rescued.csv`, and then `caltrace lab import rescued.csv`, which skips
    what the backup already has. If `list` exits with 3, it stopped at the damage, and later rows are
    missing.
-3. Enter any calibrations that are still missing from your own records. Repeats are skipped here too.
-4. Refresh the traces that `caltrace lab traces` calls out of date, and save again any that were first
+4. Enter any calibrations that are still missing from your own records. Repeats are skipped here too,
+   and so are rows that have been corrected or withdrawn.
+5. Refresh the traces that `caltrace lab traces` calls out of date, and save again any that were first
    saved after the backup.
+
+If it's the record or the manifest that's damaged, `changes` may exit with 3, and step 2 has to go by
+your own records. So keep a copy of what `changes` prints after each change. A withdrawal that you miss
+there is undone, and nothing warns of it.
 
 ## How it works
 

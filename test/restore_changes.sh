@@ -1,0 +1,64 @@
+#!/bin/sh
+# Follows README.md's steps back from a backup, when there have been changes since it was made.
+set -eu
+
+rows() {
+  echo certificate,at,instrument,reference
+  for number in $(seq "$1" "$2"); do echo "C$number,$((2000 + number))-01-01,mic-$number,gauge"; done
+}
+
+change() { "$PROGRAM" lab "$@" --by "Ann Lee" --reason "See worksheet $2" > receipt 2> warnings; }
+
+"$PROGRAM" lab init
+rows 1 10 | "$PROGRAM" lab import - > receipt 2> warnings
+change withdraw C1
+"$PROGRAM" lab trace gauge --since 2000-01-01 --save recall > report
+mkdir backup
+cp lab/* backup
+
+# Some of these are of calibrations that the backup lacks, and some are beyond the damage.
+rows 11 200 | "$PROGRAM" lab import - > receipt
+change correct C2 --reference NPL
+change withdraw C3
+change reinstate C1
+change correct C12 --instrument jig
+change correct C12 --at 1999-01-01
+change withdraw C190
+change correct C191 --instrument scale
+"$PROGRAM" lab list > listed
+"$PROGRAM" lab trace gauge --since 2000-01-01 > traced
+
+segment=$(ls lab/*.segment)
+printf 'damage' | dd of="$segment" bs=1 seek=$(($(wc -c < "$segment") / 8)) conv=notrunc 2> copied
+
+mv lab damaged
+mkdir lab
+cp backup/* lab
+
+"$PROGRAM" damaged changes > changes.csv
+sed "1,$("$PROGRAM" lab changes | wc -l | tr -d ' ')d" changes.csv > missing.csv
+test "$(wc -l < missing.csv)" -eq 7
+while IFS=, read -r _ on by action certificate at instrument reference was_at was_i was_r reason; do
+  if ! "$PROGRAM" lab changes "$certificate" > receipt 2> problem; then
+    "$PROGRAM" lab add "$certificate" --at "$was_at" --instrument "$was_i" --reference "$was_r"
+  fi
+
+  set -- "$action" "$certificate" --on "$on" --by "$by" --reason "$reason"
+  if [ "$action" = correct ]; then
+    set -- "$@" --at "$at" --instrument "$instrument" --reference "$reference"
+  fi
+
+  "$PROGRAM" lab "$@"
+done < missing.csv > receipts 2> warnings
+
+status=0
+"$PROGRAM" damaged list > rescued.csv 2> problem || status=$?
+test "$status" = 3
+"$PROGRAM" lab import rescued.csv > receipt
+rows 1 200 | "$PROGRAM" lab import - > receipt 2> warnings
+test "$(awk '{ printf "%s ", $3 }' warnings)" = "C2 C3 C12 C190 C191 "
+
+"$PROGRAM" lab list | cmp listed -
+"$PROGRAM" lab changes | cmp changes.csv -
+"$PROGRAM" lab traces | grep -q '^recall .* out of date'
+"$PROGRAM" lab refresh recall | cmp traced -
