@@ -61,6 +61,33 @@ cmp report refreshed
 "$PROGRAM" lab show wide --short-chains > shown
 sed 1d shown | cmp report -
 
+# Two thousand changes, which are also made to all.csv.
+mv all.csv export.csv
+awk -F, -v OFS=, '
+  NR % 1250 == 0 { print "withdraw " $1 > "planned"; next }
+  NR % 1250 == 250 { print "withdraw " $1 "\nreinstate " $1 > "planned" }
+  NR % 1250 == 500 { $3 = "X" NR; print "correct " $1 " --instrument " $3 > "planned" }
+  NR % 1250 == 750 { $4 = "rare"; print "correct " $1 " --reference " $4 > "planned" }
+  { print }
+' export.csv > all.csv
+while read -r change; do "$PROGRAM" lab $change --by QA --reason Mistyped; done < planned > receipts
+test "$(grep -c '^The saved trace wide is now out of date' receipts)" = 1
+test "$("$PROGRAM" lab changes | wc -l)" -eq 2001
+
+# The old export undoes none of them, and a new store of what stands prints just the same.
+"$PROGRAM" lab import export.csv > receipt 2> warnings
+grep -q '^Stored 0 calibrations, and skipped 500,000 repeats' receipt
+test "$(wc -l < warnings)" -eq 1200
+"$PROGRAM" lab list | cmp all.csv -
+"$PROGRAM" new init
+"$PROGRAM" new import all.csv > receipt 2> warnings
+trace_both_ways lab NPL sweep
+expect_replay NPL
+for gauge in rare NPL; do
+  "$PROGRAM" new trace "$gauge" --since 2000-01-01 --short-chains --explain > report 2>&1
+  "$PROGRAM" lab trace "$gauge" --since 2000-01-01 --short-chains --explain 2>&1 | cmp report -
+done
+
 # One chain of 100,000 links, all in the same instant.
 "$PROGRAM" deep init
 awk 'BEGIN {
