@@ -26,6 +26,8 @@ pub fn merge(folder: io.Folder, file: Str, segments: [Segment]) -> Segment {
   claim if succeeds { blocks.load never failed }
 
   // It takes no patch, since segments keep each calibration as it was first entered.
+  claim before History.open(_, merged, patch) { merged == segments and patch is none }
+
   var history = History.open(folder, segments, none)
   var file_writer = blocks.Writer.create(folder, file)
   merged = segment.add_with(edit file_writer, file, (order, edit builder, edit writer) => {

@@ -14,7 +14,7 @@ import ./reentry { Sifted, Skipped }
 import ./references { FirstUse }
 import ./refusal { Refusal }
 import ./saved_trace { SavedTrace }
-import ./segment
+import ./segment { Patch, Segment }
 import ./staleness { Batch, is_touched_by, is_untouched }
 import ./trace { Fault, Trace }
 
@@ -69,6 +69,11 @@ pub fn Store.history(self) -> History {
   History.open(@folder, @manifest.segments, @manifest.record?.patch)
 }
 
+// Whether a history of these segments and this patch is of all that stands in the store.
+spec fn Store.is_read_from(self, segments: [Segment], patch: Patch?) -> Bool {
+  segments == @manifest.segments and patch == @manifest.record?.patch
+}
+
 // `outdated` names the saved traces that were current until now.
 pub data Receipt {
   stored: Size,
@@ -88,15 +93,22 @@ pub fn Store.enter(edit self, take calibrations: List<Calibration>) -> Receipt {
   claim before Manifest.save(next, _) {
     any segment.write(_, _, fresh) returned written {
       next.segments == old @manifest.segments + [written]
-        and are_marked(old @manifest.traces, next.traces, fresh)
+        and are_marked(old @manifest.traces, next.traces, fresh, Map())
     }
   }
 
-  // That segment has just the offered calibrations that aren't repeats, and it's committed if
-  // there are any.
-  claim before History.open(_, segments, _) { segments == old @manifest.segments }
+  // That segment has just the offered calibrations that aren't repeats or old rows, and it's
+  // committed if there are any.
+  claim before History.open(_, segments, patch) { (old self).is_read_from(segments, patch) }
+  claim before reentry.sift(entry, all) { entry == calibrations and Store.changes(_) returned all }
   claim before segment.write(_, _, written) {
-    any without_repeats(_, given) returned fresh { given == calibrations and fresh == written }
+    any reentry.sift(_, _) returned sifted {
+      any without_repeats(_, given) returned fresh { given == sifted.rows and fresh == written }
+    }
+  }
+
+  claim if succeeds {
+    any reentry.sift(_, _) returned sifted { result.skipped == sifted.skipped }
   }
 
   claim if succeeds {
@@ -105,9 +117,12 @@ pub fn Store.enter(edit self, take calibrations: List<Calibration>) -> Receipt {
     }
   }
 
-  // The new references are the whole entry's, as it was offered, less those that were stored
-  // before.
-  claim before references.unknown_to(_, uses) { uses == references.from_outside(calibrations) }
+  // The new references are the whole entry's, as it was offered but for its old rows, less those
+  // that stood before.
+  claim before references.unknown_to(_, uses) {
+    any reentry.sift(_, _) returned sifted { uses == references.from_outside(sifted.rows) }
+  }
+
   claim if succeeds {
     if result.stored == 0 {
       result.new_references.is_empty()
@@ -121,6 +136,8 @@ pub fn Store.enter(edit self, take calibrations: List<Calibration>) -> Receipt {
 
   // Its one new file is counted, so the next change won't write over it.
   claim before Manifest.save(next, _) { next.files_made == old @manifest.files_made + 1 }
+
+  claim before Manifest.save(next, _) { next.record == old @manifest.record }
 
   offered = calibrations.size
   Sifted { rows, skipped } = take reentry.sift(calibrations, @changes())
@@ -206,22 +223,36 @@ spec fn shares_no_certificate(fresh: [Calibration], stored: [Calibration]) -> Bo
   }
 }
 
-// Whether `after` is `before` with the marks that new calibrations call for, and no other change.
-spec fn are_marked(before: [SavedTrace], after: [SavedTrace], fresh: [Calibration]) -> Bool {
-  after.size == before.size and every i in 0..before.size { is_marked(before[i], after[i], fresh) }
+// Whether `after` is `before` with the marks that these calibrations and lost names call for, and
+// no other change.
+spec fn are_marked(
+  before: [SavedTrace],
+  after: [SavedTrace],
+  fresh: [Calibration],
+  lost: Map<Text, Text>,
+) -> Bool {
+  after.size == before.size
+    and every i in 0..before.size { is_marked(before[i], after[i], fresh, lost) }
 }
 
-// A trace stays current only if its periods were read, and none of them is touched. A new mark
-// names a certificate that touches one, and an old mark is kept.
-spec fn is_marked(before: SavedTrace, after: SavedTrace, fresh: [Calibration]) -> Bool {
+// A trace stays current only if its periods were read, none of them is touched and its gauge isn't
+// lost. A new mark names a certificate that touches one or was the last to name the gauge, and an
+// old mark is kept.
+spec fn is_marked(
+  before: SavedTrace,
+  after: SavedTrace,
+  fresh: [Calibration],
+  lost: Map<Text, Text>,
+) -> Bool {
   after == SavedTrace { ..before, outdated_by: after.outdated_by }
     and if before.outdated_by is not none {
       after == before
     } else {
       any SavedTrace.load_periods(saved, _) returned periods {
         saved == before and match after.outdated_by {
-          none => is_untouched(periods, fresh)
+          none => is_untouched(periods, fresh) and not lost.has(before.fault.instrument)
           some(certificate) => is_touched_by(periods, fresh, certificate)
+            or lost.get(before.fault.instrument) == certificate
         }
       }
     }
@@ -235,7 +266,7 @@ fn mark_outdated(
   fresh: [Calibration],
   lost: Map<Text, Text> = Map(),
 ) -> List<Text> {
-  claim if succeeds { are_marked(old traces, traces, fresh) }
+  claim if succeeds { are_marked(old traces, traces, fresh, lost) }
   claim if succeeds { blocks.load never failed }
   claim every name: Text {
     if succeeds {
@@ -316,8 +347,8 @@ pub fn Store.trace_and_save(
   fault: Fault,
   forced: Strategy? = none,
 ) -> Outcome {
-  // What's saved is the trace that was just run on all of the segments. No other trace changes.
-  claim before History.open(_, segments, _) { segments == old @manifest.segments }
+  // What's saved is the trace that was just run on all that stands. No other trace changes.
+  claim before History.open(_, segments, patch) { (old self).is_read_from(segments, patch) }
   claim before planner.run(_, traced, _) { traced == fault }
   claim before saved_trace.write(_, _, _, trace) {
     last planner.run returned outcome and outcome.trace == trace
@@ -337,6 +368,8 @@ pub fn Store.trace_and_save(
   // Its one new file is counted, so the next change won't write over it.
   claim before Manifest.save(next, _) { next.files_made == old @manifest.files_made + 1 }
 
+  claim before Manifest.save(next, _) { next.record == old @manifest.record }
+
   if @manifest.traces.any(saved => saved.name == name and saved.fault != fault) {
     fail Refusal.trace_name_taken(name)
   }
@@ -355,6 +388,7 @@ pub fn Store.forget_trace(edit self, name: Str) {
   claim before Manifest.save(next, _) {
     next.files_made == old @manifest.files_made
       and next.segments == old @manifest.segments
+      and next.record == old @manifest.record
       and next.traces == (old @manifest.traces).filter(saved => saved.name != name)
   }
 
@@ -386,6 +420,8 @@ pub fn Store.tidy(edit self) {
   // Its one new file is counted, so the next change won't write over it.
   claim before Manifest.save(next, _) { next.files_made == old @manifest.files_made + 1 }
 
+  claim before Manifest.save(next, _) { next.record == old @manifest.record }
+
   @remove_leftovers()
   first = merging.first_to_merge(@manifest.segments.map(each => each.count())) else return
   var next = copy @manifest
@@ -413,9 +449,10 @@ pub fn Store.give_back_space(edit self, failure: io.Error) {
 }
 
 fn Store.remove_leftovers(self) {
-  // It never removes a segment or a saved trace that the store still has.
+  // It never removes a segment, a saved trace or the record that the store still has.
   claim before io.Folder.remove(_, name, _) {
     (every each in @manifest.segments { each.file != name })
+      and @manifest.record?.file != name
       and every saved in @manifest.traces { saved.file != name }
   }
 
