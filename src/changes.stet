@@ -2,6 +2,7 @@
 import bytes { Bytes }
 import ./calibration { Calibration }
 import ./refusal { Refusal }
+import ./standing { first_version, last_status }
 
 pub type Request = correct(Correction) | withdraw | reinstate
 
@@ -40,6 +41,8 @@ pub fn Effect.now(self) -> Calibration? { @status().standing() }
 
 // The calibration as it stood and as it now stands.
 pub fn Effect.versions(self) -> List<Calibration> {
+  claim every each: Calibration { result.has(each) == (@was() == each or @now() == each) }
+
   match self {
     :correct(was, now) => [was, now]
     :withdraw(each) | :reinstate(each) => [each]
@@ -56,6 +59,28 @@ pub fn Effect.status(self) -> Status {
 
 // Returns none if the request would alter nothing.
 pub fn Request.effect_on(self, status: Status) -> Effect? {
+  claim fails == (self is :correct(_) and not status.stands)
+
+  // It starts from what stood, keeps the certificate, and really alters something.
+  claim if succeeds and result is some(effect) {
+    effect.was() == status.standing()
+      and effect.now() != effect.was()
+      and effect.status().latest.certificate == status.latest.certificate
+  }
+
+  // With or without an effect, the calibration is left as it was asked to be.
+  claim if succeeds {
+    after = result?.status() else status
+    match self {
+      :withdraw => after == Status { ..status, stands: false }
+      :reinstate => after == Status { ..status, stands: true }
+      :correct(to) => after.stands
+        and after.latest.at == (to.at else status.latest.at)
+        and after.latest.instrument == (to.instrument else status.latest.instrument)
+        and after.latest.reference == (to.reference else status.latest.reference)
+    }
+  }
+
   latest = status.latest
   match self {
     :withdraw => if status.stands { :withdraw(latest) } else { none }
@@ -87,20 +112,47 @@ pub fn Change.certificate(self) -> Str {
 
 // How these changes leave each certificate that they're of.
 pub fn statuses(changes: [Change]) -> Map<Text, Status> {
+  claim every certificate: Text { result.get(certificate) == last_status(changes, certificate) }
+
   var latest = Map<Text, Status>()
-  for change in changes { latest[change.certificate()] = change.effect.status() }
+  for done, change in changes {
+    invariant every certificate: Text {
+      latest.get(certificate) == last_status(changes[..done], certificate)
+    }
+
+    latest[change.certificate()] = change.effect.status()
+  }
+
   latest
 }
 
 // The changed calibrations that stand.
 pub fn latest_versions(changes: [Change]) -> List<Calibration> {
+  claim every each: Calibration {
+    result.has(each)
+      == (last_status(changes, each.certificate) == Status { latest: each, stands: true })
+  }
+
   statuses(changes).filter_map((_, status) => status.standing())
 }
 
 // The changed calibrations, as they were first entered.
 pub fn first_versions(changes: [Change]) -> List<Calibration> {
+  claim every each: Calibration {
+    result.has(each) == any certificate: Text { first_version(changes, certificate) == each }
+  }
+
   var seen = Set<Str>(), versions = List<Calibration>()
-  for change in changes {
+  for done, change in changes {
+    invariant every certificate: Text {
+      seen.has(certificate) == (last_status(changes[..done], certificate) is not none)
+    }
+
+    invariant every each: Calibration {
+      versions.has(each)
+        == any certificate: Text { first_version(changes[..done], certificate) == each }
+    }
+
     if seen.add(change.certificate()) and change.effect.was() is some(was) { versions.push(was) }
   }
 

@@ -134,13 +134,34 @@ pub fn History.knows(edit self, instrument: Str) -> Bool {
 
 // Whether one is, other than the one with this certificate.
 pub fn History.knows_besides(edit self, instrument: Str, certificate: Str) -> Bool {
+  claim every all: List<Calibration> {
+    if succeeds and @agrees_with(all) {
+      (old self).agrees_with(all)
+        and result == all.any(each => each.mentions(instrument) and each.certificate != certificate)
+    }
+  }
+
+  claim if succeeds { blocks.load never failed }
+
   @has_besides(Range { order: :reference, name: instrument }, certificate)
     or @has_besides(Range { order: :instrument, name: instrument }, certificate)
 }
 
 fn History.has_besides(edit self, range: Range, certificate: Str) -> Bool {
+  claim every all: List<Calibration> {
+    if succeeds and @agrees_with(all) {
+      (old self).agrees_with(all)
+        and result == any each in all { range.has(each) and each.certificate != certificate }
+    }
+  }
+
   var scan = @start(range)
   while @next(edit scan) is some(each) {
+    invariant scan.range == range and every row in scan.rows { row.certificate == certificate }
+    invariant every all: List<Calibration> {
+      if @agrees_with(all) { (old self).agrees_with(all) }
+    }
+
     if each.certificate != certificate { return true }
   }
 

@@ -10,6 +10,18 @@ pub data Record { file: Text, changes: Block, patch: Patch }
 
 // There has to be at least one change.
 pub fn write(folder: io.Folder, file: Str, all: List<Change>) -> Record {
+  // The patch is the one for these changes, and the file is on the disk before it's named.
+  claim if succeeds {
+    blocks.Writer.add<List<Change>>(_, all) returned result.changes
+      and segment.add_patch(
+        _,
+        file,
+        changes.first_versions(all),
+        changes.latest_versions(all),
+      ) returned result.patch
+      and io.File.sync returned _
+  }
+
   var writer = blocks.Writer.create(folder, file)
   block = writer.add(all)
   patch =

@@ -3,6 +3,7 @@
 // The tracer passes over a calibration unless its instrument or its reference is suspect at the
 // time. So a trace stands as long as no calibration comes or goes that mentions an instrument
 // within its periods, and its gauge can still be traced.
+import ./blocks
 import ./calibration { Calibration }
 import ./changes { Effect }
 import ./history { History }
@@ -90,6 +91,26 @@ pub proof fn untouched_trace_stands(
   }
 }
 
+// So is one that's touched by no calibration that comes or goes.
+pub proof fn trace_outlasts_change(
+  saved: Trace,
+  again: Trace,
+  fault: Fault,
+  stood: [Calibration],
+  stands: [Calibration],
+  effect: Effect,
+) {
+  require is_right(saved, fault, stood), is_untouched(saved.periods, effect.versions())
+  require every each: Calibration {
+    stands.has(each) == (effect.now() == each or (stood.has(each) and effect.was() != each))
+  }
+
+  claim is_right(saved, fault, stands)
+  claim if is_right(again, fault, stands) { have_same_findings(saved, again) } by {
+    right_traces_agree(saved, again, fault, stands)
+  }
+}
+
 // Returns a certificate that could alter the trace that has these periods, if there is one.
 pub fn Batch.could_alter(self, periods: [Period]) -> Text? {
   claim match result {
@@ -111,6 +132,16 @@ pub fn Batch.could_alter(self, periods: [Period]) -> Text? {
 // Returns the names that a change leaves in no standing calibration, each with its certificate. The
 // history is the one from before it.
 pub fn names_lost(edit history: History, effect: Effect) -> Map<Text, Text> {
+  claim if succeeds { blocks.load never failed }
+  claim every stood: List<Calibration> {
+    if succeeds and history.agrees_with(stood) {
+      every name: Text {
+        result.get(name)
+          == if is_lost(name, effect, stood) { effect.was()?.certificate } else { none }
+      }
+    }
+  }
+
   var lost = Map<Text, Text>()
   was = effect.was() else return lost
   for name in [was.instrument[..], was.reference[..]] {
@@ -121,4 +152,13 @@ pub fn names_lost(edit history: History, effect: Effect) -> Map<Text, Text> {
   }
 
   lost
+}
+
+spec fn is_lost(name: Str, effect: Effect, stood: [Calibration]) -> Bool {
+  effect.was() is some(was)
+    and was.mentions(name)
+    and not (effect.now() is some(now) and now.mentions(name))
+    and every each in stood {
+      each.certificate == was.certificate or not each.mentions(name)
+    }
 }

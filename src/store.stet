@@ -16,6 +16,7 @@ import ./refusal { Refusal }
 import ./saved_trace { SavedTrace }
 import ./segment { Patch, Segment }
 import ./staleness { Batch, is_touched_by, is_untouched }
+import ./standing { is_standing_under, is_what_stands, leads_from, was_entered }
 import ./trace { Fault, Trace }
 
 // Holds the folder's lock until it's dropped.
@@ -290,6 +291,13 @@ fn mark_outdated(
 
 // They're in the order in which they were made.
 pub fn Store.changes(self) -> List<Change> {
+  claim if succeeds {
+    match @manifest.record {
+      some(kept) => blocks.load<List<Change>>(_, kept.changes) returned result
+      none => result.is_empty()
+    }
+  }
+
   if @manifest.record is some(kept) { kept.load(@folder) } else { [] }
 }
 
@@ -303,6 +311,48 @@ pub fn Store.amend(
   request: Request,
   signature: Signature,
 ) -> Amended? {
+  // The effect is the request's, on what the whole store and its record have for that certificate.
+  claim before History.open(_, segments, patch) { (old self).is_read_from(segments, patch) }
+  claim before status_of(_, all, asked) { asked == certificate and Store.changes(_) returned all }
+  claim before Request.effect_on(asked, status) { asked == request and status_of returned status }
+
+  // The record that's written is the one that was read, with just that change at its end.
+  claim before record.write(_, _, written) {
+    any Store.changes(_) returned all {
+      any Request.effect_on(_, _) returned some(effect) {
+        written == all + [Change { signature, effect }]
+      }
+    }
+  }
+
+  // One commit has that record and the marks that the change calls for, and no other difference.
+  claim Manifest.save.calls.size <= 1
+  claim if succeeds { (result is not none) == (Manifest.save returned _) }
+  claim if succeeds { (result is none) == (Request.effect_on returned none) }
+  claim before Manifest.save(next, _) {
+    next.segments == old @manifest.segments
+      and next.files_made == old @manifest.files_made + 1
+      and (any record.write(_, _, _) returned written { next.record == written })
+      and any staleness.names_lost(_, effect) returned lost {
+        Request.effect_on returned some(effect)
+          and are_marked(old @manifest.traces, next.traces, effect.versions(), lost)
+      }
+  }
+
+  // Nothing is committed on the strength of a page that couldn't be read.
+  claim before Manifest.save(_, _) { blocks.load never failed }
+
+  // The new reference is the one that an entry of the calibration would have had.
+  claim before references.unknown_to(_, uses) {
+    any Request.effect_on(_, _) returned some(effect) {
+      uses == if effect.now() is some(now) { references.from_outside([now]) } else { [] }
+    }
+  }
+
+  claim if succeeds and result is some(receipt) {
+    references.unknown_to(_, _) returned receipt.new_references
+  }
+
   var history = @history(), all = @changes()
   effect = try request.effect_on(status_of(edit history, all, certificate))
   outside = if effect.now() is some(now) { references.from_outside([now]) } else { [] }
@@ -321,10 +371,28 @@ pub fn Store.amend(
 
 // Refuses a certificate that was never stored.
 pub fn status_of(edit history: History, all: [Change], certificate: Str) -> Status {
-  if all.last_where(change => change.certificate() == certificate) is some(last) {
-    return last.effect.status()
+  // It's what stands under that certificate, and one that was entered is never refused.
+  claim if succeeds { blocks.load never failed }
+  claim every entered: List<Calibration> {
+    every stood: List<Calibration> {
+      if history.agrees_with(stood)
+          and is_what_stands(stood, entered, all)
+          and leads_from(entered, all)
+          and entered.all_distinct(each => each.certificate) {
+        if succeeds {
+          result.latest.certificate == certificate
+            and was_entered(certificate, entered)
+            and is_standing_under(result.standing(), certificate, entered, all)
+        } else {
+          not (fails Refusal and was_entered(certificate, entered))
+        }
+      }
+    }
+  } by {
+    standing.starts_as_entered(entered, all, certificate)
   }
 
+  if changes.statuses(all).get(certificate) is some(status) { return status }
   latest = history.first(Range { order: :certificate, name: certificate })
     else fail Refusal.unknown_certificate(certificate)
   Status { latest, stands: true }
