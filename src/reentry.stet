@@ -1,8 +1,9 @@
 // An old export has rows that have been corrected or withdrawn since. Entering it mustn't bring
 // them back, and nor should they hold up its other rows.
 import ./calibration { Calibration }
-import ./changes { Change }
+import ./changes { Change, Status }
 import ./refusal { Refusal }
+import ./standing { last_status }
 
 // A certificate that had a row skipped. One that still stands has been corrected.
 pub data Skipped { certificate: Text, stands: Bool }
@@ -18,10 +19,46 @@ pub data Sifted { rows: List<Calibration>, skipped: List<Skipped> }
 // Takes out the rows that once stood and no longer do. It refuses one that never stood if its
 // certificate has been changed, since a withdrawn one is in no index to be found there.
 pub fn sift(take entry: List<Calibration>, record: [Change]) -> Sifted {
+  // No change can be undone: a row that's kept stands already, or its certificate has had no
+  // change.
+  claim if succeeds {
+    every row in result.rows {
+      last_status(record, row.certificate) is none
+        or last_status(record, row.certificate) == Status { latest: row, stands: true }
+    }
+  }
+
+  // Just the old rows are taken out, and each of their certificates is named once.
+  claim fails == any row in entry { is_outdated(row, record) and not once_stood(row, record) }
+  claim if succeeds {
+    result.rows == entry.filter(row => not is_outdated(row, record))
+  }
+
+  claim if succeeds { result.skipped.all_distinct(each => each.certificate) }
+  claim every each: Skipped {
+    if succeeds {
+      result.skipped.has(each) == any row in entry { is_skipped_as(each, row, record) }
+    }
+  }
+
   statuses = changes.statuses(record)
   former = Set.of(record.filter_map(change => change.effect.was()))
   var skipped = List<Skipped>(), seen = Set<Text>()
-  for row in entry {
+  for done, row in entry {
+    invariant every i in 0..done {
+      not is_outdated(entry[i], record) or once_stood(entry[i], record)
+    }
+
+    invariant skipped.all_distinct(each => each.certificate)
+    invariant every each in skipped { last_status(record, each.certificate)?.stands == each.stands }
+    invariant every certificate: Text {
+      seen.has(certificate) == any each in skipped { each.certificate == certificate }
+    }
+
+    invariant every each: Skipped {
+      skipped.has(each) == any i in 0..done { is_skipped_as(each, entry[i], record) }
+    }
+
     status = statuses.get(row.certificate) else continue
     if status.standing() == row { continue }
     if not former.has(row) { fail Refusal.certificate_taken(row.certificate) }
@@ -34,4 +71,20 @@ pub fn sift(take entry: List<Calibration>, record: [Change]) -> Sifted {
     row => not (statuses.get(row.certificate) is some(status) and status.standing() != row)
   )
   Sifted { rows: entry, skipped }
+}
+
+// Whether a row's certificate has been changed, and the row isn't what stands under it.
+spec fn is_outdated(row: Calibration, record: [Change]) -> Bool {
+  last_status(record, row.certificate) is some(status)
+    and not (status.stands and status.latest == row)
+}
+
+spec fn once_stood(row: Calibration, record: [Change]) -> Bool {
+  any change in record { change.effect.was() == row }
+}
+
+spec fn is_skipped_as(skipped: Skipped, row: Calibration, record: [Change]) -> Bool {
+  is_outdated(row, record)
+    and skipped.certificate == row.certificate
+    and last_status(record, row.certificate)?.stands == skipped.stands
 }
