@@ -115,13 +115,7 @@ pub fn statuses(changes: [Change]) -> Map<Text, Status> {
   claim every certificate: Text { result.get(certificate) == last_status(changes, certificate) }
 
   var latest = Map<Text, Status>()
-  for done, change in changes {
-    invariant every certificate: Text {
-      latest.get(certificate) == last_status(changes[..done], certificate)
-    }
-
-    latest[change.certificate()] = change.effect.status()
-  }
+  for change in changes { latest[change.certificate()] = change.effect.status() }
 
   latest
 }

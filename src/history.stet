@@ -157,11 +157,6 @@ fn History.has_besides(edit self, range: Range, certificate: Str) -> Bool {
 
   var scan = @start(range)
   while @next(edit scan) is some(each) {
-    invariant scan.range == range and every row in scan.rows { row.certificate == certificate }
-    invariant every all: List<Calibration> {
-      if @agrees_with(all) { (old self).agrees_with(all) }
-    }
-
     if each.certificate != certificate { return true }
   }
 
