@@ -27,7 +27,7 @@ pub fn Calibration.precedes(self, other: Calibration) -> Bool {
 
 pub fn Calibration.is_self_check(self) -> Bool { @instrument == @reference }
 
-pub fn Calibration.mentions(self, instrument: Str) -> Bool {
+pub spec fn Calibration.mentions(self, instrument: Str) -> Bool {
   @instrument == instrument or @reference == instrument
 }
 

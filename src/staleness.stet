@@ -145,7 +145,7 @@ pub fn names_lost(edit history: History, effect: Effect) -> Map<Text, Text> {
   var lost = Map<Text, Text>()
   was = effect.was() else return lost
   for name in [was.instrument[..], was.reference[..]] {
-    is_kept = effect.now() is some(now) and now.mentions(name)
+    is_kept = effect.now() is some(now) and (now.instrument == name or now.reference == name)
     if not is_kept and not history.knows_besides(name, was.certificate) {
       lost[name] = was.certificate
     }
