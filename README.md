@@ -46,7 +46,10 @@ The jig isn't suspect, since it was calibrated from the micrometer before that w
 | `init` | Makes an empty store |
 | `add CERTIFICATE --instrument NAME --reference NAME --at TIME` | Enters one calibration |
 | `import FILE` | Enters every row of a CSV file, or none. `-` is standard input |
-| `list` | Prints every calibration as CSV, oldest first |
+| `correct CERTIFICATE` | Gives a calibration another `--instrument`, `--reference` or `--at`, and keeps the rest |
+| `withdraw CERTIFICATE`, `reinstate CERTIFICATE` | Makes a calibration stop counting, or brings it back as it last stood |
+| `changes [CERTIFICATE]` | Prints the record of those three commands as CSV, or just one certificate's part of it |
+| `list` | Prints every calibration that stands as CSV, oldest first |
 | `trace INSTRUMENT --since TIME` | Follows a fault. `--save NAME` keeps the result, `--explain` says which strategy was used, and `--strategy sweep` or `probe` chooses one |
 | `traces` | Lists the saved traces, and says which are out of date |
 | `show NAME`, `refresh NAME`, `forget NAME` | Prints a saved trace, runs it again, or removes it |
@@ -61,17 +64,43 @@ can't be used, and 4 if `show` printed a trace that's out of date. A change is m
 printed, so it stands even if its output is lost, which gives 3 or 101, or 141 for a closed pipe.
 NOTES.md has the finer rules.
 
+## Putting a mistake right
+
+`correct`, `withdraw` and `reinstate` each need `--by NAME` and `--reason TEXT`, and are dated now
+unless you give `--on TIME`. All three are recorded as they're given, so nothing checks who you are.
+
+```sh
+caltrace lab correct C1 --at 2026-03-11 --by QA --on 2026-06-02 --reason "Mistyped, see worksheet"
+caltrace lab changes
+```
+```text
+Corrected C1.
+change,on,by,action,certificate,at,instrument,reference,was_at,was_instrument,was_reference,reason
+1,2026-06-02,QA,correct,C1,2026-03-11,jig,mic,2026-03-01,jig,mic,"Mistyped, see worksheet"
+```
+
+- A calibration stands, with its latest values, unless it's withdrawn. `list`, traces and the warnings
+  see only what stands, and a change marks the saved traces that it could alter.
+- Importing an old export undoes no change. A row that once stood is skipped as a repeat, and its
+  certificate is named on standard error. To go back to such a row, use `correct` or `reinstate`.
+- A withdrawn certificate stays in use, so no other calibration can be entered under it.
+- `list` doesn't print the record, so a new store that's imported from it starts without one.
+
+Stores from before these commands open as they are. Once this build has written to a store, an earlier
+build calls its manifest damaged.
+
 ## Warnings, and what they miss
 
 A warning goes to standard error, and changes neither the output nor the exit code. But if a page that
 it needs is damaged, the command exits with 3 and changes nothing.
 
 **A new reference.** Names are compared exactly, so `Mic` for `mic` would pass as a sound instrument.
-`add` and `import` store such a calibration, but warn of each reference that the store has never seen
-and that the entry doesn't calibrate. So a national laboratory is warned of once, when it first appears.
+`add` and `import` store such a calibration, but warn of each reference that no standing calibration
+names and that the entry doesn't calibrate. So a national laboratory is warned of once, when it first
+appears. `correct` and `reinstate` warn as `add` does.
 - A mistyped instrument isn't noticed, and nor is a reference that's mistyped as another known name.
-- A name is known once it's stored. So the same slip isn't warned of twice, even if the first command
-  was killed before it could print its warning.
+- A name is known while a calibration with it stands. So the same slip isn't warned of twice, even if
+  the first command was killed before it could print its warning.
 
 **A fault with a time of day.** A date means its midnight in UTC, so a fault since
 2026-03-10T09:00:00Z leaves out a use of the gauge that's dated 2026-03-10. `trace` and `refresh` name
@@ -108,9 +137,12 @@ there is undone, and nothing warns of it.
 
 ## How it works
 
-- **Storage.** Each change writes a segment: a file that never changes, with four B+ trees, by time,
+- **Storage.** Each entry writes a segment: a file that never changes, with four B+ trees, by time,
   reference, instrument and certificate. Every page has a checksum. Replacing the manifest commits
-  the change, together with its marks on saved traces. Small segments are then merged.
+  the entry, together with its marks on saved traces. Small segments are then merged.
+- **Changes** leave the segments as they were entered. Each writes the record anew, as one file that
+  also has a patch: indexes of the calibrations to take out of the segments, and of those that stand
+  in their place. Every scan applies the patch, and the same manifest commits the record and the marks.
 - **A sweep** reads the time index from the fault until nothing is suspect.
 - **Probes** look up a suspect's next calibration and its uses until then, and do the same for each
   of those. Both strategies pass what they read to one executor, src/tracer.stet.
@@ -118,14 +150,15 @@ there is undone, and nothing warns of it.
   sweep as soon as it knows that they would cost more.
 
 A million calibrations take 118 MB and about 5 seconds to import. Among them, a trace of a few dozen
-certificates takes 4 ms, and one of 700,000 takes 2 seconds. An import and a trace's result are held
-in memory, but the store isn't.
+certificates takes 4 ms, and one of 700,000 takes 2 seconds. A change takes longer as the record
+grows, and about 15 ms after 5,000 of them, which add 2 ms to that small trace and a tenth to the large
+one. An import, the record and a trace's result are held in memory, but the segments aren't.
 
 ## What's proved, and what's tested
 
-src/rules.stet says what makes a trace right. The proofs start from what the indexes give: they
-suppose that each scan gave the stored calibrations in its range (`History.agrees_with`), and that
-part is only tested.
+src/rules.stet says what makes a trace right, and src/standing.stet says what stands. The proofs start
+from what the indexes give: they suppose that each scan gave the standing calibrations in its range
+(`History.agrees_with`), and that part is only tested.
 
 **Proved of every trace, by either strategy:**
 - It's of the fault that was asked for. Every calibration from a suspect reference is reported, and
@@ -138,7 +171,7 @@ part is only tested.
   reference within one of that instrument's periods.
 - The sweep and the probes find the same periods, ended by the same certificates, and the same
   affected certificates, whatever order the calibrations were entered in.
-- The planner refuses a fault only if no calibration names its instrument.
+- The planner refuses a fault only if no standing calibration names its instrument.
 
 **Proved of the report:** each line that's put together has the chain that leads to its own period or
 certificate, in order, and all the way from the gauge unless short chains were asked for. Dots stand
@@ -147,37 +180,54 @@ nothing else, and still keeps the rule for links above. Leaving them out changes
 certificate.
 
 **Proved of the warnings:**
-- The new references that an entry finds are just those that no stored calibration names and none of
-  its rows calibrates. Each is found once, in the entry's order, with its first certificate.
+- The new references that an entry finds are just those that no standing calibration names and none of
+  its rows calibrates, leaving out its old rows. Each is found once, in the entry's order, with its
+  first certificate. A correction or a reinstatement finds what an entry of its row would.
 - The certificates that are found for a fault with a time of day are just the uses of the gauge at
   that day's midnight, and a fault at midnight has none.
 
 **Proved of the store:**
-- An entry stores each offered calibration that isn't there already, and no certificate twice.
+- An entry stores each offered calibration that neither stands nor once stood, and no certificate
+  twice. It stores nothing under a certificate that's been changed, so it can't undo a change. It finds
+  each certificate that had an old row skipped, once, and whether that's withdrawn.
 - The commit that adds calibrations also marks each current trace that has a period in which one of
   them is of that instrument or from it, and marks no other. A right trace that's left unmarked still
   has the periods and certificates that tracing again would find.
-- Saving a trace commits the one that was just run. No other change adds a trace or takes a mark off
+- Saving a trace commits the one that was just run. Nothing else adds a trace or takes a mark off
   one, and a merge drops only the segments that it was given.
-- Freeing space never removes a segment or a saved trace that the store still has.
+- Freeing space never removes a segment, a saved trace or the record that the store still has.
 - `show` exits with 0 just if the trace has no mark.
 
-**Proved of damage:** no trace, list, entry, merge or saved trace carries on without a page that
+**Proved of changes:**
+- A change leaves its calibration as was asked, and every other one as it stood. One that would alter
+  nothing commits nothing.
+- One commit has the old record with just that change added, its patch and its marks. No other command
+  puts another record in its place.
+- Each change starts from what stood, so the record leads from each calibration as first entered to
+  what stands now. The entered calibrations, less those that the patch is given to take out and with
+  those that it's given to put in, are just the ones that stand.
+- A change marks each current trace that has a period which its calibration touches, as it stood or as
+  it stands, or whose gauge it was the last to name, and marks no other. A right trace that's left
+  unmarked still has the periods and certificates that tracing again would find.
+
+**Proved of damage:** no trace, list, entry, change, merge or saved trace carries on without a page that
 couldn't be read.
 
 **Checked at run time:** that the executor gets its calibrations in order and none twice, and the
 checksum of everything that's read from the store.
 
 **Only tested:**
-- That a segment, a merged segment or a saved trace reads back as it was written, and that a scan
-  gives just its range. Scans are compared with a plain list, and whole traces with a slow model on
-  generated histories and with a plain replay on half a million calibrations.
+- That a segment, a merged segment, the record or a saved trace reads back as it was written, and that
+  a scan gives just its range, with the patch applied. Scans are compared with a plain list, and whole
+  traces with a slow model on generated histories and with a plain replay on half a million calibrations.
+- That `list` and traces print just what they would from a new store of what stands, that the record's
+  lines and numbers are printed rightly, and that a store from an earlier build opens.
 - That both strategies, or an unmarked trace and a new one, also have their rows in the same order,
   and choose the same chain where several would do.
 - That a kill, a power cut or a failing disk leaves all of a change or none, that commands which run
   at once act as if they took turns, and that the checksums notice damage.
 - That a full disk gets its space back, that a manifest from an old backup is noticed, and that
   the steps above get a store back.
-- The command line and what each command passes on, reading CSV and times, which entries are refused,
-  the planner's choice, and printing, including that a report has each row once and that each warning
-  that was found is written.
+- The command line and what each command passes on, reading CSV and times, which entries and changes
+  are refused, the planner's choice, and printing, including that a report has each row once and that
+  each warning that was found is written.
