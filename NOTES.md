@@ -1,9 +1,10 @@
 # Notes
 
 ## Open questions
-- **Does "print just what they would from a new store" cover `--explain`?** Its count of calibrations is
-  of those that stand. But its limit on probes, and so the strategy that it names, has always depended on
-  how many segments the entries left. Changes don't add to those, though a new store may have fewer.
+- **Should undoing a slip take its mark off when something else has altered the trace meanwhile?** The
+  ticket makes no exception, but rule 5 forbids it, so the mark stays on just those traces. It still names
+  the first certificate, so undoing the other change afterwards doesn't take it off, and `refresh` does.
+  Should the mark pass to that other certificate instead?
 
 ## Rules that must always hold
 1. Every certificate that was issued from a suspect reference is reported once, and no other is.
@@ -17,9 +18,13 @@
 7. A damaged file is reported, and never gives a wrong answer.
 8. An entry, a correction or a reinstatement that succeeds warns of each new reference, and of no other.
 9. `list` and every trace print just what they would from a new store of the calibrations that stand.
+   The line from `--explain` may differ, since it tells how the answer was found.
 10. The record only grows, and leads from each calibration as first entered to what stands now. A
     change, its record and its marks are stored together or not at all.
 11. Entering a row never undoes a change.
+12. A change that's undone straight away leaves every trace that was current before it current.
+13. The record keeps both a slip and its undoing, and a mark comes off together with the change that
+    undoes it, or not at all.
 
 ## Other rules
 - Within one instant, the worst order counts. An instrument is suspect both at the instant when its
@@ -65,14 +70,23 @@
 - `--on` may be any time, and has no effect on what stands or on the record's order.
 - An import finds its four columns by name, and ignores any others.
 - Any new calibration of an instrument, or from it, during one of its suspect periods marks that
-  trace, whether or not it's backdated. The mark stays until the trace is refreshed or saved again.
+  trace, whether or not it's backdated. The mark stays until it's undone, or the trace is refreshed or
+  saved again.
 - A change marks each current trace that entering its calibration would, either as it stood or as it now
-  stands, and each whose gauge no standing calibration names any more. It marks no other. Undoing the
-  change doesn't take the mark off.
+  stands, and each whose gauge no standing calibration names any more. It marks no other.
+- A change takes a mark off if it puts the mark's certificate back as it was just before it made the mark,
+  and tracing again would print the saved report. "As it was" means standing with the same time, instrument
+  and reference, or else not standing. Nothing else is an undoing: not an entry, a change that leaves its
+  calibration unchanged, or a change to another certificate.
+- An import's mark names one of its rows. If others alter the trace too, withdraw the named one last.
+- A mark that an earlier build made stays until its trace is refreshed or saved again.
+- After its own line, a change names the traces that it marks and those that are current again, in one
+  list in order of their names.
 - Saving under a name that's in use replaces that trace if it's of the same fault, and is otherwise
   refused.
 - While a current saved trace's periods can't be read, no calibration can be entered or changed.
-  Refreshing or forgetting that trace mends it.
+  Refreshing or forgetting that trace mends it. The same goes for a change that has to compare a marked
+  trace with a new one, and can't read it.
 - Only `init` makes a store, in an empty or missing folder. It leaves an existing store as it is.
 - Names such as `12.segment`, `12.trace` and `12.record` in its folder are the store's, and it removes those that
   it doesn't use. But if one is numbered later than a crash could explain, as after an old manifest
