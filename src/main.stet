@@ -140,15 +140,18 @@ fn amend(path: Path, certificate: Str, request: Request, sign: SignOptions) {
   }
 
   Console.print("{done} {certificate}.")
-  announce_marks(receipt.outdated)
+  announce_marks(receipt.outdated, receipt.current_again)
 }
 
 fn warn_of_references(first_uses: [FirstUse]) {
   for first_use in first_uses { io.print_error("caltrace: {first_use.warning()}") }
 }
 
-fn announce_marks(names: [Text]) {
-  for name in names { Console.print("The saved trace {name} is now out of date.") }
+fn announce_marks(outdated: List<Text>, current_again: List<Text> = []) {
+  for name in (outdated + current_again).sorted() {
+    state = if current_again.has(name) { "current again" } else { "now out of date" }
+    Console.print("The saved trace {name} is {state}.")
+  }
 }
 
 fn list(path: Path) {

@@ -776,6 +776,171 @@ test "the record can be read when a segment is lost" with scenarios {
   })
 }
 
+const readme_rows = """
+  certificate,at,instrument,reference
+  C1,2026-03-01,jig,mic
+  C2,2026-03-10,mic,gauge
+  C3,2026-04-02,caliper,mic
+  C4,2026-05-01,gauge,NPL
+  C5,2026-05-04,mic,gauge
+
+  """
+
+const readme_recall = """
+  Fault: gauge was wrong from 2026-02-01.
+
+  Suspect periods: 3
+    instrument  from        until          cleared by  chain
+    gauge       2026-02-01  2026-05-01     C4          gauge
+    mic         2026-03-10  2026-05-04     C5          gauge > mic (C2)
+    caliper     2026-04-02  still suspect  -           gauge > mic (C2) > caliper (C3)
+
+  Affected certificates: 2
+    certificate  at          instrument  reference  chain
+    C2           2026-03-10  mic         gauge      gauge > mic (C2)
+    C3           2026-04-02  caliper     mic        gauge > mic (C2) > caliper (C3)
+
+  """
+
+const second_report = """
+  Fault: mic was wrong from 2026-04-01.
+
+  Suspect periods: 2
+    instrument  from        until          cleared by  chain
+    mic         2026-04-01  2026-05-04     C5          mic
+    caliper     2026-04-20  still suspect  -           mic > caliper (C3)
+
+  Affected certificates: 1
+    certificate  at          instrument  reference  chain
+    C3           2026-04-20  caliper     mic        mic > caliper (C3)
+
+  """
+
+const recall_marked = "The saved trace recall is now out of date.\n"
+const recall_unmarked = "The saved trace recall is current again.\n"
+const add_scale = "add C6 --instrument scale --reference gauge --at 2026-02-15"
+
+fn with_recall(scene: fn()) {
+  scenarios.run(main, autostart: false, () => {
+    expect lab("init") == ""
+    expect run_command("lab import -", input: readme_rows)
+      == CommandResult { stdout: "Stored 5 calibrations.\n", stderr: new_reference("NPL", "C4") }
+    expect lab("{trace_gauge} --save recall") == readme_recall
+    scene()
+  })
+}
+
+fn expect_recall_current() {
+  expect lab("show recall") == "The saved trace recall is current.\n{readme_recall}"
+  expect lab("traces").lines().any(line => line.starts_with("recall") and line.ends_with("current"))
+  expect lab(trace_gauge) == readme_recall
+}
+
+fn expect_recall_marked_by(certificate: Str) {
+  state = "out of date, as certificate {certificate} could alter it"
+  expect run_command("lab show recall")
+    == CommandResult { exit_code: 4, stdout: "The saved trace recall is {state}.\n{readme_recall}" }
+}
+
+test "undoing a slip takes its mark off, and marks a trace that was saved in between"
+    with scenarios {
+  with_recall(() => {
+    expect lab("correct C3 --at 2026-04-20 {signed}") == "Corrected C3.\n{recall_marked}"
+    expect lab("trace mic --since 2026-04-01 --save second") == second_report
+    expect lab("correct C3 --at 2026-04-02 {signed}")
+      == "Corrected C3.\n{recall_unmarked}The saved trace second is now out of date.\n"
+    expect_recall_current()
+    expect lab("changes C3").lines().size == 3
+
+    expect lab(add_scale) == "Stored 1 calibration.\n{recall_marked}"
+    expect_recall_marked_by("C6")
+    expect lab("withdraw C6 {signed}") == "Withdrew C6.\n{recall_unmarked}"
+    expect_recall_current()
+  })
+}
+
+test "both kinds of line come in one list, in order of the traces' names" with scenarios {
+  with_recall(() => {
+    _ = lab("withdraw C3 {signed}")
+    for name in ["second", "first"] { _ = lab("{trace_gauge} --save {name}") }
+    expect lab("reinstate C3 {signed}") == """
+      Reinstated C3.
+      The saved trace first is now out of date.
+      The saved trace recall is current again.
+      The saved trace second is now out of date.
+
+      """
+  })
+}
+
+test "a mark stays until the last of the changes that it takes to get back" with scenarios {
+  with_recall(() => {
+    _ = lab("correct C3 --at 2026-04-20 --instrument jig {signed}")
+    expect lab("correct C3 --at 2026-04-02 {signed}") == "Corrected C3.\n"
+    expect lab("withdraw C3 {signed}") == "Withdrew C3.\n"
+    expect lab("reinstate C3 {signed}") == "Reinstated C3.\n"
+    expect lab("reinstate C3 {signed}") == "C3 is unchanged.\n"
+    expect run_command("lab import -", input: readme_rows) == CommandResult {
+      stdout: "Stored 0 calibrations, and skipped 5 repeats.\n",
+      stderr: old_row("C3", "corrected"),
+    }
+
+    expect_recall_marked_by("C3")
+    expect lab("correct C3 --instrument caliper {signed}") == "Corrected C3.\n{recall_unmarked}"
+    expect_recall_current()
+  })
+}
+
+test "a mark stays if another calibration has altered the trace behind it" with scenarios {
+  with_recall(() => {
+    _ = lab("withdraw C3 {signed}")
+    _ = lab(each(add_scale, "withdraw C5 {signed}", "correct C1 --at 2026-03-11 {signed}"))
+    expect lab("reinstate C3 {signed}") == "Reinstated C3.\n"
+    expect_recall_marked_by("C3")
+  })
+}
+
+test "a mark comes off if what happened behind it leaves the report as it was" with scenarios {
+  with_recall(() => {
+    _ = lab("withdraw C3 {signed}")
+    meanwhile = each<List<Text>>(
+      ["add C6 --instrument scale --reference NPL --at 2026-03-15"],
+      ["add C6 --instrument gauge --reference NPL --at 2026-05-01"],
+      ["withdraw C2 {signed}", "reinstate C2 {signed}"],
+      [add_scale, "withdraw C6 {signed}"],
+      ["correct C5 --reference NPL {signed}"],
+    )
+
+    for command in meanwhile { expect not lab(command).contains("recall") }
+    expect lab("reinstate C3 {signed}") == "Reinstated C3.\n{recall_unmarked}"
+    expect_recall_current()
+  })
+}
+
+test "an import's mark comes off only if none of its other rows alters the trace" with scenarios {
+  with_recall(() => {
+    (reference, ending) = each(("gauge", ""), ("NPL", recall_unmarked))
+    entry = "{rows.header}C6,2026-02-15,scale,gauge\nC7,2026-02-16,flask,{reference}\n"
+    expect run_command("lab import -", input: entry)
+      == CommandResult { stdout: "Stored 2 calibrations.\n{recall_marked}" }
+    expect_recall_marked_by("C6")
+    expect lab("withdraw C6 {signed}") == "Withdrew C6.\n{ending}"
+  })
+}
+
+test "a mark comes off only if its gauge can still be traced" with scenarios {
+  with_lab(() => {
+    _ = lab("trace gauge --since 2027-01-01 --save recall")
+    expect lab("withdraw C1 {signed}") == "Withdrew C1.\n{recall_marked}"
+    expect run_command("lab reinstate C1 {signed}").stdout == "Reinstated C1.\n{recall_unmarked}"
+
+    expect lab("add C2 --instrument jig --reference gauge --at 2027-02-01").ends_with(recall_marked)
+    expect lab("withdraw C1 {signed}") == "Withdrew C1.\n"
+    expect lab("withdraw C2 {signed}") == "Withdrew C2.\n"
+    expect run_command("lab show recall").exit_code == 4
+  })
+}
+
 // Every command that writes, and some that read.
 table Sample | arguments: Str {
   init       | "lab init"

@@ -1,6 +1,8 @@
 // A saved trace is a file of two blocks, so that its periods can be read without its links.
 import io
 import ./blocks { Block }
+import ./calibration { Calibration }
+import ./changes { Effect }
 import ./trace { Fault, Link, Period, Trace }
 
 // The manifest's entry for a saved trace.
@@ -12,6 +14,17 @@ pub data SavedTrace {
   links: Block,
   certificate_count: Size,
   outdated_by: Text? = none,  // a certificate that was entered or changed later, and could alter it
+  undo: Undo? = none,         // none if there's no mark, or an earlier build made it
+}
+
+// The way back from a mark. `was` is what stood under its certificate just before it, if anything.
+pub data Undo { was: Calibration? }
+
+// Whether this puts the mark's certificate back as it was just before it made the mark.
+pub fn SavedTrace.is_undone_by(self, effect: Effect) -> Bool {
+  @outdated_by == effect.status().latest.certificate
+    and @undo is some(undo)
+    and undo.was == effect.now()
 }
 
 pub data Unreadable { name: Text, reason: Text }

@@ -4,7 +4,7 @@ import file_trees
 import io
 import ./blocks
 import ./calibration { Calibration }
-import ./changes { Change, Request, Signature, Status }
+import ./changes { Change, Effect, Request, Signature, Status }
 import ./history { History, Range }
 import ./manifest { Manifest }
 import ./merging
@@ -13,7 +13,7 @@ import ./record
 import ./reentry { Sifted, Skipped }
 import ./references { FirstUse }
 import ./refusal { Refusal }
-import ./saved_trace { SavedTrace }
+import ./saved_trace { SavedTrace, Undo }
 import ./segment { Patch, Segment }
 import ./staleness { Batch, is_touched_by, is_untouched }
 import ./standing { is_standing_under, is_what_stands, leads_from, was_entered }
@@ -260,12 +260,14 @@ spec fn is_marked(
 }
 
 // Returns the names of the traces that it marks. `fresh` has the calibrations that come or go, and
-// `lost` has the last certificate of each gauge that can't be traced any more.
+// `lost` has the last certificate of each gauge that can't be traced any more. `was` is what stood
+// before a change.
 fn mark_outdated(
   edit traces: [SavedTrace],
   folder: io.Folder,
   fresh: [Calibration],
   lost: Map<Text, Text> = Map(),
+  was: Calibration? = none,
 ) -> List<Text> {
   claim if succeeds { are_marked(old traces, traces, fresh, lost) }
   claim if succeeds { blocks.load never failed }
@@ -283,10 +285,40 @@ fn mark_outdated(
     if saved.outdated_by is not none { continue }
     touching = batch.could_alter(saved.load_periods(folder))
     saved.outdated_by = touching else lost.get(saved.fault.instrument)
-    if saved.outdated_by is not none { names.push(saved.name) }
+    if saved.outdated_by is none { continue }
+    saved.undo = Undo { was }
+    names.push(saved.name)
   }
 
   names
+}
+
+// Takes off the marks that a change undoes, and returns their traces' names. `next` has its record.
+fn unmark_undone(edit next: Manifest, folder: io.Folder, effect: Effect) -> List<Text> {
+  var names = List<Text>()
+  for edit saved in next.traces {
+    if not saved.is_undone_by(effect) { continue }
+
+    // A trace has just one mark, so other calibrations may have altered it behind that one.
+    if not is_found_again(saved, folder, next.segments, next.record?.patch) { continue }
+    saved.outdated_by = none
+    saved.undo = none
+    names.push(saved.name)
+  }
+
+  names
+}
+
+// Whether tracing again in these segments and this patch would print the saved report.
+fn is_found_again(
+  saved: SavedTrace,
+  folder: io.Folder,
+  segments: [Segment],
+  patch: Patch?,
+) -> Bool {
+  var history = History.open(folder, segments, patch)
+  outcome = planner.run(edit history, saved.fault) catch Refusal(_) { return false }
+  outcome.trace.reads_as(saved.load(folder))
 }
 
 // They're in the order in which they were made.
@@ -301,8 +333,12 @@ pub fn Store.changes(self) -> List<Change> {
   if @manifest.record is some(kept) { kept.load(@folder) } else { [] }
 }
 
-// These mean what they do in a Receipt.
-pub data Amended { outdated: List<Text> = [], new_references: List<FirstUse> = [] }
+// `current_again` names the saved traces whose marks came off. The rest are as in a Receipt.
+pub data Amended {
+  outdated: List<Text> = [],
+  current_again: List<Text> = [],
+  new_references: List<FirstUse> = [],
+}
 
 // Corrects, withdraws or reinstates a calibration. Returns none if that would alter nothing.
 pub fn Store.amend(
@@ -361,12 +397,13 @@ pub fn Store.amend(
 
   // The change, its record and its marks go in one commit.
   var next = copy @manifest
-  outdated = mark_outdated(edit next.traces, @folder, effect.versions(), lost)
+  outdated = mark_outdated(edit next.traces, @folder, effect.versions(), lost, effect.was())
   all.push(Change { signature, effect })
   file = next.new_file(:record)
   next.record = record.write(@folder, file, all)
+  current_again = unmark_undone(edit next, @folder, effect)
   @commit(next)
-  Amended { outdated, new_references }
+  Amended { outdated, current_again, new_references }
 }
 
 // Refuses a certificate that was never stored.

@@ -30,6 +30,19 @@ pub data Link is Bytes { calibration: Calibration, cause: Cause, period: Size }
 // grows with the number of certificates, however long their chains are.
 pub data Trace { fault: Fault, periods: List<Period>, links: List<Link> }
 
+// Whether two traces print the same report.
+pub fn Trace.reads_as(self, other: Trace) -> Bool {
+  @fault == other.fault
+    and @links == other.links
+    and @periods.map(each => each.as_reported()) == other.periods.map(each => each.as_reported())
+}
+
+// A report doesn't say which reference put an instrument right.
+fn Period.as_reported(self) -> (Str, Moment, Cause, (Str, Moment)?) {
+  end: (Str, Moment)? = if @cleared_by is some(last) { (last.certificate, last.at) } else { none }
+  (@instrument, @start, @cause, end)
+}
+
 // The rule for chains. Each link follows on from the fault or from an earlier link, so each chain
 // starts at the fault.
 pub spec fn Trace.has_sound_chains(self) -> Bool { @links_are_sound() and @periods_are_sound() }
