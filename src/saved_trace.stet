@@ -18,7 +18,8 @@ pub data SavedTrace {
 }
 
 // The way back from a mark. `was` is what stood under its certificate just before it, if anything.
-pub data Undo { was: Calibration? }
+// Putting that back `is_enough` as long as no other certificate has been entered or changed since.
+pub data Undo { was: Calibration?, is_enough: Bool }
 
 // Whether this puts the mark's certificate back as it was just before it made the mark.
 pub fn SavedTrace.is_undone_by(self, effect: Effect) -> Bool {

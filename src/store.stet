@@ -278,6 +278,12 @@ fn mark_outdated(
     }
   }
 
+  for edit saved in traces {
+    if edit saved.undo is some(undo) and not are_all_under(fresh, saved.outdated_by) {
+      undo.is_enough = false
+    }
+  }
+
   var names = List<Text>()
   if traces.all(saved => saved.outdated_by is not none) { return names }
   batch = Batch.new(fresh)
@@ -286,11 +292,15 @@ fn mark_outdated(
     touching = batch.could_alter(saved.load_periods(folder))
     saved.outdated_by = touching else lost.get(saved.fault.instrument)
     if saved.outdated_by is none { continue }
-    saved.undo = Undo { was }
+    saved.undo = Undo { was, is_enough: are_all_under(fresh, saved.outdated_by) }
     names.push(saved.name)
   }
 
   names
+}
+
+fn are_all_under(calibrations: [Calibration], certificate: Text?) -> Bool {
+  calibrations.all(each => each.certificate == certificate)
 }
 
 // Takes off the marks that a change undoes, and returns their traces' names. `next` has its record.
@@ -300,7 +310,9 @@ fn unmark_undone(edit next: Manifest, folder: io.Folder, effect: Effect) -> List
     if not saved.is_undone_by(effect) { continue }
 
     // A trace has just one mark, so other calibrations may have altered it behind that one.
-    if not is_found_again(saved, folder, next.segments, next.record?.patch) { continue }
+    is_as_saved = saved.undo?.is_enough == true
+      or is_found_again(saved, folder, next.segments, next.record?.patch)
+    if not is_as_saved { continue }
     saved.outdated_by = none
     saved.undo = none
     names.push(saved.name)

@@ -135,6 +135,31 @@ test "a trace is marked by a calibration that moves out of its periods, or into 
   expect store.saved_trace("recall").outdated_by == certificate
 }
 
+// A damaged trace can't be compared with a new one.
+test "an undoing traces again only if another certificate has been entered or changed" {
+  create("lab")
+  _ = enter([numbered(0), numbered(1)])
+  save_trace("recall", Fault { instrument: "a", since: day(1) })
+  _ = amend("C1", :withdraw)
+  Fs.files["lab/2.trace"] = []
+  expect amend("C1", :reinstate) == Amended { current_again: ["recall"] }
+
+  save_trace("recall", Fault { instrument: "a", since: day(1) })
+  _ = amend("C1", :withdraw)
+  Fs.files["lab/5.trace"] = []
+  if each(true, false) {
+    _ = enter([numbered(-1)])
+  } else {
+    _ = amend("C0", :correct(Correction { at: day(-1) }))
+  }
+
+  before = stored()
+  expect amend("C1", :reinstate) fails Unreadable { .. }
+  expect stored() == before
+  save_trace("recall", Fault { instrument: "a", since: day(1) })
+  expect amend("C1", :reinstate) == Amended { outdated: ["recall"] }
+}
+
 test "a reference is new again once no standing calibration names it" {
   create("lab")
   _ = enter([numbered(0)])
