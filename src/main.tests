@@ -1007,6 +1007,29 @@ test "whatever fails, a change, its record and its marks are all stored or none 
   })
 }
 
+// Runs a scene in which withdrawing C3 has marked the saved trace, which 5.record says. After an
+// entry, undoing that has to trace again.
+fn with_slip(scene: fn()) {
+  with_saved_trace(() => {
+    expect lab("withdraw C3 {signed}") == "Withdrew C3.\n{recall_marked}"
+    if each(false, true) { _ = lab(add_earlier) }
+    scene()
+  })
+}
+
+test "whatever fails, a mark comes off together with the change that undoes it" with scenarios {
+  with_slip(() => {
+    check_all_or_nothing(Sample.reinstate.arguments, reads: reads, ignored_files: ["lab/5.record"])
+  })
+}
+
+test "nothing can slip past a mark that's coming off" with scenarios {
+  with_slip(() => {
+    other = each(Sample.add, Sample.withdraw, Sample.reinstate, Sample.refresh, Sample.show)
+    check_concurrent(Sample.reinstate.arguments, other.arguments, reads)
+  })
+}
+
 test "whatever fails, the first change starts the record or isn't made" with scenarios {
   with_saved_trace(() => check_all_or_nothing(Sample.withdraw.arguments, reads: reads))
 }
@@ -1105,17 +1128,65 @@ const old_store: List<(Text, Text)> = [
   ),
 ]
 
+fn write_encoded(files: [(Text, Text)]) {
+  for (file, text) in files {
+    write_file(file, codec.from_base64(text) else panic("that's base64"))
+  }
+}
+
 test "a store from before there was a record opens, and can be changed" with scenarios {
   scenarios.run(main, autostart: false, () => {
-    for (file, text) in old_store {
-      write_file(file, codec.from_base64(text) else panic("that's base64"))
-    }
-
+    write_encoded(old_store)
     expect lab("list") == "{rows.header}C1,2026-03-10,mic,gauge\n"
     expect lab("changes") == rows.changes_header
     expect lab("show recall") == "The saved trace recall is current.\n{lab(trace_gauge)}"
     expect lab("correct C1 --at 2026-01-01 {signed}")
       == "Corrected C1.\nThe saved trace recall is now out of date.\n"
     expect lab("list") == "{rows.header}C1,2026-01-01,mic,gauge\n"
+  })
+}
+
+// What the build before undoing wrote in that store, when C1 was corrected to 2026-01-01.
+const old_mark: List<(Text, Text)> = [
+  (
+    "lab/manifest",
+    """
+      Y2FsdHJhY2Ugc3RvcmUgMQpp+0RFhPwBSGzugSfag2PsufOp/YOtQoer/PoAG/HmcS8YYII2Ax2ggl97qf2kBG5W/27A
+      kEXkg61Ch6v8+hjcG2lU6XYYHwCEnCetQldhG6lCQzEeAEAgRkhHBkNtaWNFZ2F1Z2UBg61Ch6v8+hj7G2lU6XYYHwCE
+      nCetQldhG6lCQzEeAEAgRkhHBkNtaWNFZ2F1Z2UBg61Ch6v8+hkaARtpVOl2GB8AhJwnrUJXYRupQkMxHgBAIEZIRwZD
+      bWljRWdhdWdlAYOtQoer/PoZOQEbaVTpdhgfAIScJ61CV2EbqUJDMR4AQCBGSEcGQ21pY0VnYXVnZQFIMy5yZWNvcmSC
+      X3up/aQEblb/bsCQReSDrUKHq/z6GGAbif969xgfAIScJ61CV2EbqUJDMR4AwFUzoEwGQ21pY0VnYXVnZQGDrUKHq/z6
+      GH8bif969xgfAIScJ61CV2EbqUJDMR4AwFUzoEwGQ21pY0VnYXVnZQGDrUKHq/z6GJ4bif969xgfAIScJ61CV2EbqUJD
+      MR4AwFUzoEwGQ21pY0VnYXVnZQGDrUKHq/z6GL0bif969xgfAIScJ61CV2EbqUJDMR4AwFUzoEwGQ21pY0VnYXVnZQFI
+      My5yZWNvcmRIMy5yZWNvcmQDoQJfe6n9pARuVv9uwJBF5IOtQoer/PoAG4n/evcYHwCEnCetQldhG6lCQzEeAMBVM6BM
+      BkNtaWNFZ2F1Z2UBg61Ch6v8+hgfG4n/evcYHwCEnCetQldhG6lCQzEeAMBVM6BMBkNtaWNFZ2F1Z2UBg61Ch6v8+hg+
+      G4n/evcYHwCEnCetQldhG6lCQzEeAMBVM6BMBkNtaWNFZ2F1Z2UBg61Ch6v8+hhdG4n/evcYHwCEnCetQldhG6lCQzEe
+      AMBVM6BMBkNtaWNFZ2F1Z2UBSTEuc2VnbWVudKEHjg7fMHhMBVQkc+nfqf2DrUKHq/z6ABvIregPGC1GcmVjYWxsgqsc
+      V2EeAOA047dJBkVnYXVnZQGDrUKHq/z6GC0b4EVj4hgqQkMxRzIudHJhY2U=
+      """,
+  ),
+  (
+    "lab/3.record",
+    """
+      oQLGNjrjg+ROv5i6ph4AQAH+OVMGQlFBSE1pc3R5cGVkwhKPhJwnrUJXYRupQkMxHgDAVTOgTAZDbWljRWdhdWdlhJwn
+      rUJXYRupQkMxHgBAIEZIRwZDbWljRWdhdWdloQScJ61CV2EbqUJDMR4AwFUzoEwGQ21pY0VnYXVnZaEEnCetQldhG6lC
+      QzEeAMBVM6BMBkNtaWNFZ2F1Z2WhBJwnrUJXYRupQkMxHgDAVTOgTAZDbWljRWdhdWdloQScJ61CV2EbqUJDMR4AwFUz
+      oEwGQ21pY0VnYXVnZaEEnCetQldhG6lCQzEeAEAgRkhHBkNtaWNFZ2F1Z2WhBJwnrUJXYRupQkMxHgBAIEZIRwZDbWlj
+      RWdhdWdloQScJ61CV2EbqUJDMR4AQCBGSEcGQ21pY0VnYXVnZaEEnCetQldhG6lCQzEeAEAgRkhHBkNtaWNFZ2F1Z2U=
+      """,
+  ),
+]
+
+test "a mark from before marks could be undone stays until its trace is refreshed" with scenarios {
+  scenarios.run(main, autostart: false, () => {
+    write_encoded(old_store + old_mark)
+    expect lab("withdraw C1 {signed}") == "Withdrew C1.\n"
+    expect run_command("lab reinstate C1 {signed}").stdout == "Reinstated C1.\n"
+    expect lab("correct C1 --at 2026-03-10 {signed}") == "Corrected C1.\n"
+    expect run_command("lab show recall").exit_code == 4
+
+    _ = lab("refresh recall")
+    expect lab("correct C1 --at 2026-01-01 {signed}") == "Corrected C1.\n{recall_marked}"
+    expect lab("correct C1 --at 2026-03-10 {signed}") == "Corrected C1.\n{recall_unmarked}"
   })
 }

@@ -61,6 +61,24 @@ cmp report refreshed
 "$PROGRAM" lab show wide --short-chains > shown
 sed 1d shown | cmp report -
 
+# A slip is undone straight away, and then with another calibration coming and going behind it.
+cp -R lab slipped
+change() { "$PROGRAM" slipped "$@" --by QA --reason Mistyped > receipt 2> warnings; }
+slip=$(tail -n 1 report | awk '{ print $1 }')
+change withdraw "$slip"
+change reinstate "$slip"
+grep -q '^The saved trace wide is current again' receipt
+change withdraw "$slip"
+"$PROGRAM" slipped add late --instrument jig --reference NPL --at 2030-01-01 > receipt
+change reinstate "$slip"
+"$PROGRAM" slipped traces | grep -q "out of date, as certificate $slip "
+change withdraw "$slip"
+change withdraw late
+change reinstate "$slip"
+grep -q '^The saved trace wide is current again' receipt
+"$PROGRAM" slipped show wide --short-chains | cmp shown -
+rm -r slipped
+
 # Two thousand changes, which are also made to all.csv.
 mv all.csv export.csv
 awk -F, -v OFS=, '
@@ -71,7 +89,12 @@ awk -F, -v OFS=, '
   { print }
 ' export.csv > all.csv
 while read -r change; do "$PROGRAM" lab $change --by QA --reason Mistyped; done < planned > receipts
-test "$(grep -c '^The saved trace wide is now out of date' receipts)" = 1
+
+# Each mark that's undone straight away comes off, and the first one that isn't stays to the end.
+awk '
+  /now out of date/ { printf "M" } /current again/ { printf "C" }
+  /^Reinstated/ { printf "r" } /^(Withdrew|Corrected)/ { printf "c" }
+' receipts | grep -Eq '^([cr]|cMrC)*cMc[cr]*$'
 test "$("$PROGRAM" lab changes | wc -l)" -eq 2001
 
 # The old export undoes none of them, and a new store of what stands prints just the same.
