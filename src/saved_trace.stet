@@ -4,6 +4,7 @@ import ./blocks { Block }
 import ./calibration { Calibration }
 import ./changes { Effect }
 import ./trace { Fault, Link, Period, Trace }
+import ./undoing { puts_back, undo_after }
 
 // The manifest's entry for a saved trace.
 pub data SavedTrace {
@@ -21,8 +22,19 @@ pub data SavedTrace {
 // Putting that back `is_enough` as long as no other certificate has been entered or changed since.
 pub data Undo { was: Calibration?, is_enough: Bool }
 
+// Notes whether any of these calibrations, which come or go, has another certificate than the mark.
+pub fn SavedTrace.note_others(edit self, fresh: [Calibration]) {
+  claim self == SavedTrace { ..old self, undo: undo_after(old @undo, @outdated_by, fresh) }
+
+  if edit @undo is some(undo) and fresh.any(each => each.certificate != @outdated_by) {
+    undo.is_enough = false
+  }
+}
+
 // Whether this puts the mark's certificate back as it was just before it made the mark.
 pub fn SavedTrace.is_undone_by(self, effect: Effect) -> Bool {
+  claim result == puts_back(effect, self)
+
   @outdated_by == effect.status().latest.certificate
     and @undo is some(undo)
     and undo.was == effect.now()

@@ -18,6 +18,7 @@ import ./segment { Patch, Segment }
 import ./staleness { Batch, is_touched_by, is_untouched }
 import ./standing { is_standing_under, is_what_stands, leads_from, was_entered }
 import ./trace { Fault, Trace }
+import ./undoing { print_alike, puts_back, undo_after }
 
 // Holds the folder's lock until it's dropped.
 pub type Store { folder: io.Folder, _lock: io.Lock, manifest: Manifest }
@@ -94,7 +95,7 @@ pub fn Store.enter(edit self, take calibrations: List<Calibration>) -> Receipt {
   claim before Manifest.save(next, _) {
     any segment.write(_, _, fresh) returned written {
       next.segments == old @manifest.segments + [written]
-        and are_marked(old @manifest.traces, next.traces, fresh, Map())
+        and are_marked(old @manifest.traces, next.traces, fresh, Map(), none)
     }
   }
 
@@ -225,29 +226,35 @@ spec fn shares_no_certificate(fresh: [Calibration], stored: [Calibration]) -> Bo
 }
 
 // Whether `after` is `before` with the marks that these calibrations and lost names call for, and
-// no other change.
+// no other change. `was` is what stood before a change.
 spec fn are_marked(
   before: [SavedTrace],
   after: [SavedTrace],
   fresh: [Calibration],
   lost: Map<Text, Text>,
+  was: Calibration?,
 ) -> Bool {
   after.size == before.size
-    and every i in 0..before.size { is_marked(before[i], after[i], fresh, lost) }
+    and every i in 0..before.size { is_marked(before[i], after[i], fresh, lost, was) }
 }
 
 // A trace stays current only if its periods were read, none of them is touched and its gauge isn't
 // lost. A new mark names a certificate that touches one or was the last to name the gauge, and an
-// old mark is kept.
+// old mark is kept. Each keeps its way back, and notes whether other certificates have come or
+// gone.
 spec fn is_marked(
   before: SavedTrace,
   after: SavedTrace,
   fresh: [Calibration],
   lost: Map<Text, Text>,
+  was: Calibration?,
 ) -> Bool {
-  after == SavedTrace { ..before, outdated_by: after.outdated_by }
+  is_new = before.outdated_by is none and after.outdated_by is not none
+  undo = if is_new { some(Undo { was, is_enough: true }) } else { before.undo }
+  after.undo == undo_after(undo, after.outdated_by, fresh)
+    and after == SavedTrace { ..before, outdated_by: after.outdated_by, undo: after.undo }
     and if before.outdated_by is not none {
-      after == before
+      after.outdated_by == before.outdated_by
     } else {
       any SavedTrace.load_periods(saved, _) returned periods {
         saved == before and match after.outdated_by {
@@ -269,42 +276,85 @@ fn mark_outdated(
   lost: Map<Text, Text> = Map(),
   was: Calibration? = none,
 ) -> List<Text> {
-  claim if succeeds { are_marked(old traces, traces, fresh, lost) }
+  claim if succeeds { are_marked(old traces, traces, fresh, lost, was) }
   claim if succeeds { blocks.load never failed }
   claim every name: Text {
     if succeeds {
-      result.has(name)
-        == any i in 0..traces.size { traces[i].name == name and traces[i] != (old traces)[i] }
+      result.has(name) == any i in 0..traces.size {
+        traces[i].name == name and traces[i].outdated_by != (old traces)[i].outdated_by
+      }
     }
   }
 
-  for edit saved in traces {
-    if edit saved.undo is some(undo) and not are_all_under(fresh, saved.outdated_by) {
-      undo.is_enough = false
-    }
-  }
-
+  // A large entry is sorted only if there's a trace that it could mark.
   var names = List<Text>()
-  if traces.all(saved => saved.outdated_by is not none) { return names }
+  if traces.all(saved => saved.outdated_by is not none) {
+    for edit saved in traces { saved.note_others(fresh) }
+    return names
+  }
+
   batch = Batch.new(fresh)
   for edit saved in traces {
-    if saved.outdated_by is not none { continue }
-    touching = batch.could_alter(saved.load_periods(folder))
-    saved.outdated_by = touching else lost.get(saved.fault.instrument)
-    if saved.outdated_by is none { continue }
-    saved.undo = Undo { was, is_enough: are_all_under(fresh, saved.outdated_by) }
-    names.push(saved.name)
+    if saved.outdated_by is none {
+      touching = batch.could_alter(saved.load_periods(folder))
+      saved.outdated_by = touching else lost.get(saved.fault.instrument)
+      if saved.outdated_by is not none {
+        saved.undo = Undo { was, is_enough: true }
+        names.push(saved.name)
+      }
+    }
+
+    saved.note_others(fresh)
   }
 
   names
 }
 
-fn are_all_under(calibrations: [Calibration], certificate: Text?) -> Bool {
-  calibrations.all(each => each.certificate == certificate)
+// Whether `after` is `before` without the marks that this change undoes, and with no other change.
+spec fn are_unmarked(before: Manifest, after: Manifest, effect: Effect) -> Bool {
+  after == Manifest { ..before, traces: after.traces }
+    and after.traces.size == before.traces.size
+    and every i in 0..before.traces.size {
+      is_unmarked(before.traces[i], after.traces[i], effect, before.segments, before.record?.patch)
+    }
+}
+
+// A mark comes off just if its certificate is put back, and either nothing else has happened or
+// the trace is found again in these segments and this patch.
+spec fn is_unmarked(
+  before: SavedTrace,
+  after: SavedTrace,
+  effect: Effect,
+  segments: [Segment],
+  patch: Patch?,
+) -> Bool {
+  current = SavedTrace { ..before, outdated_by: none, undo: none }
+  if not puts_back(effect, before) {
+    after == before
+  } else if before.undo?.is_enough == true {
+    after == current
+  } else {
+    any is_found_again(saved, _, searched, applied) returned is_found {
+      saved == before
+        and searched == segments
+        and applied == patch
+        and after == if is_found { current } else { before }
+    }
+  }
 }
 
 // Takes off the marks that a change undoes, and returns their traces' names. `next` has its record.
 fn unmark_undone(edit next: Manifest, folder: io.Folder, effect: Effect) -> List<Text> {
+  claim if succeeds { are_unmarked(old next, next, effect) }
+  claim if succeeds { blocks.load never failed }
+  claim every name: Text {
+    if succeeds {
+      result.has(name) == any i in 0..next.traces.size {
+        next.traces[i].name == name and next.traces[i] != (old next).traces[i]
+      }
+    }
+  }
+
   var names = List<Text>()
   for edit saved in next.traces {
     if not saved.is_undone_by(effect) { continue }
@@ -328,6 +378,17 @@ fn is_found_again(
   segments: [Segment],
   patch: Patch?,
 ) -> Bool {
+  claim before History.open(_, searched, applied) { searched == segments and applied == patch }
+  claim before planner.run(_, fault, _) { fault == saved.fault }
+  claim if succeeds { blocks.load never failed }
+  claim if succeeds {
+    (not result and planner.run failed Refusal) or any planner.run(_, _, _) returned outcome {
+      any SavedTrace.load(loaded, _) returned kept {
+        loaded == saved and result == print_alike(outcome.trace, kept)
+      }
+    }
+  }
+
   var history = History.open(folder, segments, patch)
   outcome = planner.run(edit history, saved.fault) catch Refusal(_) { return false }
   outcome.trace.reads_as(saved.load(folder))
@@ -360,7 +421,20 @@ pub fn Store.amend(
   signature: Signature,
 ) -> Amended? {
   // The effect is the request's, on what the whole store and its record have for that certificate.
-  claim before History.open(_, segments, patch) { (old self).is_read_from(segments, patch) }
+  claim before History.open(_, segments, patch) {
+    if record.write never called {
+      (old self).is_read_from(segments, patch)
+    } else {
+      // Only a trace that's run again sees the store as the change leaves it.
+      segments == old @manifest.segments
+        and any record.write(_, _, _) returned written { patch == written.patch }
+    }
+  }
+
+  claim before record.write(_, _, _) {
+    references.unknown_to returned _ and staleness.names_lost returned _
+  }
+
   claim before status_of(_, all, asked) { asked == certificate and Store.changes(_) returned all }
   claim before Request.effect_on(asked, status) { asked == request and status_of returned status }
 
@@ -373,7 +447,8 @@ pub fn Store.amend(
     }
   }
 
-  // One commit has that record and the marks that the change calls for, and no other difference.
+  // One commit has that record and the marks that the change makes or undoes, and no other
+  // difference.
   claim Manifest.save.calls.size <= 1
   claim if succeeds { (result is not none) == (Manifest.save returned _) }
   claim if succeeds { (result is none) == (Request.effect_on returned none) }
@@ -381,10 +456,14 @@ pub fn Store.amend(
     next.segments == old @manifest.segments
       and next.files_made == old @manifest.files_made + 1
       and (any record.write(_, _, _) returned written { next.record == written })
-      and any staleness.names_lost(_, effect) returned lost {
-        Request.effect_on returned some(effect)
-          and are_marked(old @manifest.traces, next.traces, effect.versions(), lost)
-      }
+      and any unmark_undone(marked, _, effect) returned _ { are_unmarked(marked, next, effect) }
+  }
+
+  claim before unmark_undone(marked, _, effect) {
+    Request.effect_on returned some(effect) and any staleness.names_lost(_, given) returned lost {
+      given == effect
+        and are_marked(old @manifest.traces, marked.traces, effect.versions(), lost, effect.was())
+    }
   }
 
   // Nothing is committed on the strength of a page that couldn't be read.

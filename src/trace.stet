@@ -2,6 +2,7 @@
 import bytes { Bytes }
 import ./calibration { Calibration }
 import ./rules { periods_are_apart }
+import ./undoing { print_alike }
 
 // `instrument` was wrong from the time `since`, until it was next put right.
 pub data Fault { instrument: Text, since: Moment }
@@ -32,6 +33,8 @@ pub data Trace { fault: Fault, periods: List<Period>, links: List<Link> }
 
 // Whether two traces print the same report.
 pub fn Trace.reads_as(self, other: Trace) -> Bool {
+  claim result == print_alike(self, other)
+
   @fault == other.fault
     and @links == other.links
     and @periods.map(each => each.as_reported()) == other.periods.map(each => each.as_reported())
