@@ -86,8 +86,28 @@ change,on,by,action,certificate,at,instrument,reference,was_at,was_instrument,wa
 - A withdrawn certificate stays in use, so no other calibration can be entered under it.
 - `list` doesn't print the record, so a new store that's imported from it starts without one.
 
-Stores from before these commands open as they are. Once this build has written to a store, an earlier
-build calls its manifest damaged.
+### Undoing a slip
+
+A marked trace names the certificate that marked it. When a change puts that certificate back as it was
+just before, the mark comes off, and `show` prints the report as it was saved.
+
+```sh
+caltrace lab correct C1 --at 2026-03-01 --by QA --reason "It was right the first time"
+caltrace lab withdraw C6 --by QA --reason "Booked but never done"
+```
+```text
+Corrected C1.
+Withdrew C6.
+The saved trace recall is current again.
+```
+
+The mark stays if tracing again would print another report, because something else has been entered or
+changed meanwhile. To find that out, the change runs the trace again, unless no other certificate has
+been entered or changed since the mark. A mark goes on naming its first certificate, so after several
+slips, undo that one last.
+
+Stores from earlier builds open as they are, and their marks stay until their traces are refreshed. Once
+this build has written to a store, an earlier build calls its manifest damaged.
 
 ## Warnings, and what they miss
 
@@ -150,9 +170,10 @@ there is undone, and nothing warns of it.
   sweep as soon as it knows that they would cost more.
 
 A million calibrations take 118 MB and about 5 seconds to import. Among them, a trace of a few dozen
-certificates takes 4 ms, and one of 700,000 takes 2 seconds. A change takes longer as the record
-grows, and about 15 ms after 5,000 of them, which add 2 ms to that small trace and a tenth to the large
-one. An import, the record and a trace's result are held in memory, but the segments aren't.
+certificates takes 4 ms, and one of 700,000 takes 2 seconds. A change takes longer as the record grows,
+and about 15 ms after 5,000 of them, which add 2 ms to that small trace and a tenth to the large one. An
+undoing that has to run a trace again takes that much longer, which is about a second for one of 900,000
+certificates. An import, the record and a trace's result are held in memory, but the segments aren't.
 
 ## What's proved, and what's tested
 
@@ -193,8 +214,8 @@ certificate.
 - The commit that adds calibrations also marks each current trace that has a period in which one of
   them is of that instrument or from it, and marks no other. A right trace that's left unmarked still
   has the periods and certificates that tracing again would find.
-- Saving a trace commits the one that was just run. Nothing else adds a trace or takes a mark off
-  one, and a merge drops only the segments that it was given.
+- Saving a trace commits the one that was just run. Nothing else adds a trace, only that or a change
+  takes a mark off one, and a merge drops only the segments that it was given.
 - Freeing space never removes a segment, a saved trace or the record that the store still has.
 - `show` exits with 0 just if the trace has no mark.
 
@@ -209,6 +230,11 @@ certificate.
 - A change marks each current trace that has a period which its calibration touches, as it stood or as
   it stands, or whose gauge it was the last to name, and marks no other. A right trace that's left
   unmarked still has the periods and certificates that tracing again would find.
+- A mark keeps what stood under its certificate just before it, and whether any other has been entered or
+  changed since. A change takes it off, in its own commit, just if it puts that back, and either there's
+  been no other, or a new trace of what then stands has the saved one's rows and chains.
+- Where there's been no other, just the same calibrations stand as before the mark, so a trace that was
+  right then is right again. A change that's undone straight away always loses its marks in that way.
 
 **Proved of damage:** no trace, list, entry, change, merge or saved trace carries on without a page that
 couldn't be read.
@@ -224,6 +250,8 @@ checksum of everything that's read from the store.
   lines and numbers are printed rightly, and that a store from an earlier build opens.
 - That both strategies, or an unmarked trace and a new one, also have their rows in the same order,
   and choose the same chain where several would do.
+- That undoing a change straight away makes no new mark on a trace that it had left current, that traces
+  with the same rows and chains print the same report, and which lines a change prints, in what order.
 - That a kill, a power cut or a failing disk leaves all of a change or none, that commands which run
   at once act as if they took turns, and that the checksums notice damage.
 - That a full disk gets its space back, that a manifest from an old backup is noticed, and that
