@@ -177,9 +177,11 @@ certificates. An import, the record and a trace's result are held in memory, but
 
 ## What's proved, and what's tested
 
-src/rules.stet says what makes a trace right, and src/standing.stet says what stands. The proofs start
-from what the indexes give: they suppose that each scan gave the standing calibrations in its range
-(`History.agrees_with`), and that part is only tested.
+src/rules.stet says what makes a trace right, and src/standing.stet says what stands. The proofs suppose
+two things, which are only tested:
+- Each search of the indexes gives just the standing calibrations that it asked for (`History.agrees_with`).
+- A command works from the manifest that was last committed, which lists the store's files and marks.
+  Every rule below about what's stored, marked or removed rests on that.
 
 **Proved of every trace, by either strategy:**
 - It's of the fault that was asked for. Every calibration from a suspect reference is reported, and
@@ -194,47 +196,50 @@ from what the indexes give: they suppose that each scan gave the standing calibr
   affected certificates, whatever order the calibrations were entered in.
 - The planner refuses a fault only if no standing calibration names its instrument.
 
-**Proved of the report:** each line that's put together has the chain that leads to its own period or
-certificate, in order, and all the way from the gauge unless short chains were asked for. Dots stand
-for the gauge just if earlier links were cut. A chain lacks the self-checks before its last link and
-nothing else, and still keeps the rule for links above. Leaving them out changes no period or
-certificate.
+**Proved of the report's chains:**
+- Each line's chain leads, in order, to that line's period or certificate. It starts at the gauge, unless
+  `--short-chains` cut its earlier links. Only a chain that was cut starts with dots.
+- A chain leaves out the self-checks before its last link, and nothing else. It still runs forward in
+  time through suspect instruments, and no period or certificate is lost.
 
 **Proved of the warnings:**
-- The new references that an entry finds are just those that no standing calibration names and none of
-  its rows calibrates, leaving out its old rows. Each is found once, in the entry's order, with its
-  first certificate. A correction or a reinstatement finds what an entry of its row would.
+- An entry finds a reference new just if no standing calibration names it and none of the entry's rows
+  calibrates it. Rows that have since been corrected or withdrawn don't count. Each is found once, in the
+  entry's order, with its first certificate. A correction or a reinstatement counts as an entry of its row.
 - The certificates that are found for a fault with a time of day are just the uses of the gauge at
   that day's midnight, and a fault at midnight has none.
 
 **Proved of the store:**
-- An entry stores each offered calibration that neither stands nor once stood, and no certificate
-  twice. It stores nothing under a certificate that's been changed, so it can't undo a change. It finds
-  each certificate that had an old row skipped, once, and whether that's withdrawn.
-- The commit that adds calibrations also marks each current trace that has a period in which one of
-  them is of that instrument or from it, and marks no other. A right trace that's left unmarked still
-  has the periods and certificates that tracing again would find.
-- Saving a trace commits the one that was just run. Nothing else adds a trace, only that or a change
-  takes a mark off one, and a merge drops only the segments that it was given.
-- Freeing space never removes a segment, a saved trace or the record that the store still has.
-- `show` exits with 0 just if the trace has no mark.
+- An entry that's accepted stores each of its rows, except those that stand or once stood, and stores no
+  certificate twice.
+- It can't undo a change, since it stores nothing under a certificate that's been changed. Where it skips
+  a corrected or withdrawn row, it finds that certificate once, and whether it's withdrawn.
+- Saving a trace commits the one that was just run, and nothing else adds a trace.
+- A merge drops only the segments that it was given to merge. Freeing space removes no file that the
+  manifest lists.
 
 **Proved of changes:**
 - A change leaves its calibration as was asked, and every other one as it stood. One that would alter
   nothing commits nothing.
-- One commit has the old record with just that change added, its patch and its marks. No other command
-  puts another record in its place.
+- The record gains just that change, in one commit with its patch. No other command alters the record.
 - Each change starts from what stood, so the record leads from each calibration as first entered to
-  what stands now. The entered calibrations, less those that the patch is given to take out and with
-  those that it's given to put in, are just the ones that stand.
-- A change marks each current trace that has a period which its calibration touches, as it stood or as
-  it stands, or whose gauge it was the last to name, and marks no other. A right trace that's left
-  unmarked still has the periods and certificates that tracing again would find.
-- A mark keeps what stood under its certificate just before it, and whether any other has been entered or
-  changed since. A change takes it off, in its own commit, just if it puts that back, and either there's
-  been no other, or a new trace of what then stands has the saved one's rows and chains.
-- Where there's been no other, just the same calibrations stand as before the mark, so a trace that was
-  right then is right again. A change that's undone straight away always loses its marks in that way.
+  what stands now. The patch is made from just the calibrations to take out and to put in.
+
+**Proved of marks:**
+- An entry marks a current trace just if it adds a calibration of an instrument, or from one, while that
+  trace has it suspect.
+- A change marks by the same rule, for its calibration both as it stood and as it now stands. It also marks
+  a trace whose gauge it leaves in no standing calibration, and no other.
+- A right trace that's left unmarked still has the periods and certificates that tracing again would find.
+- A change takes a mark off just if it puts the mark's certificate back as it was, and one of these holds:
+  - No other certificate was entered or changed with the mark or since. Then the same calibrations stand
+    as before the mark, so a trace that was right then is right again.
+  - Tracing again gives the saved rows and chains.
+- So undoing a change straight away takes off every mark that it made.
+- Otherwise a mark stays until its trace is refreshed, saved again or forgotten. So does any mark from an
+  earlier build.
+- A mark goes on or comes off in the same commit as the entry or the change that's the cause.
+- `show` exits with 0 just if the trace has no mark.
 
 **Proved of damage:** no trace, list, entry, change, merge or saved trace carries on without a page that
 couldn't be read.
@@ -243,9 +248,9 @@ couldn't be read.
 checksum of everything that's read from the store.
 
 **Only tested:**
-- That a segment, a merged segment, the record or a saved trace reads back as it was written, and that
-  a scan gives just its range, with the patch applied. Scans are compared with a plain list, and whole
-  traces with a slow model on generated histories and with a plain replay on half a million calibrations.
+- That the manifest, a segment, a merged segment, the record or a saved trace reads back as it was written,
+  and that a search gives just its range, with the patch applied. Searches are compared with a plain list,
+  and whole traces with a slow model on generated histories and a plain replay on half a million calibrations.
 - That `list` and traces print just what they would from a new store of what stands, that the record's
   lines and numbers are printed rightly, and that a store from an earlier build opens.
 - That both strategies, or an unmarked trace and a new one, also have their rows in the same order,
@@ -257,5 +262,5 @@ checksum of everything that's read from the store.
 - That a full disk gets its space back, that a manifest from an old backup is noticed, and that
   the steps above get a store back.
 - The command line and what each command passes on, reading CSV and times, which entries and changes
-  are refused, the planner's choice, and printing, including that a report has each row once and that
-  each warning that was found is written.
+  are refused, the planner's choice, and printing, including that a report has each row once, with its
+  right times and names, and that each warning that was found is written.
