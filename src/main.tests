@@ -366,6 +366,80 @@ test "that day is the one in UTC, and a fault at its midnight needs no warning" 
   })
 }
 
+fn put_right(cleared_by: Str, first_use: Str, until: Str, gauge: Str = "gauge") -> Text {
+  "caltrace: {cleared_by} is taken to have put {gauge} right, so later uses such as {first_use} "
+    + "are left out; if it was still wrong, also trace --since {until}\n"
+}
+
+const cautious_rows = """
+  certificate,at,instrument,reference
+  C1,2026-01-15,gauge,NPL
+  C2,2026-03-10,mic,gauge
+  D1,2026-03-10T08:00:00Z,block,NPL
+  D2,2026-03-10,scale,block
+  D3,2026-04-01,jig,block
+
+  """
+
+const cautious_report = """
+  Fault: gauge was wrong from 2026-01-01.
+
+  Suspect periods: 1
+    instrument  from        until       cleared by  chain
+    gauge       2026-01-01  2026-01-15  C1          gauge
+
+  Affected certificates: 0
+
+  """
+
+const block_report = """
+  Fault: block was wrong from 2026-03-10.
+
+  Suspect periods: 2
+    instrument  from        until                 cleared by  chain
+    block       2026-03-10  2026-03-10T08:00:00Z  D1          block
+    scale       2026-03-10  still suspect         -           block > scale (D2)
+
+  Affected certificates: 1
+    certificate  at          instrument  reference  chain
+    D2           2026-03-10  scale       block      block > scale (D2)
+
+  """
+
+// Runs a scene with a store that has just these rows.
+fn with_rows(csv: Str, scene: fn()) {
+  scenarios.run(main, autostart: false, () => {
+    expect lab("init") == ""
+    expect run_command("lab import -", input: csv).exit_code == 0
+    scene()
+  })
+}
+
+test "a cautious date doesn't empty a recall without a warning" with scenarios {
+  with_rows(cautious_rows, () => {
+    expect lab(trace_gauge).contains("gauge > mic (C2)")
+    warned = CommandResult { stdout: cautious_report, stderr: put_right("C1", "C2", "2026-01-15") }
+    for option in ["", "--strategy sweep", "--strategy probe", "--save recall"] {
+      expect run_command("lab trace gauge --since 2026-01-01 {option}") == warned
+    }
+
+    expect run_command("lab refresh recall") == warned
+    expect lab("show recall") == "The saved trace recall is current.\n{cautious_report}"
+    expect lab("trace gauge --since 2026-01-15").contains("gauge > mic (C2)")
+  })
+}
+
+test "following the midnight warning doesn't lose a certificate without another" with scenarios {
+  with_rows(cautious_rows, () => {
+    timed = run_command("lab trace block --since 2026-03-10T09:00:00Z")
+    expect timed.stdout.contains("(D3)") and timed.stderr == left_out("2026-03-10", "D2")
+    expect run_command("lab trace block --since 2026-03-10") == CommandResult {
+      stdout: block_report,
+      stderr: put_right("D1", "D3", "2026-03-10T08:00:00Z", "block"),
+    }
+  })
+}
+
 test "a mistyped instrument isn't given the all clear" with scenarios {
   with_lab(() => {
     expect run_command("lab trace Gauge --since 2026-02-01")
