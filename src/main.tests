@@ -5,6 +5,7 @@ import server/scenarios {
 }
 import codec
 import tasks
+import ./model { Events, Gauge, calibrations_of, day }
 import ./segment { Order }
 
 // Runs a command on the store, which has to succeed quietly, and returns what it printed.
@@ -436,6 +437,30 @@ test "following the midnight warning doesn't lose a certificate without another"
     expect run_command("lab trace block --since 2026-03-10") == CommandResult {
       stdout: block_report,
       stderr: put_right("D1", "D3", "2026-03-10T08:00:00Z", "block"),
+    }
+  })
+}
+
+// The first column of a report's last table.
+fn certificates_in(printed: Str) -> List<Text> {
+  (_, some(affected)) = printed.cut_text("Affected certificates: ") else return []
+  affected.lines()
+    .filter_map(line => line.words().first())
+    .filter(word => word.starts_with("C"))
+    .map(word => "{word}")
+}
+
+test "a trace warns if it lacks a certificate that a later date would report" (
+  events: Events,
+  gauge: Gauge,
+) with scenarios {
+  with_rows(rows.header + calibrations_of(events).map(each => rows.line_for(each)).join(""), () => {
+    var reported_later = Set<Text>()
+    for number in reverse 0..=7 {
+      outcome = run_command("lab trace {gauge.name} --since {day(number)} --short-chains")
+      reported = Set.of(certificates_in(outcome.stdout))
+      expect reported.has_all(reported_later) or outcome.stderr.contains("also trace --since")
+      reported_later.add_all(reported)
     }
   })
 }
