@@ -25,6 +25,7 @@
 12. A change that's undone straight away leaves every trace that was current before it current.
 13. The record keeps both a slip and its undoing, and a mark comes off together with the change that
     undoes it, or not at all.
+14. A trace that lacks a certificate which a later `--since` would report always warns.
 
 ## Other rules
 - Within one instant, the worst order counts. An instrument is suspect both at the instant when its
@@ -58,6 +59,10 @@
   `refresh` write one line on standard error that names each certificate that used the gauge as its
   reference at that midnight, if there are any. `show` doesn't. A timestamp of exactly midnight counts
   as a date.
+- If a trace leaves out a use of its gauge after `--since`, even a self-check, `trace` and `refresh` write
+  one line on standard error, after the midnight warning and before the line from `--explain`. It names the
+  first such use in `list`'s order, and what ended the gauge's last period before it, and when. `show`
+  doesn't, and entering such a use marks nothing.
 - Entering the same calibration again changes nothing. A different one under a certificate that's
   already used is refused, with the rest of its import, even if that certificate is withdrawn.
 - But a row that once stood and no longer does is skipped, counts as a repeat, and plays no part in

@@ -23,6 +23,7 @@ caltrace lab add C6 --instrument scale --reference gauge --at 2026-02-15
 ```text
 caltrace: the reference "NPL" of certificate C4 is new, so check its spelling
 Stored 5 calibrations.
+caltrace: C4 is taken to have put gauge right, so later uses such as C5 are left out; if it was still wrong, also trace --since 2026-05-01
 Fault: gauge was wrong from 2026-02-01.
 
 Suspect periods: 3
@@ -128,7 +129,16 @@ each such certificate, and `--since 2026-03-10` takes them in. `show` doesn't re
 - Where one day's calibrations mix dates and timestamps, the dated ones count as first. Only uses of
   the faulty gauge on the fault's own day are warned of.
 - If the gauge had a sound calibration that day, after midnight and no later than the fault, a trace
-  from the date has the gauge put right there. Run both traces in that case.
+  from the date has the gauge put right there. It then gives the next warning, if that loses anything.
+
+**A gauge that's taken to be put right.** The gauge's first sound calibration after `--since` ends its
+fault. So an earlier date isn't always safer: it may come before a calibration that was made while the
+gauge was still right, and then report less, or nothing. If a report leaves out any use of the gauge after
+`--since`, `trace` and `refresh` name the first, and say what date to trace from as well. A trace that
+doesn't warn has every certificate that any later date would report.
+- Only you can know whether the gauge was really put right, so this is also written when it was.
+- The trace from that date may warn in its turn, and the recall is then all of those reports together.
+- `show` doesn't repeat the warning, and entering such a use later doesn't mark a saved trace.
 
 ## Getting back from a damaged segment or record
 

@@ -5,6 +5,7 @@ import system
 import ./blocks { Damaged }
 import ./calibration { Calibration, Name }
 import ./changes { Change, Correction, Request, Signature }
+import ./later_uses { LaterUse }
 import ./manifest { NewerFile }
 import ./midnight
 import ./options { Command, Options, SignOptions, TraceOptions }
@@ -188,35 +189,38 @@ fn load_changes(path: Path, certificate: Name?) -> List<Change> {
   all
 }
 
+// A trace, with the uses of its gauge that it leaves out and has to warn of.
+data Traced { outcome: Outcome, at_midnight: List<Calibration>, later: LaterUse? }
+
 fn trace_fault(path: Path, fault: Fault, how: TraceOptions) {
-  (missed, outcome) = if how.save is some(name) {
+  traced = if how.save is some(name) {
     change(path, (edit opened) => save_trace(edit opened, name, fault, how.strategy))
   } else {
     var history = Store.open_to_read(path).history()
-    (midnight.missed_uses(edit history, fault), planner.run(edit history, fault, how.strategy))
+    at_midnight = midnight.missed_uses(edit history, fault)
+    outcome = planner.run(edit history, fault, how.strategy)
+    later = later_uses.first_left_out(edit history, outcome.trace)
+    Traced { outcome, at_midnight, later }
   }
 
-  warn_of_midnight(missed)
-  if how.explain { io.print_error(outcome.plan.describe()) }
-  print_report(outcome.trace, how.short_chains)
+  warn_of_uses(traced.at_midnight, traced.later)
+  if how.explain { io.print_error(traced.outcome.plan.describe()) }
+  print_report(traced.outcome.trace, how.short_chains)
 }
 
-// Also returns the uses at the fault's midnight that the trace leaves out.
-fn save_trace(
-  edit opened: Store,
-  name: Str,
-  fault: Fault,
-  forced: Strategy? = none,
-) -> (List<Calibration>, Outcome) {
+fn save_trace(edit opened: Store, name: Str, fault: Fault, forced: Strategy? = none) -> Traced {
   // Nothing is saved unless the uses that it may have to warn of could be read.
   claim before Store.trace_and_save(_, _, traced, _) { midnight.missed_uses(_, traced) returned _ }
 
   var history = opened.history()
-  (midnight.missed_uses(edit history, fault), opened.trace_and_save(name, fault, forced))
+  at_midnight = midnight.missed_uses(edit history, fault)
+  (outcome, later) = opened.trace_and_save(name, fault, forced)
+  Traced { outcome, at_midnight, later }
 }
 
-fn warn_of_midnight(missed: [Calibration]) {
-  if midnight.warning(missed) is some(warning) { io.print_error("caltrace: {warning}") }
+fn warn_of_uses(at_midnight: [Calibration], later: LaterUse?) {
+  if midnight.warning(at_midnight) is some(warning) { io.print_error("caltrace: {warning}") }
+  if later is some(found) { io.print_error("caltrace: {found.warning()}") }
 }
 
 // Self-checks are left out here and not by the tracer, since older saved traces have them too.
@@ -257,8 +261,8 @@ fn show(path: Path, name: Str, has_short_chains: Bool) -> u8 {
 }
 
 fn refresh(path: Path, name: Str, has_short_chains: Bool) {
-  (missed, outcome) =
+  traced =
     change(path, (edit opened) => save_trace(edit opened, name, opened.saved_trace(name).fault))
-  warn_of_midnight(missed)
-  print_report(outcome.trace, has_short_chains)
+  warn_of_uses(traced.at_midnight, traced.later)
+  print_report(traced.outcome.trace, has_short_chains)
 }

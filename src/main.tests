@@ -8,10 +8,11 @@ import tasks
 import ./model { Events, Gauge, calibrations_of, day }
 import ./segment { Order }
 
-// Runs a command on the store, which has to succeed quietly, and returns what it printed.
-fn lab(arguments: Str) -> Text {
+// Runs a command on the store, which has to succeed with just these warnings, and returns what it
+// printed.
+fn lab(arguments: Str, warnings: Str = "") -> Text {
   outcome = run_command("lab {arguments}")
-  expect outcome == CommandResult { stdout: outcome.stdout }
+  expect outcome == CommandResult { stdout: outcome.stdout, stderr: warnings }
   outcome.stdout
 }
 
@@ -210,6 +211,8 @@ const mass_report = """
 
   """
 
+const mass_warning = put_right("C5", "C6", "2026-02-01", "mass")
+
 // Runs a scene with a store in which a mass, a balance and a pipette have all had self-checks.
 fn with_self_checks(scene: fn()) {
   scenarios.run(main, autostart: false, () => {
@@ -229,16 +232,16 @@ test "a self-check is in a chain only as its last link" with scenarios {
     )
 
     (option, expected) = each(("", mass_report), ("--short-chains", short))
-    expect lab("trace mass --since 2026-01-01 {option}") == expected
-    expect lab("trace mass --since 2026-01-01 --save recall {option}") == expected
+    expect lab("trace mass --since 2026-01-01 {option}", mass_warning) == expected
+    expect lab("trace mass --since 2026-01-01 --save recall {option}", mass_warning) == expected
     expect lab("show recall {option}") == "The saved trace recall is current.\n{expected}"
-    expect lab("refresh recall {option}") == expected
+    expect lab("refresh recall {option}", mass_warning) == expected
   })
 }
 
 test "a mistyped reference is stored, with a warning" with scenarios {
   with_self_checks(() => {
-    _ = lab("trace mass --since 2026-01-01 --save recall")
+    _ = lab("trace mass --since 2026-01-01 --save recall", mass_warning)
     name = each("Balance", "balance\u{200b}", "6\" balance")
     expect run_command("lab add C7 --instrument scale --reference '{name}' --at 2026-01-20")
       == CommandResult { stdout: "Stored 1 calibration.\n", stderr: new_reference(name, "C7") }
@@ -295,11 +298,11 @@ test "of two entries at once, just one warns of their new reference" with scenar
   })
 }
 
-// Damages the root of one of the indexes in the store's first segment.
-fn damage_index(order: Order) {
+// Damages the root of one of the indexes in the store's first segment, or what comes before it.
+fn damage_index(order: Order, bytes_before: Int = 0) {
   root = copy manifest.load(io.Folder.open_to_read("lab")).segments[0].root(order)
   var contents = read_file_bytes("lab/1.segment") else panic("the store has that file")
-  contents[root.block.at] ^= 1
+  contents[root.block.at - bytes_before] ^= 1
   write_file("lab/1.segment", contents)
 }
 
@@ -333,12 +336,16 @@ test "a fault with a time of day warns of that day's dated certificates" with sc
   with_self_checks(() => {
     option = each("", "--strategy sweep", "--strategy probe", "--save recall")
     command = "lab trace mass --since 2026-01-05T09:00:00Z {option}"
-    expect run_command(command)
-      == CommandResult { stdout: mid_morning_report, stderr: left_out("2026-01-05", "C1") }
+    expect run_command(command) == CommandResult {
+      stdout: mid_morning_report,
+      stderr: left_out("2026-01-05", "C1") + mass_warning,
+    }
 
     _ = lab("add S4 --instrument mass --reference mass --at 2026-01-05T00:00:00Z")
-    expect run_command(command)
-      == CommandResult { stdout: mid_morning_report, stderr: left_out("2026-01-05", "C1, S4") }
+    expect run_command(command) == CommandResult {
+      stdout: mid_morning_report,
+      stderr: left_out("2026-01-05", "C1, S4") + mass_warning,
+    }
   })
 }
 
@@ -346,8 +353,11 @@ test "refreshing gives that warning too, and showing doesn't" with scenarios {
   with_self_checks(() => {
     expect run_command("lab trace mass --since 2026-01-05T09:00:00Z --save recall").exit_code == 0
     _ = lab("add S4 --instrument mass --reference mass --at 2026-01-05")
-    expect run_command("lab refresh recall")
-      == CommandResult { stdout: mid_morning_report, stderr: left_out("2026-01-05", "C1, S4") }
+    expect run_command("lab refresh recall") == CommandResult {
+      stdout: mid_morning_report,
+      stderr: left_out("2026-01-05", "C1, S4") + mass_warning,
+    }
+
     expect lab("show recall") == "The saved trace recall is current.\n{mid_morning_report}"
   })
 }
@@ -438,6 +448,54 @@ test "following the midnight warning doesn't lose a certificate without another"
       stdout: block_report,
       stderr: put_right("D1", "D3", "2026-03-10T08:00:00Z", "block"),
     }
+  })
+}
+
+// The micrometer makes the gauge suspect again, from C3 to C5. Each period includes its last day.
+const relapse_rows = """
+  certificate,at,instrument,reference
+  C1,2026-02-05,mic,gauge
+  C2,2026-02-10,gauge,NPL
+  C3,2026-03-01,gauge,mic
+  C4,2026-03-01,jig,gauge
+  C5,2026-04-01,gauge,NPL
+  C6,2026-04-01,scale,gauge
+
+  """
+
+test "the warning names the first use that's left out, and the period before it" with scenarios {
+  with_rows(relapse_rows, () => {
+    printed = lab("{trace_gauge} --save recall")
+    for (addition, warning) in [
+      ("C9 --instrument flask --at 2026-05-01", put_right("C5", "C9", "2026-04-01")),
+      ("C8 --instrument pipette --at 2026-05-01", put_right("C5", "C8", "2026-04-01")),
+      (
+        "S1 --instrument gauge --at 2026-02-10T00:00:00.000001Z",
+        put_right("C2", "S1", "2026-02-10"),
+      ),
+    ] {
+      expect lab("add {addition} --reference gauge") == "Stored 1 calibration.\n"
+      expect lab("refresh recall", warning) == printed
+    }
+
+    _ = lab("withdraw S1 {signed}")
+    expect lab(trace_gauge, put_right("C5", "C8", "2026-04-01")) == printed
+  })
+}
+
+test "a trace isn't printed or saved if damage hides whether it leaves out a use" with scenarios {
+  // These put C2 on the last page of the index by reference, which a sweep has no other need of.
+  early = List.filled_by(100, n => "E{n},2025-01-01,jig,gauge\n").join("")
+  with_rows(cautious_rows + early, () => {
+    sweep = "trace gauge --since 2026-01-01 --strategy sweep"
+    _ = lab("{sweep} --save recall", put_right("C1", "C2", "2026-01-15"))
+    before = read_file_bytes("lab/manifest")
+
+    // An index's last leaf comes just before its branches.
+    damage_index(:reference, bytes_before: 1)
+    expect run_command("lab {each<Text>(sweep, "{sweep} --save other", "refresh recall")}")
+      == CommandResult { exit_code: 3, stderr: "caltrace: lab/1.segment is damaged\n" }
+    expect read_file_bytes("lab/manifest") == before
   })
 }
 
@@ -549,6 +607,7 @@ fn with_saved_trace(scene: fn()) {
   })
 }
 
+const mic_warning = put_right("C1", "C3", "2026-03-10", "mic")
 const add_backdated = "add C5 --instrument scale --reference gauge --at 2026-02-15"
 
 test "a backdated calibration makes a saved trace out of date, until it's refreshed"
@@ -615,12 +674,14 @@ test "a change that can't be merged is still stored, with a warning" with scenar
 
 test "a name belongs to one fault, until it's forgotten" with scenarios {
   with_saved_trace(() => {
-    another = "trace {each("mic --since 2026-02-01", "gauge --since 2026-02-02")} --save recall"
+    (fault, warnings) =
+      each<(Text, Text)>(("mic --since 2026-02-01", mic_warning), ("gauge --since 2026-02-02", ""))
+    another = "trace {fault} --save recall"
     expect run_command("lab {another}") == refused("the saved trace recall is of a different fault")
     expect lab("forget recall") == ""
     expect run_command("lab {each("show", "refresh", "forget")} recall")
       == refused("there's no saved trace named recall")
-    _ = lab(another)
+    _ = lab(another, warnings)
   })
 }
 
@@ -736,8 +797,9 @@ test "a trace goes by what stands, even after an old export is imported" with sc
       stdout: "The saved trace recall is {state}.\n{short_recall}",
     }
 
-    expect lab("refresh recall") == full_recall
-    expect lab("{trace_gauge} --strategy {each("sweep", "probe")}") == full_recall
+    warning = put_right("C5", "C6", "2026-05-01")
+    expect lab("refresh recall", warning) == full_recall
+    expect lab("{trace_gauge} --strategy {each("sweep", "probe")}", warning) == full_recall
   })
 }
 
@@ -915,6 +977,7 @@ const second_report = """
 
   """
 
+const recall_warning = put_right("C4", "C5", "2026-05-01")
 const recall_marked = "The saved trace recall is now out of date.\n"
 const recall_unmarked = "The saved trace recall is current again.\n"
 const add_scale = "add C6 --instrument scale --reference gauge --at 2026-02-15"
@@ -924,15 +987,15 @@ fn with_recall(scene: fn()) {
     expect lab("init") == ""
     expect run_command("lab import -", input: readme_rows)
       == CommandResult { stdout: "Stored 5 calibrations.\n", stderr: new_reference("NPL", "C4") }
-    expect lab("{trace_gauge} --save recall") == readme_recall
+    expect lab("{trace_gauge} --save recall", recall_warning) == readme_recall
     scene()
   })
 }
 
-fn expect_recall_current() {
+fn expect_recall_current(warnings: Str = recall_warning) {
   expect lab("show recall") == "The saved trace recall is current.\n{readme_recall}"
   expect lab("traces").lines().any(line => line.starts_with("recall") and line.ends_with("current"))
-  expect lab(trace_gauge) == readme_recall
+  expect lab(trace_gauge, warnings) == readme_recall
 }
 
 fn expect_recall_marked_by(certificate: Str) {
@@ -961,7 +1024,7 @@ test "undoing a slip takes its mark off, and marks a trace that was saved in bet
 test "both kinds of line come in one list, in order of the traces' names" with scenarios {
   with_recall(() => {
     _ = lab("withdraw C3 {signed}")
-    for name in ["second", "first"] { _ = lab("{trace_gauge} --save {name}") }
+    for name in ["second", "first"] { _ = lab("{trace_gauge} --save {name}", recall_warning) }
     expect lab("reinstate C3 {signed}") == """
       Reinstated C3.
       The saved trace first is now out of date.
@@ -1002,17 +1065,17 @@ test "a mark stays if another calibration has altered the trace behind it" with 
 test "a mark comes off if what happened behind it leaves the report as it was" with scenarios {
   with_recall(() => {
     _ = lab("withdraw C3 {signed}")
-    meanwhile = each<List<Text>>(
-      ["add C6 --instrument scale --reference NPL --at 2026-03-15"],
-      ["add C6 --instrument gauge --reference NPL --at 2026-05-01"],
-      ["withdraw C2 {signed}", "reinstate C2 {signed}"],
-      [add_scale, "withdraw C6 {signed}"],
-      ["correct C5 --reference NPL {signed}"],
+    (meanwhile, warnings) = each<(List<Text>, Text)>(
+      (["add C6 --instrument scale --reference NPL --at 2026-03-15"], recall_warning),
+      (["add C6 --instrument gauge --reference NPL --at 2026-05-01"], recall_warning),
+      (["withdraw C2 {signed}", "reinstate C2 {signed}"], recall_warning),
+      ([add_scale, "withdraw C6 {signed}"], recall_warning),
+      (["correct C5 --reference NPL {signed}"], ""),
     )
 
     for command in meanwhile { expect not lab(command).contains("recall") }
     expect lab("reinstate C3 {signed}") == "Reinstated C3.\n{recall_unmarked}"
-    expect_recall_current()
+    expect_recall_current(warnings)
   })
 }
 
@@ -1186,13 +1249,15 @@ test "wherever the disk fills up, a command keeps only the files that the store 
       Sample.add, Sample.batch, Sample.correct, Sample.save, Sample.refresh, Sample.forget,
     ).arguments
 
+    warnings: Str = if command == Sample.save.arguments { mic_warning } else { "" }
+
     // Each try has a little more room, until there's enough for the change and its merge.
     var room = 0
     loop {
       set_free_bytes(room)
       outcome = run_command(command)
       expect spare_files() == []
-      if outcome.exit_code == 0 and outcome.stderr == "" { break }
+      if outcome.exit_code == 0 and outcome.stderr == warnings { break }
       expect outcome.stderr.ends_with("the disk is full\n")
       room += 50
     }

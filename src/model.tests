@@ -97,3 +97,22 @@ pub fn expect_right(trace: Trace, all: [Calibration], fault: Fault) {
     }
   }
 }
+
+// The first use of the gauge after the fault that isn't affected, and the calibration that ended
+// the gauge's last period before it.
+pub fn expected_later_use(all: [Calibration], fault: Fault) -> (Calibration, Calibration)? {
+  expected = expected_answer(all, fault)
+  listed = all.sorted_by(each => (each.at, each.reference[..], each.certificate[..]))
+  first = try listed.first_where(each => {
+    each.reference == fault.instrument
+      and each.at > fault.since
+      and not expected.affected.has(each.certificate)
+  })
+
+  ends =
+    expected.spans.filter(span => span.instrument == fault.instrument).filter_map(span => span.end)
+  end = ends.filter(at => at < first.at).max()
+  cleared_by = listed.first_where(each => each.instrument == fault.instrument and each.at == end)
+    else panic("a use is left out only once the gauge has been put right")
+  (first, cleared_by)
+}

@@ -6,6 +6,7 @@ import ./blocks
 import ./calibration { Calibration }
 import ./changes { Change, Effect, Request, Signature, Status }
 import ./history { History, Range }
+import ./later_uses { LaterUse }
 import ./manifest { Manifest }
 import ./merging
 import ./planner { Outcome, Strategy }
@@ -536,13 +537,14 @@ pub fn Store.saved_trace(self, name: Str) -> read SavedTrace {
 pub fn Store.load_trace(self, name: Str) -> Trace { @saved_trace(name).load(@folder) }
 
 // Traces a fault and saves the result, in place of any earlier one of that name for the same fault.
-// It runs the trace itself, so that no calibration can be entered between the two.
+// It runs the trace itself, so that no calibration can be entered between the two. It also returns
+// the first later use that the trace leaves out.
 pub fn Store.trace_and_save(
   edit self,
   name: Str,
   fault: Fault,
   forced: Strategy? = none,
-) -> Outcome {
+) -> (Outcome, LaterUse?) {
   // What's saved is the trace that was just run on all that stands. No other trace changes.
   claim before History.open(_, segments, patch) { (old self).is_read_from(segments, patch) }
   claim before planner.run(_, traced, _) { traced == fault }
@@ -559,6 +561,9 @@ pub fn Store.trace_and_save(
     }
   }
 
+  // Nothing is saved unless the use that it may have to warn of could be read.
+  claim before saved_trace.write(_, _, _, trace) { later_uses.first_left_out(_, trace) returned _ }
+
   claim if succeeds { Manifest.save returned _ }
 
   // Its one new file is counted, so the next change won't write over it.
@@ -572,12 +577,13 @@ pub fn Store.trace_and_save(
 
   var history = @history(), next = copy @manifest
   outcome = planner.run(edit history, fault, forced)
+  later = later_uses.first_left_out(edit history, outcome.trace)
   file = next.new_file(:trace)
   next.traces.retain(saved => saved.name != name)
   next.traces.push(saved_trace.write(@folder, file, name, outcome.trace))
   next.traces.sort_by(saved => saved.name[..])
   @commit(next)
-  outcome
+  (outcome, later)
 }
 
 pub fn Store.forget_trace(edit self, name: Str) {
