@@ -1,6 +1,7 @@
 #!/bin/sh
 # Follows README.md's steps from a damaged segment back to a working store.
 set -eu
+. "$(dirname "$0")/steps.sh"
 
 rows() {
   echo certificate,at,instrument,reference
@@ -18,18 +19,14 @@ rows 11 200 | "$PROGRAM" lab import - > receipt
 segment=$(ls lab/*.segment)
 printf 'damage' | dd of="$segment" bs=1 seek=$(($(wc -c < "$segment") / 8)) conv=notrunc 2> copied
 
-mv lab damaged
-mkdir lab
-cp backup/* lab
+restore_backup
 "$PROGRAM" lab show recall > report
 
-status=0
-"$PROGRAM" damaged list > rescued.csv 2> problem || status=$?
-test "$status" = 3
+rescue_rows
+test "$list_status" = 3
 rescued=$(($(wc -l < rescued.csv) - 1))
 test "$rescued" -gt 10
 rows 1 "$rescued" | cmp rescued.csv -
-"$PROGRAM" lab import rescued.csv > receipt
 rows 11 200 | "$PROGRAM" lab import - > receipt
 
 "$PROGRAM" lab list > listed

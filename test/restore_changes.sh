@@ -1,6 +1,7 @@
 #!/bin/sh
 # Follows README.md's steps back from a backup, when there have been changes since it was made.
 set -eu
+. "$(dirname "$0")/steps.sh"
 
 rows() {
   echo certificate,at,instrument,reference
@@ -31,30 +32,12 @@ change correct C191 --instrument scale
 segment=$(ls lab/*.segment)
 printf 'damage' | dd of="$segment" bs=1 seek=$(($(wc -c < "$segment") / 8)) conv=notrunc 2> copied
 
-mv lab damaged
-mkdir lab
-cp backup/* lab
-
-"$PROGRAM" damaged changes > changes.csv
-sed "1,$("$PROGRAM" lab changes | wc -l | tr -d ' ')d" changes.csv > missing.csv
+restore_backup
+repeat_changes
 test "$(wc -l < missing.csv)" -eq 7
-while IFS=, read -r _ on by action certificate at instrument reference was_at was_i was_r reason; do
-  if ! "$PROGRAM" lab changes "$certificate" > receipt 2> problem; then
-    "$PROGRAM" lab add "$certificate" --at "$was_at" --instrument "$was_i" --reference "$was_r"
-  fi
 
-  set -- "$action" "$certificate" --on "$on" --by "$by" --reason "$reason"
-  if [ "$action" = correct ]; then
-    set -- "$@" --at "$at" --instrument "$instrument" --reference "$reference"
-  fi
-
-  "$PROGRAM" lab "$@"
-done < missing.csv > receipts 2> warnings
-
-status=0
-"$PROGRAM" damaged list > rescued.csv 2> problem || status=$?
-test "$status" = 3
-"$PROGRAM" lab import rescued.csv > receipt
+rescue_rows
+test "$list_status" = 3
 rows 1 200 | "$PROGRAM" lab import - > receipt 2> warnings
 test "$(awk '{ printf "%s ", $3 }' warnings)" = "C2 C3 C12 C190 C191 "
 

@@ -1,0 +1,32 @@
+# README.md's steps back from a backup, as a user would follow them. The restore scripts share these,
+# so change them whenever README.md does. The store is lab, and its backup is backup.
+
+restore_backup() {
+  mv lab damaged
+  cp -R backup lab
+}
+
+# Leaves the changes that it made again in missing.csv. The user has kept no copy of the record.
+repeat_changes() {
+  "$PROGRAM" damaged changes > changes.csv 2> problem || test $? = 3
+  sed "1,$("$PROGRAM" lab changes | wc -l | tr -d ' ')d" changes.csv > missing.csv
+  while IFS=, read -r _ on by action certificate at instrument reference was_at was_i was_r reason; do
+    if ! "$PROGRAM" lab changes "$certificate" > receipt 2> problem; then
+      "$PROGRAM" lab add "$certificate" --at "$was_at" --instrument "$was_i" --reference "$was_r"
+    fi
+
+    set -- "$action" "$certificate" --on "$on" --by "$by" --reason "$reason"
+    if [ "$action" = correct ]; then
+      set -- "$@" --at "$at" --instrument "$instrument" --reference "$reference"
+    fi
+
+    "$PROGRAM" lab "$@"
+  done < missing.csv > receipts 2> warnings
+}
+
+# Leaves the exit code of the damaged store's list in $list_status.
+rescue_rows() {
+  list_status=0
+  "$PROGRAM" damaged list > rescued.csv 2> problem || list_status=$?
+  "$PROGRAM" lab import rescued.csv > receipt 2> warnings
+}
