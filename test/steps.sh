@@ -30,3 +30,16 @@ rescue_rows() {
   "$PROGRAM" damaged list > rescued.csv 2> problem || list_status=$?
   "$PROGRAM" lab import rescued.csv > receipt 2> warnings
 }
+
+# All of the steps, for a user who has no other copy of the calibrations.
+get_back() {
+  restore_backup
+  repeat_changes
+  rescue_rows
+}
+
+# Damages the file $1, in its byte number $2.
+flip_bit() {
+  byte=$(od -An -tu1 -j "$2" -N1 "$1")
+  printf "\\$(printf %o $((byte ^ 1)))" | dd of="$1" bs=1 seek="$2" conv=notrunc 2> copied
+}

@@ -1,0 +1,21 @@
+#!/bin/sh
+# Follows README.md's steps when the record of a withdrawal is damaged, but the store still lists.
+set -eu
+. "$(dirname "$0")/steps.sh"
+
+"$PROGRAM" lab init
+"$PROGRAM" lab import - > receipt 2> warnings <<END
+certificate,at,instrument,reference
+C1,2026-03-01,mic,gauge
+C2,2026-04-01,mic,NPL
+C3,2026-05-01,jig,mic
+END
+cp -R lab backup
+"$PROGRAM" lab withdraw C2 --by QA --reason Undone > receipt
+"$PROGRAM" lab list > listed
+flip_bit lab/2.record "$(grep -abo Undone lab/2.record | cut -d: -f1)"
+
+get_back
+test "$list_status" = 0
+"$PROGRAM" lab list | cmp listed -
+"$PROGRAM" lab trace gauge --since 2026-01-01 | grep -q '^  C3 '
