@@ -26,6 +26,8 @@
 13. The record keeps both a slip and its undoing, and a mark comes off together with the change that
     undoes it, or not at all.
 14. A trace that lacks a certificate which a later `--since` would report always warns.
+15. Whenever a damaged store can be listed, README.md's steps back from a backup show each change that's
+    still needed, and end with the same list.
 
 ## Other rules
 - Within one instant, the worst order counts. An instrument is suspect both at the instant when its

@@ -153,17 +153,27 @@ whole folder, made while no command is changing it.
    `--reference`. If the certificate was never stored in `lab`, first `add` it with the `was_` values.
    This step has to come before the imports, which would otherwise refuse a corrected row, or take it
    for the one that was first entered.
-3. Run `caltrace damaged list > rescued.csv`, and then `caltrace lab import rescued.csv`, which skips
-   what the backup already has. If `list` exits with 3, it stopped at the damage, and later rows are
-   missing.
-4. Enter any calibrations that are still missing from your own records. Repeats are skipped here too,
-   and so are rows that have been corrected or withdrawn.
-5. Refresh the traces that `caltrace lab traces` calls out of date, and save again any that were first
+3. Run `caltrace damaged list > rescued.csv`, note its exit code, and run `caltrace lab import rescued.csv`,
+   which skips what the backup already has. If the import refuses a certificate, or says that it skipped
+   one's old row, that certificate has lost a change. `reinstate` it, and `correct` it to all three of its
+   values in rescued.csv. Whichever of those isn't needed says "unchanged". Import again, until that
+   succeeds and names no old row.
+4. If that `list` exited with 0, rescued.csv has just what should stand. Run
+   `caltrace lab list | diff - rescued.csv`. Each line that starts with `<` is a calibration that had been
+   withdrawn, so `withdraw` it. Compare again, and enter nothing else until `diff` prints nothing.
+5. If it exited with 3, it stopped at the damage, so don't go by that comparison. Enter the calibrations
+   that are still missing from your own records. Repeats are skipped here too, and so are rows that have
+   been corrected or withdrawn.
+6. Refresh the traces that `caltrace lab traces` calls out of date, and save again any that were first
    saved after the backup.
 
-If it's the record or the manifest that's damaged, `changes` may exit with 3, and step 2 has to go by
-your own records. So keep a copy of what `changes` prints after each change. A withdrawal that you miss
-there is undone, and nothing warns of it.
+If it's the record or the manifest that's damaged, `changes` may exit with 3. So keep a copy of what it
+prints after each change, and use that for step 2. Without one, go on to step 3, and these limits remain:
+- If `list` exits with 3 as well, nothing shows a withdrawal since the backup, or another change to a row
+  that wasn't rescued. Unless your own records have it, it's undone, and nothing warns of that.
+- If `list` succeeds, what stands is restored, but not who made the lost changes, when or why. Nor does
+  the store know the old rows of a calibration that was both entered and changed after the backup. So an
+  old export can bring back one that was withdrawn, with no warning, and is refused for one that was corrected.
 
 ## How it works
 

@@ -28,14 +28,31 @@ repeat_changes() {
 rescue_rows() {
   list_status=0
   "$PROGRAM" damaged list > rescued.csv 2> problem || list_status=$?
-  "$PROGRAM" lab import rescued.csv > receipt 2> warnings
+  until "$PROGRAM" lab import rescued.csv > receipt 2> warnings && ! grep -q skipped warnings; do
+    sed -n 's/^caltrace: certificate \([^ ]*\) .*/^\1,/p' warnings > named
+    grep -f named rescued.csv > altered.csv
+    while IFS=, read -r certificate at instrument reference; do
+      change_again reinstate "$certificate"
+      change_again correct "$certificate" --at "$at" --instrument "$instrument" --reference "$reference"
+    done < altered.csv
+  done
 }
+
+# This is only for a list that was whole.
+compare_lists() {
+  "$PROGRAM" lab list | diff - rescued.csv | sed -n 's/^< \([^,]*\),.*/\1/p' > named
+  while read -r certificate; do change_again withdraw "$certificate"; done < named
+  "$PROGRAM" lab list | diff - rescued.csv
+}
+
+change_again() { "$PROGRAM" lab "$@" --by QA --reason "Lost with the record" > receipt 2> problem; }
 
 # All of the steps, for a user who has no other copy of the calibrations.
 get_back() {
   restore_backup
   repeat_changes
   rescue_rows
+  if [ "$list_status" = 0 ]; then compare_lists; fi
 }
 
 # Damages the file $1, in its byte number $2.
