@@ -1103,6 +1103,44 @@ test "a mark comes off only if its gauge can still be traced" with scenarios {
   })
 }
 
+const no_damage = "No damage found.\n"
+
+fn found_damaged(files: [Text]) -> CommandResult {
+  CommandResult {
+    exit_code: 3,
+    stderr: files.map(file => "caltrace: lab/{file} is damaged\n").join(""),
+  }
+}
+
+fn contents_of(file: Str) -> List<u8> {
+  read_file_bytes("lab/{file}") else panic("the store has that file")
+}
+
+test "a check finds damage that a list, the record and a trace all pass over" with scenarios {
+  many = List.filled_by(1000, n => "C{n},2026-03-10,jig,gauge\n").join("")
+  with_rows(rows.header + many, () => {
+    expect lab("check") == no_damage
+    var contents = contents_of("1.segment")
+    contents[contents.size - 10] ^= 1
+    write_file("lab/1.segment", contents)
+    for command in ["list", "changes", trace_gauge] { _ = lab(command) }
+    expect run_command("lab check") == found_damaged(["1.segment"])
+  })
+}
+
+test "a check names one damaged file, and then two" with scenarios {
+  with_rows(cautious_rows, () => {
+    warning = put_right("C1", "C2", "2026-01-15")
+    _ = lab("trace gauge --since 2026-01-01 --save recall", warning)
+    _ = lab("refresh recall", warning)
+    expect lab("check") == no_damage
+    write_file("lab/1.segment", "damaged\n")
+    expect run_command("lab check") == found_damaged(["1.segment"])
+    write_file("lab/3.trace", "damaged\n")
+    expect run_command("lab check") == found_damaged(["1.segment", "3.trace"])
+  })
+}
+
 // Every command that writes, and some that read.
 table Sample | arguments: Str {
   init       | "lab init"
