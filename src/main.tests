@@ -1141,6 +1141,83 @@ test "a check names one damaged file, and then two" with scenarios {
   })
 }
 
+// There are two segments, a record with both halves of a patch, a trace that's out of date and a
+// current one.
+const files_in_use: List<Text> = ["1.segment", "3.segment", "4.record", "2.trace", "5.trace"]
+
+// Stores with names of the same length have files of the same names and sizes.
+fn fill_store(store: Str, gauge: Str) {
+  entry = List.filled_by(5, n => "C{n},2026-03-10,mic,{gauge}\n").join("")
+  write_file("in.csv", rows.header + entry)
+  for command in [
+    "init",
+    "import in.csv",
+    "trace {gauge} --since 2026-01-01 --save stale",
+    "add C5 --instrument jig --reference {gauge} --at 2026-04-01",
+    "correct C0 --at 2026-03-11 {signed}",
+    "trace {gauge} --since 2026-04-01 --save recall",
+  ] {
+    expect run_command("{store} {command}").exit_code == 0
+  }
+}
+
+fn with_every_kind_of_file(scene: fn()) {
+  scenarios.run(main, autostart: false, () => {
+    fill_store("lab", "gauge")
+    expect lab("check") == no_damage
+    scene()
+  })
+}
+
+test "a check names a file in which any one byte has changed" with scenarios {
+  with_every_kind_of_file(() => {
+    file = each(files_in_use)
+    whole = contents_of(file)
+    for position in 0..whole.size {
+      var changed = copy whole
+      changed[position] ^= 1 << (position % 8)
+      write_file("lab/{file}", changed)
+      expect run_command("lab check") == found_damaged([file])
+    }
+  })
+}
+
+type Harm = spare | flip(u16) | cut(u16) | lengthen(u8) | remove | swap_in_store | swap_with_other
+
+test "a check names just the files that were harmed, in any way" (harms: [Harm; 5]) with scenarios {
+  with_every_kind_of_file(() => {
+    fill_store("other", "block")
+    intact = files_in_use.map(file => contents_of(file))
+    var stderr = ""
+    for position, file in files_in_use {
+      var contents = copy intact[position]
+      match harms[position] {
+        :spare => continue
+        :flip(at) => contents[Int(at) % contents.size] ^= 1
+        :cut(at) => contents.truncate(Int(at) % contents.size)
+        :lengthen(byte) => contents.push(byte)
+        :swap_in_store => contents = copy intact[(position + 1) % intact.size]
+        :swap_with_other => contents = read_file_bytes("other/{file}") else panic("it has one too")
+        :remove => {
+          io.remove("lab/{file}")
+          stderr.add("caltrace: lab/{file}: no such file or folder\n")
+          continue
+        }
+      }
+
+      write_file("lab/{file}", contents)
+      stderr.add(found_damaged([file]).stderr)
+    }
+
+    expect run_command("lab check")
+      == if stderr == "" {
+        CommandResult { stdout: no_damage }
+      } else {
+        CommandResult { exit_code: 3, stderr }
+      }
+  })
+}
+
 // Every command that writes, and some that read.
 table Sample | arguments: Str {
   init       | "lab init"
