@@ -28,6 +28,8 @@
 14. A trace that lacks a certificate which a later `--since` would report always warns.
 15. Whenever a damaged store can be listed, README.md's steps back from a backup show each change that's
     still needed, and end with the same list.
+16. `check` names each file in use that has a changed or missing byte, or that was swapped for a different one.
+17. If `check` passes, no command finds that store damaged.
 
 ## Other rules
 - Within one instant, the worst order counts. An instrument is suspect both at the instant when its
@@ -103,6 +105,10 @@
 - A command waits for one that's changing the store. If it can't merge or remove old files after its
   own change, it warns and still exits with 0, and the next change tries again.
 - A change or a merge that fills the disk gives that space back.
+- `check` gives one line on standard error for each file in use that's damaged, missing or can't be read, and
+  then exits with 3. A byte that's been added is damage too. It ignores any file that the manifest doesn't
+  name. A store that can't be opened fails as it does for `list`, so a damaged manifest is the only file named.
+  A change waits for a check to finish.
 - A damaged segment is reported and not repaired. Merges that need it fail with a warning, so each
   entry then leaves one more file, and entries stop at the system's limit on open files.
 - A damaged record isn't repaired either. While its changes can't be read, no calibration can be entered

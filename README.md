@@ -54,6 +54,7 @@ The jig isn't suspect, since it was calibrated from the micrometer before that w
 | `trace INSTRUMENT --since TIME` | Follows a fault. `--save NAME` keeps the result, `--explain` says which strategy was used, and `--strategy sweep` or `probe` chooses one |
 | `traces` | Lists the saved traces, and says which are out of date |
 | `show NAME`, `refresh NAME`, `forget NAME` | Prints a saved trace, runs it again, or removes it |
+| `check` | Reads all of every file that the store uses, and names each that's damaged or missing. It changes nothing |
 
 A TIME is a date or an RFC 3339 timestamp. A self-check, whose instrument is its own reference, has
 its own line if it's affected, but is left out of every other line's chain. If chains are still long,
@@ -143,7 +144,8 @@ doesn't warn has every certificate that any later date would report.
 ## Getting back from a damaged segment or record
 
 A damaged segment or record is reported and isn't repaired, so keep backups. A backup is a copy of the store's
-whole folder, made while no command is changing it.
+whole folder, made while no command is changing it. Check each one, with `caltrace backup check`, since other
+commands read only what they need. That works on a read-only copy, and prints `No damage found.` if all is well.
 
 1. Move the damaged store aside, as in `mv lab damaged`, and copy the whole backup to `lab`. Don't copy
    it over the damaged store, or restore single files, since they only fit their own manifest.

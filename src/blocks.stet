@@ -49,3 +49,8 @@ pub fn load<T: Bytes<bytes.Anywhere> + Owned>(file: io.File, block: Block) -> T 
   if crc.crc32c(0, encoded) != block.checksum { fail Damaged { file: file.name } }
   bytes.try_decode<T>(encoded) else fail Damaged { file: file.name }
 }
+
+// A file has nothing but its blocks, so any more than their `total` size is damage too.
+pub fn check_size(file: io.File, total: Int) {
+  if file.size() != total { fail Damaged { file: file.name } }
+}

@@ -51,6 +51,18 @@ fn Builder.write_leaf(edit self, edit writer: blocks.Writer) {
   @leaf.clear()
 }
 
+// Reads this page and every one below it, and returns how many bytes they take.
+pub fn Node.check_pages(self, file: io.File) -> Int {
+  var total: Int = @block.size
+  if @height == 0 {
+    _ = blocks.load<List<Calibration>>(file, @block)
+  } else {
+    for child in blocks.load<List<Node>>(file, @block) { total += child.check_pages(file) }
+  }
+
+  total
+}
+
 // Reads the indexes in one file, and keeps its latest pages by their offsets.
 pub type Reader {
   file: io.File,

@@ -45,13 +45,16 @@ test "a tree can outgrow the writer's buffer and the reader's cache" {
 test "a change to any byte is noticed, and so is a cut" {
   root = build(5, 2)
   whole = io.read("lab/index")
+  expect root.check_pages(io.open("lab/index")) == whole.size
   for position in 0..whole.size {
     var changed = copy whole
     changed[position] ^= 1
     Fs.files["lab/index"] = changed
     expect read_all(root) fails blocks.Damaged { .. }
+    expect root.check_pages(io.open("lab/index")) fails blocks.Damaged { .. }
 
     Fs.files["lab/index"] = copy whole[..position]
     expect read_all(root) fails blocks.Damaged { .. }
+    expect root.check_pages(io.open("lab/index")) fails blocks.Damaged { .. }
   }
 }

@@ -89,6 +89,7 @@ fn run(path: Path, command: Command) -> u8 {
     :show(name, how) => return show(path, name, how.short_chains)
     :refresh(name, how) => refresh(path, name, how.short_chains)
     :forget(name) => change(path, (edit opened) => opened.forget_trace(name))
+    :check => return check(path)
   }
 
   0
@@ -265,4 +266,12 @@ fn refresh(path: Path, name: Str, has_short_chains: Bool) {
     change(path, (edit opened) => save_trace(edit opened, name, opened.saved_trace(name).fault))
   warn_of_uses(traced.at_midnight, traced.later)
   print_report(traced.outcome.trace, has_short_chains)
+}
+
+fn check(path: Path) -> u8 {
+  problems = Store.open_to_read(path).check()
+  for problem in problems { _ = report_error(exit_file_trouble, problem) }
+  if not problems.is_empty() { return exit_file_trouble }
+  io.write_stdout("No damage found.\n")
+  0
 }

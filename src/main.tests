@@ -1141,9 +1141,9 @@ test "a check names one damaged file, and then two" with scenarios {
   })
 }
 
-// There are two segments, a record with both halves of a patch, a trace that's out of date and a
-// current one.
-const files_in_use: List<Text> = ["1.segment", "3.segment", "4.record", "2.trace", "5.trace"]
+// There are two segments, a record with both halves of a patch, a current trace and one that's out
+// of date.
+const files_in_use: List<Text> = ["1.segment", "3.segment", "4.record", "5.trace", "2.trace"]
 
 // Stores with names of the same length have files of the same names and sizes.
 fn fill_store(store: Str, gauge: Str) {
@@ -1218,6 +1218,36 @@ test "a check names just the files that were harmed, in any way" (harms: [Harm; 
   })
 }
 
+test "a check goes on past a file that it may not read" with scenarios {
+  with_every_kind_of_file(() => {
+    write_file("lab/2.trace", "")
+    main_host().edit_disk(disk => { disk.denied = ["lab/1.segment"] })
+    expect run_command("lab check") == CommandResult {
+      exit_code: 3,
+      stderr: "caltrace: lab/1.segment: access is denied\n" + found_damaged(["2.trace"]).stderr,
+    }
+  })
+}
+
+test "a check passes over the files that aren't in use, and changes nothing" with scenarios {
+  with_every_kind_of_file(() => {
+    for name in ["1.trace", "6.segment", "notes"] { write_file("lab/{name}", "junk") }
+    names = io.list_names("lab")
+    before = names.map(name => contents_of(name))
+    expect lab("check") == no_damage
+    expect io.list_names("lab") == names and names.map(name => contents_of(name)) == before
+  })
+}
+
+test "a store that can't be opened fails a check as it does a list" with scenarios {
+  with_every_kind_of_file(() => {
+    (name, exit_code) = each(("", 1), ("manifest", 3), ("7.segment", 3))
+    if name == "" { io.remove("lab/manifest") } else { write_file("lab/{name}", "junk") }
+    outcome = run_command("lab check")
+    expect outcome.exit_code == exit_code and outcome == run_command("lab list")
+  })
+}
+
 // Every command that writes, and some that read.
 table Sample | arguments: Str {
   init       | "lab init"
@@ -1232,12 +1262,13 @@ table Sample | arguments: Str {
   forget     | "lab forget recall"
   list       | "lab list"
   show       | "lab show recall"
+  check      | "lab check"
 }
 
 const late_rows = "{rows.header}C7,2026-02-02,scale,gauge\nC8,2026-02-03,jig,scale\n"
 
 const reads: List<Text> = [
-  "lab list", "lab changes", "lab traces", "lab show recall", "lab show other",
+  "lab list", "lab changes", "lab traces", "lab show recall", "lab show other", "lab check",
 ]
 
 test "two commands at once act as if one ran after the other" (first: Sample, second: Sample)
@@ -1416,6 +1447,7 @@ fn write_encoded(files: [(Text, Text)]) {
 test "a store from before there was a record opens, and can be changed" with scenarios {
   scenarios.run(main, autostart: false, () => {
     write_encoded(old_store)
+    expect lab("check") == no_damage
     expect lab("list") == "{rows.header}C1,2026-03-10,mic,gauge\n"
     expect lab("changes") == rows.changes_header
     expect lab("show recall") == "The saved trace recall is current.\n{lab(trace_gauge)}"
@@ -1459,6 +1491,7 @@ const old_mark: List<(Text, Text)> = [
 test "a mark from before marks could be undone stays until its trace is refreshed" with scenarios {
   scenarios.run(main, autostart: false, () => {
     write_encoded(old_store + old_mark)
+    expect lab("check") == no_damage
     expect lab("withdraw C1 {signed}") == "Withdrew C1.\n"
     expect run_command("lab reinstate C1 {signed}").stdout == "Reinstated C1.\n"
     expect lab("correct C1 --at 2026-03-10 {signed}") == "Corrected C1.\n"

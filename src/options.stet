@@ -21,6 +21,7 @@ pub type Command =
   | show(name: Name, ShowOptions)  // print a saved trace as it was saved
   | refresh(name: Name, ShowOptions)  // run a saved trace again, and save it
   | forget(name: Name)  // remove a saved trace
+  | check  // read all of the store, and name each file that's damaged
 
 pub data AddOptions {
   instrument: Name,  // what was calibrated

@@ -33,3 +33,12 @@ pub fn write(folder: io.Folder, file: Str, all: List<Change>) -> Record {
 pub fn Record.load(self, folder: io.Folder) -> List<Change> {
   blocks.load<List<Change>>(folder.open(@file), @changes)
 }
+
+// Reads all of its file.
+pub fn Record.check(self, folder: io.Folder) {
+  file = folder.open(@file)
+  _ = blocks.load<List<Change>>(file, @changes)
+  var total = @changes.size + @patch.replaced.check_pages(file)
+  if @patch.latest is some(latest) { total += latest.check_pages(file) }
+  blocks.check_size(file, total)
+}

@@ -79,3 +79,11 @@ pub fn SavedTrace.load(self, folder: io.Folder) -> Trace {
 
   Trace { fault: @fault, periods: @load_periods(folder), links }
 }
+
+// Reads all of its file.
+pub fn SavedTrace.check(self, folder: io.Folder) {
+  file = folder.open(@file)
+  _ = blocks.load<List<Period>>(file, @periods)
+  _ = blocks.load<List<Link>>(file, @links)
+  blocks.check_size(file, @periods.size + @links.size)
+}

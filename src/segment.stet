@@ -30,6 +30,19 @@ pub fn Segment.root(self, order: Order) -> read Node { @roots[Int(order)] }
 
 pub fn Segment.count(self) -> Size { @root(:time).count }
 
+// Reads all of its file, which it has to itself unless it's part of a patch.
+pub fn Segment.check(self, folder: io.Folder) {
+  file = folder.open(@file)
+  blocks.check_size(file, @check_pages(file))
+}
+
+// Reads every page of each index, and returns how many bytes they take.
+pub fn Segment.check_pages(self, file: io.File) -> Int {
+  var total = 0
+  for root in @roots { total += root.check_pages(file) }
+  total
+}
+
 // Segments keep each calibration as it was first entered. `replaced` has a copy of each of those
 // that has been changed since, and `latest` has the ones that stand in their place, if any do.
 pub data Patch is Bytes { replaced: Segment, latest: Segment? }

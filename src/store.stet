@@ -2,7 +2,7 @@
 // alone.
 import file_trees
 import io
-import ./blocks
+import ./blocks { Damaged }
 import ./calibration { Calibration }
 import ./changes { Change, Effect, Request, Signature, Status }
 import ./history { History, Range }
@@ -70,6 +70,24 @@ fn Store.open(take folder: io.Folder, shared: Bool) -> Store {
 // The result can still be read after the store is dropped, so a slow reader holds nobody up.
 pub fn Store.history(self) -> History {
   History.open(@folder, @manifest.segments, @manifest.record?.patch)
+}
+
+// Reads all of every file that the manifest names, and says what's wrong with each that fails.
+pub fn Store.check(self) -> List<Text> {
+  var problems = List<Text>()
+  for each in @manifest.segments { note_problem(edit problems, () => each.check(@folder)) }
+  if @manifest.record is some(kept) { note_problem(edit problems, () => kept.check(@folder)) }
+  for saved in @manifest.traces { note_problem(edit problems, () => saved.check(@folder)) }
+  problems
+}
+
+fn note_problem(edit problems: List<Text>, check: fn() fails Damaged | io.Error) {
+  check() catch failure {
+    problems.push(match failure {
+      Damaged(damage) => "{damage}"
+      io.Error(reason) => reason.unquoted()
+    })
+  }
 }
 
 // Whether a history of these segments and this patch is of all that stands in the store.

@@ -1,6 +1,7 @@
 #!/bin/sh
 # Runs large histories through the built program, $PROGRAM.
 set -eu
+. "$(dirname "$0")/steps.sh"
 
 # Traces a fault in the instrument $2 of the store $1 by both strategies, which have to agree, and
 # checks that the planner chooses $3. Leaves the report in the file report.
@@ -110,6 +111,23 @@ for gauge in rare NPL; do
   "$PROGRAM" new trace "$gauge" --since 2000-01-01 --short-chains --explain > report 2>&1
   "$PROGRAM" lab trace "$gauge" --since 2000-01-01 --short-chains --explain 2>&1 | cmp report -
 done
+
+# A check works on a read-only copy, and reads as far as the last byte of each file.
+cp -R lab backup
+chmod -R a-w backup
+checked=$("$PROGRAM" backup check)
+chmod -R u+w backup
+test "$checked" = "No damage found."
+for file in backup/[0-9]*; do
+  flip_bit "$file" $(($(wc -c < "$file") - 1))
+  echo "caltrace: $file is damaged"
+done | sort > expected
+status=0
+"$PROGRAM" backup check > report 2> problems || status=$?
+test "$status" = 3
+test ! -s report
+sort problems | cmp expected -
+rm -r backup
 
 # One chain of 100,000 links, all in the same instant.
 "$PROGRAM" deep init
