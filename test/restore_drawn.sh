@@ -51,3 +51,51 @@ for seed in $(seq 1 100); do
 done
 
 test "$lost_records" -ge 20
+
+# The first import is large enough that later entries aren't merged with it.
+echo certificate,at,instrument,reference > early.csv
+for number in $(seq 1 60); do echo "E$number,2025-01-01,jig,gauge"; done >> early.csv
+
+whole=0
+rescued=0
+for seed in $(seq 101 160); do
+  state=$seed
+  rm -rf lab backup damaged mended sound
+  "$PROGRAM" lab init
+  "$PROGRAM" lab import early.csv > receipt 2> warnings
+  use_store 10 3
+  "$PROGRAM" lab trace gauge --since 2026-01-01 --save recall > report 2> warnings
+  cp -R lab backup
+  draw 12
+  use_store "$drawn" 5
+  cp -R lab sound
+
+  is_whole=true
+  for file in $(ls lab | grep '^[0-9]'); do
+    draw 2
+    if [ "$drawn" = 0 ] && [ ! -f "backup/$file" ]; then damage "lab/$file"; is_whole=false; fi
+  done
+
+  # Whatever now happens to the files that the backup has, it costs nothing more.
+  "$PROGRAM" lab list > listed 2> problem || test $? = 3
+  for file in $(ls lab | grep '^[0-9]'); do
+    draw 3
+    if [ ! -f "backup/$file" ]; then continue; fi
+    case $drawn in
+      0) damage "lab/$file" ;;
+      1) rm "lab/$file" ;;
+    esac
+  done
+
+  get_back
+  if $is_whole; then
+    diff -r sound lab
+    whole=$((whole + 1))
+  else
+    cmp listed rescued.csv
+    rescued=$((rescued + 1))
+  fi
+done
+
+test "$whole" -ge 10
+test "$rescued" -ge 10
