@@ -147,30 +147,37 @@ A damaged segment or record is reported and isn't repaired, so keep backups. A b
 whole folder, made while no command is changing it. Check each one, with `caltrace backup check`, since other
 commands read only what they need. That works on a read-only copy, and prints `No damage found.` if all is well.
 
-1. Move the damaged store aside, as in `mv lab damaged`, and copy the whole backup to `lab`. Don't copy
-   it over the damaged store, or restore single files, since they only fit their own manifest.
-2. Run `caltrace damaged changes > changes.csv`, which needs no segment. In order, make each change
+Keep none of your own files in a store's folder. One with a name like `1.trace` is removed without a word, or
+stops the store from opening. And never restore a manifest alone: an old one can silently drop the last entry
+or change, and `check` can't tell.
+
+1. Move the damaged store aside and copy it, as in `mv lab damaged` and `cp -R damaged mended`. Run
+   `caltrace mended check`, replace each numbered file that it names with the backup's file of that name,
+   if there is one, and check again. If that passes, nothing is lost, so `mv mended lab` and stop.
+2. Otherwise, for each file that it still names, put the one from `damaged` back in `mended`. Then copy the
+   whole backup to `lab`, as a new folder.
+3. Run `caltrace mended changes > changes.csv`, which needs no segment. In order, make each change
    again that's numbered after the last in `caltrace lab changes`. Run the command that its `action`
    names, with its `--on`, `--by` and `--reason`, and for a correction, its `--at`, `--instrument` and
    `--reference`. If the certificate was never stored in `lab`, first `add` it with the `was_` values.
    This step has to come before the imports, which would otherwise refuse a corrected row, or take it
    for the one that was first entered.
-3. Run `caltrace damaged list > rescued.csv`, note its exit code, and run `caltrace lab import rescued.csv`,
+4. Run `caltrace mended list > rescued.csv`, note its exit code, and run `caltrace lab import rescued.csv`,
    which skips what the backup already has. If the import refuses a certificate, or says that it skipped
    one's old row, that certificate has lost a change. `reinstate` it, and `correct` it to all three of its
    values in rescued.csv. Whichever of those isn't needed says "unchanged". Import again, until that
    succeeds and names no old row.
-4. If that `list` exited with 0, rescued.csv has just what should stand. Run
+5. If that `list` exited with 0, rescued.csv has just what should stand. Run
    `caltrace lab list | diff - rescued.csv`. Each line that starts with `<` is a calibration that had been
    withdrawn, so `withdraw` it. Compare again, and enter nothing else until `diff` prints nothing.
-5. If it exited with 3, it stopped at the damage, so don't go by that comparison. Enter the calibrations
+6. If it exited with 3, it stopped at the damage, so don't go by that comparison. Enter the calibrations
    that are still missing from your own records. Repeats are skipped here too, and so are rows that have
    been corrected or withdrawn.
-6. Refresh the traces that `caltrace lab traces` calls out of date, and save again any that were first
-   saved after the backup.
+7. Refresh the traces that `caltrace lab traces` calls out of date, and save again any that were first
+   saved after the backup. Then make a new backup, and check it.
 
 If it's the record or the manifest that's damaged, `changes` may exit with 3. So keep a copy of what it
-prints after each change, and use that for step 2. Without one, go on to step 3, and these limits remain:
+prints after each change, and use that for step 3. Without one, go on to step 4, and these limits remain:
 - If `list` exits with 3 as well, nothing shows a withdrawal since the backup, or another change to a row
   that wasn't rescued. Unless your own records have it, it's undone, and nothing warns of that.
 - If `list` succeeds, what stands is restored, but not who made the lost changes, when or why. Nor does

@@ -19,7 +19,9 @@ rows 11 200 | "$PROGRAM" lab import - > receipt
 segment=$(ls lab/*.segment)
 printf 'damage' | dd of="$segment" bs=1 seek=$(($(wc -c < "$segment") / 8)) conv=notrunc 2> copied
 
-restore_backup
+mend_copy
+if is_mended; then exit 1; fi
+cp -R backup lab
 "$PROGRAM" lab show recall > report
 
 rescue_rows

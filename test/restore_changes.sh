@@ -32,7 +32,9 @@ change correct C191 --instrument scale
 segment=$(ls lab/*.segment)
 printf 'damage' | dd of="$segment" bs=1 seek=$(($(wc -c < "$segment") / 8)) conv=notrunc 2> copied
 
-restore_backup
+mend_copy
+if is_mended; then exit 1; fi
+cp -R backup lab
 repeat_changes
 test "$(wc -l < missing.csv)" -eq 7
 

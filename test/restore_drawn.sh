@@ -35,7 +35,7 @@ trap 'test $? = 0 || echo "The seed was $seed." >&2' EXIT
 lost_records=0
 for seed in $(seq 1 100); do
   state=$seed
-  rm -rf lab backup damaged
+  rm -rf lab backup damaged mended
   "$PROGRAM" lab init
   use_store 15 3
   cp -R lab backup

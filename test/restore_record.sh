@@ -15,7 +15,17 @@ cp -R lab backup
 "$PROGRAM" lab list > listed
 flip_bit lab/2.record "$(grep -abo Undone lab/2.record | cut -d: -f1)"
 
-get_back
-test "$list_status" = 0
-"$PROGRAM" lab list | cmp listed -
-"$PROGRAM" lab trace gauge --since 2026-01-01 | grep -q '^  C3 '
+expect_withdrawal_kept() {
+  get_back
+  test "$list_status" = 0
+  "$PROGRAM" lab list | cmp listed -
+  "$PROGRAM" lab trace gauge --since 2026-01-01 | grep -q '^  C3 '
+}
+
+expect_withdrawal_kept
+
+# A crash can leave the backup with a useless file of the same name, which mustn't make things worse.
+rm -r lab mended
+mv damaged lab
+echo 'cut short' > backup/2.record
+expect_withdrawal_kept

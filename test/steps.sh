@@ -1,14 +1,26 @@
 # README.md's steps back from a backup, as a user would follow them. The restore scripts share these,
 # so change them whenever README.md does. The store is lab, and its backup is backup.
 
-restore_backup() {
+# Leaves the best copy that it can make in mended.
+mend_copy() {
   mv lab damaged
-  cp -R backup lab
+  cp -R damaged mended
+  replace_named_from backup
+  replace_named_from damaged
 }
+
+replace_named_from() {
+  "$PROGRAM" mended check > receipt 2> problems || test $? = 3
+  for file in $(grep -Eo '[0-9]+\.(segment|record|trace)' problems); do
+    if [ -f "$1/$file" ]; then cp "$1/$file" mended; fi
+  done
+}
+
+is_mended() { "$PROGRAM" mended check > receipt 2> problems; }
 
 # Leaves the changes that it made again in missing.csv. The user has kept no copy of the record.
 repeat_changes() {
-  "$PROGRAM" damaged changes > changes.csv 2> problem || test $? = 3
+  "$PROGRAM" mended changes > changes.csv 2> problem || test $? = 3
   sed "1,$("$PROGRAM" lab changes | wc -l | tr -d ' ')d" changes.csv > missing.csv
   while IFS=, read -r _ on by action certificate at instrument reference was_at was_i was_r reason; do
     if ! "$PROGRAM" lab changes "$certificate" > receipt 2> problem; then
@@ -24,10 +36,10 @@ repeat_changes() {
   done < missing.csv > receipts 2> warnings
 }
 
-# Leaves the exit code of the damaged store's list in $list_status.
+# Leaves the exit code of the copy's list in $list_status.
 rescue_rows() {
   list_status=0
-  "$PROGRAM" damaged list > rescued.csv 2> problem || list_status=$?
+  "$PROGRAM" mended list > rescued.csv 2> problem || list_status=$?
   until "$PROGRAM" lab import rescued.csv > receipt 2> warnings && ! grep -q skipped warnings; do
     sed -n 's/^caltrace: certificate \([^ ]*\) .*/^\1,/p' warnings > named
     grep -f named rescued.csv > altered.csv
@@ -49,7 +61,9 @@ change_again() { "$PROGRAM" lab "$@" --by QA --reason "Lost with the record" > r
 
 # All of the steps, for a user who has no other copy of the calibrations.
 get_back() {
-  restore_backup
+  mend_copy
+  if is_mended; then mv mended lab; return; fi
+  cp -R backup lab
   repeat_changes
   rescue_rows
   if [ "$list_status" = 0 ]; then compare_lists; fi
