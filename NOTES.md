@@ -1,10 +1,10 @@
 # Notes
 
 ## Open questions
-- **Should undoing a slip take its mark off when something else has altered the trace meanwhile?** The
-  ticket makes no exception, but rule 5 forbids it, so the mark stays on just those traces. It still names
-  the first certificate, so undoing the other change afterwards doesn't take it off, and `refresh` does.
-  Should the mark pass to that other certificate instead?
+- **Should rule 16 cover a manifest that's swapped for another intact one?** Nothing else in a store says which
+  manifest is right, so `check` goes by the one that's there. It names the files that don't fit, and not the
+  manifest. One that's just a change behind passes if its files are all there, since a crash leaves the same.
+  That's gap 6 in REVIEWS.md, which the owner left as it is, so README.md only warns of it.
 
 ## Rules that must always hold
 1. Every certificate that was issued from a suspect reference is reported once, and no other is.
@@ -27,7 +27,7 @@
     undoes it, or not at all.
 14. A trace that lacks a certificate which a later `--since` would report always warns.
 15. Whenever a damaged store can be listed, README.md's steps back from a backup show each change that's
-    still needed, and end with the same list.
+    still needed, and end with the same list. Damage to a numbered file that the backup has costs nothing.
 16. `check` names each file in use that has a changed or missing byte, or that was swapped for a different one.
 17. If `check` passes, no command finds that store damaged.
 
@@ -87,6 +87,7 @@
   and tracing again would print the saved report. "As it was" means standing with the same time, instrument
   and reference, or else not standing. Nothing else is an undoing: not an entry, a change that leaves its
   calibration unchanged, or a change to another certificate.
+- A mark that stays goes on naming its first certificate, and never passes to another.
 - An import's mark names one of its rows. If others alter the trace too, withdraw the named one last.
 - A mark that an earlier build made stays until its trace is refreshed or saved again.
 - After its own line, a change names the traces that it marks and those that are current again, in one
