@@ -194,6 +194,13 @@ fn load_changes(path: Path, certificate: Name?) -> List<Change> {
 data Traced { outcome: Outcome, at_midnight: List<Calibration>, later: LaterUse? }
 
 fn trace_fault(path: Path, fault: Fault, how: TraceOptions) {
+  // No report is printed without the warning that was found for it.
+  claim before print_report(found, _, _) {
+    any later_uses.first_left_out(_, searched) returned later {
+      searched == found and warn_of_uses(_, later) returned _
+    }
+  }
+
   traced = if how.save is some(name) {
     change(path, (edit opened) => save_trace(edit opened, name, fault, how.strategy))
   } else {
@@ -262,6 +269,13 @@ fn show(path: Path, name: Str, has_short_chains: Bool) -> u8 {
 }
 
 fn refresh(path: Path, name: Str, has_short_chains: Bool) {
+  // No report is printed without the warning that was found for it.
+  claim before print_report(found, _, _) {
+    any later_uses.first_left_out(_, searched) returned later {
+      searched == found and warn_of_uses(_, later) returned _
+    }
+  }
+
   traced =
     change(path, (edit opened) => save_trace(edit opened, name, opened.saved_trace(name).fault))
   warn_of_uses(traced.at_midnight, traced.later)
