@@ -53,6 +53,8 @@ fn Builder.write_leaf(edit self, edit writer: blocks.Writer) {
 
 // Reads this page and every one below it, and returns how many bytes they take.
 pub fn Node.check_pages(self, file: io.File) -> Int {
+  claim if succeeds { blocks.load never failed }
+
   var total: Int = @block.size
   if @height == 0 {
     _ = blocks.load<List<Calibration>>(file, @block)

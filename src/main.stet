@@ -283,6 +283,10 @@ fn refresh(path: Path, name: Str, has_short_chains: Bool) {
 }
 
 fn check(path: Path) -> u8 {
+  claim if succeeds {
+    any Store.check(_) returned problems { (result == 0) == problems.is_empty() }
+  }
+
   problems = Store.open_to_read(path).check()
   for problem in problems { _ = report_error(exit_file_trouble, problem) }
   if not problems.is_empty() { return exit_file_trouble }

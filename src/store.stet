@@ -74,6 +74,19 @@ pub fn Store.history(self) -> History {
 
 // Reads all of every file that the manifest names, and says what's wrong with each that fails.
 pub fn Store.check(self) -> List<Text> {
+  claim never uses files except [files.read]
+
+  // It passes over no file, whatever it found in the others, and finds nothing only if all are
+  // read.
+  claim every each in @manifest.segments { Segment.check(each, _) called }
+  claim if @manifest.record is some(kept) { record.Record.check(kept, _) called }
+  claim every saved in @manifest.traces { SavedTrace.check(saved, _) called }
+  claim result.is_empty()
+    == (Segment.check never failed
+      and record.Record.check never failed
+      and SavedTrace.check never failed)
+  claim if result.is_empty() { blocks.load never failed }
+
   var problems = List<Text>()
   for each in @manifest.segments { note_problem(edit problems, () => each.check(@folder)) }
   if @manifest.record is some(kept) { note_problem(edit problems, () => kept.check(@folder)) }
