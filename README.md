@@ -199,10 +199,11 @@ prints after each change, and use that for step 3. Without one, go on to step 4,
   sweep as soon as it knows that they would cost more.
 
 A million calibrations take 118 MB and about 5 seconds to import. Among them, a trace of a few dozen
-certificates takes 4 ms, and one of 700,000 takes 2 seconds. A change takes longer as the record grows,
-and about 15 ms after 5,000 of them, which add 2 ms to that small trace and a tenth to the large one. An
-undoing that has to run a trace again takes that much longer, which is about a second for one of 900,000
-certificates. An import, the record and a trace's result are held in memory, but the segments aren't.
+certificates takes 4 ms, and one of 700,000 takes 2 seconds. Checking them all takes under a second. A
+change takes longer as the record grows, and about 15 ms after 5,000 of them, which add 2 ms to that small
+trace and a tenth to the large one. An undoing that has to run a trace again takes that much longer, which
+is about a second for one of 900,000 certificates. An import, the record and a trace's result are held in
+memory, but the segments aren't.
 
 ## What's proved, and what's tested
 
@@ -237,6 +238,10 @@ two things, which are only tested:
   entry's order, with its first certificate. A correction or a reinstatement counts as an entry of its row.
 - The certificates that are found for a fault with a time of day are just the uses of the gauge at
   that day's midnight, and a fault at midnight has none.
+- A later use is found just if the trace leaves out a use of its gauge after `--since`. It's the first in
+  `list`'s order, and comes with what ended the gauge's last period before it. `trace` and `refresh` look
+  for it before they save or print a report.
+- If none is found, the trace has every certificate that any later `--since` would report.
 
 **Proved of the store:**
 - An entry that's accepted stores each of its rows, except those that stand or once stood, and stores no
@@ -271,7 +276,8 @@ two things, which are only tested:
 - `show` exits with 0 just if the trace has no mark.
 
 **Proved of damage:** no trace, list, entry, change, merge or saved trace carries on without a page that
-couldn't be read.
+couldn't be read. `check` tries every file that the manifest lists, only reads them, and exits with 0 only if
+none of them failed. That it reads every byte of each, and names the right ones, is only tested.
 
 **Checked at run time:** that the executor gets its calibrations in order and none twice, and the
 checksum of everything that's read from the store.
@@ -288,8 +294,10 @@ checksum of everything that's read from the store.
   with the same rows and chains print the same report, and which lines a change prints, in what order.
 - That a kill, a power cut or a failing disk leaves all of a change or none, that commands which run
   at once act as if they took turns, and that the checksums notice damage.
-- That a full disk gets its space back, that a manifest from an old backup is noticed, and that
-  the steps above get a store back.
+- That `check` names just the files that were changed, cut short, lengthened, removed or swapped. It reads
+  each page as the other commands do, which is why they find no damage where it found none.
+- That a full disk gets its space back, that a manifest from an old backup is noticed if it's more than one
+  file behind, and that the steps above get a store back. Scripts follow those on drawn stores and damage.
 - The command line and what each command passes on, reading CSV and times, which entries and changes
   are refused, the planner's choice, and printing, including that a report has each row once, with its
   right times and names, and that each warning that was found is written.
