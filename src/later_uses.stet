@@ -3,7 +3,7 @@
 import ./blocks
 import ./calibration { Calibration, format_time }
 import ./history { History, Range }
-import ./rules { accounts_for, exposes, is_right, no_exposure_at_end, outlasts, reports }
+import ./rules { exposes, is_right, no_exposure_at_end, outlasts, reports }
 import ./trace { Trace }
 
 // `first` used the gauge after `cleared_by` had ended one of its periods, and before the next.
@@ -115,8 +115,8 @@ proof fn covers_later_fault(trace: Trace, later: Trace, all: [Calibration], coun
   } by {
     if period.cleared_by is some(last) and last.at < link.calibration.at {
       no_exposure_at_end(trace, period, last)
-      prove accounts_for(later, last)
-      prove exposes(later, reference, last.at)
+
+      // That can't be, so this trace's period lasts until the link.
       prove exposes(trace, reference, last.at)
     }
   }
