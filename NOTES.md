@@ -66,7 +66,7 @@
 - If a trace leaves out a use of its gauge after `--since`, even a self-check, `trace` and `refresh` write
   one line on standard error, after the midnight warning and before the line from `--explain`. It names the
   first such use in `list`'s order, and what ended the gauge's last period before it, and when. `show`
-  doesn't, and entering such a use marks nothing.
+  doesn't, and the warning plays no part in marks.
 - Entering the same calibration again changes nothing. A different one under a certificate that's
   already used is refused, with the rest of its import, even if that certificate is withdrawn.
 - But a row that once stood and no longer does is skipped, counts as a repeat, and plays no part in

@@ -139,7 +139,7 @@ gauge was still right, and then report less, or nothing. If a report leaves out 
 doesn't warn has every certificate that any later date would report.
 - Only you can know whether the gauge was really put right, so this is also written when it was.
 - The trace from that date may warn in its turn, and the recall is then all of those reports together.
-- `show` doesn't repeat the warning, and entering such a use later doesn't mark a saved trace.
+- `show` doesn't repeat the warning, and a saved trace can stay current when such a use is entered later.
 
 ## Getting back from a damaged segment or record
 
@@ -162,15 +162,15 @@ or change, and `check` can't tell.
    `--reference`. If the certificate was never stored in `lab`, first `add` it with the `was_` values.
    This step has to come before the imports, which would otherwise refuse a corrected row, or take it
    for the one that was first entered.
-4. Run `caltrace mended list > rescued.csv`, note its exit code, and run `caltrace lab import rescued.csv`,
-   which skips what the backup already has. If the import refuses a certificate, or says that it skipped
-   one's old row, that certificate has lost a change. `reinstate` it, and `correct` it to all three of its
-   values in rescued.csv. Whichever of those isn't needed says "unchanged". Import again, until that
-   succeeds and names no old row.
+4. Run `caltrace mended list > rescued.csv`, and note its exit code. Unless that file is empty, run
+   `caltrace lab import rescued.csv`, which skips what the backup already has. If the import refuses a
+   certificate, or says that it skipped one's old row, that certificate has lost a change. `reinstate` it,
+   and `correct` it to all three of its values in rescued.csv. Whichever of those isn't needed says
+   "unchanged". Import again, until that succeeds and names no old row.
 5. If that `list` exited with 0, rescued.csv has just what should stand. Run
    `caltrace lab list | diff - rescued.csv`. Each line that starts with `<` is a calibration that had been
    withdrawn, so `withdraw` it. Compare again, and enter nothing else until `diff` prints nothing.
-6. If it exited with 3, it stopped at the damage, so don't go by that comparison. Enter the calibrations
+6. If that `list` failed, it stopped at the damage, so don't go by that comparison. Enter the calibrations
    that are still missing from your own records. Repeats are skipped here too, and so are rows that have
    been corrected or withdrawn.
 7. Refresh the traces that `caltrace lab traces` calls out of date, and save again any that were first
@@ -178,7 +178,7 @@ or change, and `check` can't tell.
 
 If it's the record or the manifest that's damaged, `changes` may exit with 3. So keep a copy of what it
 prints after each change, and use that for step 3. Without one, go on to step 4, and these limits remain:
-- If `list` exits with 3 as well, nothing shows a withdrawal since the backup, or another change to a row
+- If `list` fails as well, nothing shows a withdrawal since the backup, or another change to a row
   that wasn't rescued. Unless your own records have it, it's undone, and nothing warns of that.
 - If `list` succeeds, what stands is restored, but not who made the lost changes, when or why. Nor does
   the store know the old rows of a calibration that was both entered and changed after the backup. So an

@@ -29,3 +29,11 @@ rm -r lab mended
 mv damaged lab
 echo 'cut short' > backup/2.record
 expect_withdrawal_kept
+
+# With the manifest damaged too, nothing can be rescued, and the steps give back just the backup.
+rm -r lab mended
+mv damaged lab
+flip_bit lab/manifest 30
+get_back
+test "$list_status" = 3
+diff -r backup lab

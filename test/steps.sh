@@ -40,6 +40,7 @@ repeat_changes() {
 rescue_rows() {
   list_status=0
   "$PROGRAM" mended list > rescued.csv 2> problem || list_status=$?
+  if [ ! -s rescued.csv ]; then return; fi
   until "$PROGRAM" lab import rescued.csv > receipt 2> warnings && ! grep -q skipped warnings; do
     sed -n 's/^caltrace: certificate \([^ ]*\) .*/^\1,/p' warnings > named
     grep -f named rescued.csv > altered.csv
