@@ -1,8 +1,12 @@
 // Corrections, withdrawals and reinstatements, and the rules for each.
 import bytes { Bytes }
+import ./blocks
 import ./calibration { Calibration }
+import ./history { History, Range }
 import ./refusal { Refusal }
-import ./standing { first_version, last_status }
+import ./standing {
+  first_version, is_standing_under, is_what_stands, last_status, leads_from, was_entered,
+}
 
 pub type Request = correct(Correction) | withdraw | reinstate
 
@@ -151,4 +155,33 @@ pub fn first_versions(changes: [Change]) -> List<Calibration> {
   }
 
   versions
+}
+
+// Refuses a certificate that was never stored.
+pub fn status_of(edit history: History, all: [Change], certificate: Str) -> Status {
+  // It's what stands under that certificate, and one that was entered is never refused.
+  claim if succeeds { blocks.load never failed }
+  claim every entered: List<Calibration> {
+    every stood: List<Calibration> {
+      if history.agrees_with(stood)
+          and is_what_stands(stood, entered, all)
+          and leads_from(entered, all)
+          and entered.all_distinct(each => each.certificate) {
+        if succeeds {
+          result.latest.certificate == certificate
+            and was_entered(certificate, entered)
+            and is_standing_under(result.standing(), certificate, entered, all)
+        } else {
+          not (fails Refusal and was_entered(certificate, entered))
+        }
+      }
+    }
+  } by {
+    standing.starts_as_entered(entered, all, certificate)
+  }
+
+  if statuses(all).get(certificate) is some(status) { return status }
+  latest = history.first(Range { order: :certificate, name: certificate })
+    else fail Refusal.unknown_certificate(certificate)
+  Status { latest, stands: true }
 }

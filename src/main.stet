@@ -184,7 +184,7 @@ fn load_changes(path: Path, certificate: Name?) -> List<Change> {
   all = opened.changes()
   if certificate is some(name) {
     var history = opened.history()
-    _ = store.status_of(edit history, all, name)
+    _ = changes.status_of(edit history, all, name)
   }
 
   all

@@ -1,7 +1,12 @@
+// Finds which of an entry's rows are new, in two steps: `sift` goes by the record, and then
+// `without_repeats` goes by what stands.
+//
 // An old export has rows that have been corrected or withdrawn since. Entering it mustn't bring
 // them back, and nor should they hold up its other rows.
+import ./blocks
 import ./calibration { Calibration }
 import ./changes { Change, Status }
+import ./history { History, Range }
 import ./refusal { Refusal }
 import ./standing { last_status }
 
@@ -87,4 +92,65 @@ spec fn is_skipped_as(skipped: Skipped, row: Calibration, record: [Change]) -> B
   is_outdated(row, record)
     and skipped.certificate == row.certificate
     and last_status(record, row.certificate)?.stands == skipped.stands
+}
+
+// Takes out the rows that stand already, or that the entry has twice. It refuses one whose
+// certificate stands for another calibration, or is used for another in the entry.
+pub fn without_repeats(
+  edit history: History,
+  take calibrations: List<Calibration>,
+) -> List<Calibration> {
+  claim if succeeds {
+    every each in result { calibrations.has(each) }
+  }
+
+  claim if succeeds { blocks.load never failed }
+
+  // No calibration is lost, and no certificate is stored twice.
+  claim every stored: List<Calibration> {
+    if succeeds and history.agrees_with(stored) {
+      every each in calibrations { result.has(each) or stored.has(each) }
+    }
+  }
+
+  claim if succeeds { result.all_distinct(each => each.certificate) }
+  claim every stored: List<Calibration> {
+    if succeeds and history.agrees_with(stored) { shares_no_certificate(result, stored) }
+  }
+
+  calibrations.sort_by(each => each.certificate[..])
+  spec sorted = calibrations
+  var fresh = List<Calibration>()
+  for done, calibration in take calibrations {
+    invariant every each in fresh { sorted[..done].has(each) }
+    invariant every i in 0..fresh.size {
+      every j in 0..i { fresh[j].certificate < fresh[i].certificate }
+    }
+
+    invariant every stored: List<Calibration> {
+      if history.agrees_with(stored) {
+        shares_no_certificate(fresh, stored)
+          and every i in 0..done { fresh.has(sorted[i]) or stored.has(sorted[i]) }
+      }
+    }
+
+    earlier = if fresh.last() is some(last) and last.certificate == calibration.certificate {
+      some(last)
+    } else {
+      history.first(Range { order: :certificate, name: calibration.certificate })
+    }
+
+    match earlier {
+      none => fresh.push(calibration)
+      some(known) => if known != calibration { fail Refusal.certificate_taken(known.certificate) }
+    }
+  }
+
+  fresh
+}
+
+spec fn shares_no_certificate(fresh: [Calibration], stored: [Calibration]) -> Bool {
+  every each in fresh {
+    every known in stored { known.certificate != each.certificate }
+  }
 }

@@ -4,8 +4,8 @@ import file_trees
 import io
 import ./blocks { Damaged }
 import ./calibration { Calibration }
-import ./changes { Change, Effect, Request, Signature, Status }
-import ./history { History, Range }
+import ./changes { Change, Effect, Request, Signature }
+import ./history { History }
 import ./later_uses { LaterUse }
 import ./manifest { Manifest }
 import ./merging
@@ -17,7 +17,6 @@ import ./refusal { Refusal }
 import ./saved_trace { SavedTrace, Undo }
 import ./segment { Patch, Segment }
 import ./staleness { Batch, is_touched_by, is_untouched }
-import ./standing { is_standing_under, is_what_stands, leads_from, was_entered }
 import ./trace { Fault, Trace }
 import ./undoing { print_alike, puts_back, undo_after }
 
@@ -137,7 +136,9 @@ pub fn Store.enter(edit self, take calibrations: List<Calibration>) -> Receipt {
   claim before reentry.sift(entry, all) { entry == calibrations and Store.changes(_) returned all }
   claim before segment.write(_, _, written) {
     any reentry.sift(_, _) returned sifted {
-      any without_repeats(_, given) returned fresh { given == sifted.rows and fresh == written }
+      any reentry.without_repeats(_, given) returned fresh {
+        given == sifted.rows and fresh == written
+      }
     }
   }
 
@@ -146,7 +147,7 @@ pub fn Store.enter(edit self, take calibrations: List<Calibration>) -> Receipt {
   }
 
   claim if succeeds {
-    any without_repeats(_, _) returned fresh {
+    any reentry.without_repeats(_, _) returned fresh {
       result.stored == fresh.size and (fresh.is_empty() or Manifest.save returned _)
     }
   }
@@ -177,7 +178,7 @@ pub fn Store.enter(edit self, take calibrations: List<Calibration>) -> Receipt {
   Sifted { rows, skipped } = take reentry.sift(calibrations, @changes())
   outside = references.from_outside(rows)
   var history = @history()
-  fresh = without_repeats(edit history, rows)
+  fresh = reentry.without_repeats(edit history, rows)
   if fresh.is_empty() { return Receipt { stored: 0, repeated: offered, skipped } }
   new_references = references.unknown_to(edit history, outside)
 
@@ -196,65 +197,6 @@ pub fn Store.enter(edit self, take calibrations: List<Calibration>) -> Receipt {
   next.segments.push(segment.write(@folder, file, fresh))
   @commit(next)
   receipt
-}
-
-fn without_repeats(
-  edit history: History,
-  take calibrations: List<Calibration>,
-) -> List<Calibration> {
-  claim if succeeds {
-    every each in result { calibrations.has(each) }
-  }
-
-  claim if succeeds { blocks.load never failed }
-
-  // No calibration is lost, and no certificate is stored twice.
-  claim every stored: List<Calibration> {
-    if succeeds and history.agrees_with(stored) {
-      every each in calibrations { result.has(each) or stored.has(each) }
-    }
-  }
-
-  claim if succeeds { result.all_distinct(each => each.certificate) }
-  claim every stored: List<Calibration> {
-    if succeeds and history.agrees_with(stored) { shares_no_certificate(result, stored) }
-  }
-
-  calibrations.sort_by(each => each.certificate[..])
-  spec sorted = calibrations
-  var fresh = List<Calibration>()
-  for done, calibration in take calibrations {
-    invariant every each in fresh { sorted[..done].has(each) }
-    invariant every i in 0..fresh.size {
-      every j in 0..i { fresh[j].certificate < fresh[i].certificate }
-    }
-
-    invariant every stored: List<Calibration> {
-      if history.agrees_with(stored) {
-        shares_no_certificate(fresh, stored)
-          and every i in 0..done { fresh.has(sorted[i]) or stored.has(sorted[i]) }
-      }
-    }
-
-    earlier = if fresh.last() is some(last) and last.certificate == calibration.certificate {
-      some(last)
-    } else {
-      history.first(Range { order: :certificate, name: calibration.certificate })
-    }
-
-    match earlier {
-      none => fresh.push(calibration)
-      some(known) => if known != calibration { fail Refusal.certificate_taken(known.certificate) }
-    }
-  }
-
-  fresh
-}
-
-spec fn shares_no_certificate(fresh: [Calibration], stored: [Calibration]) -> Bool {
-  every each in fresh {
-    every known in stored { known.certificate != each.certificate }
-  }
 }
 
 // Whether `after` is `before` with the marks that these calibrations and lost names call for, and
@@ -467,8 +409,13 @@ pub fn Store.amend(
     references.unknown_to returned _ and staleness.names_lost returned _
   }
 
-  claim before status_of(_, all, asked) { asked == certificate and Store.changes(_) returned all }
-  claim before Request.effect_on(asked, status) { asked == request and status_of returned status }
+  claim before changes.status_of(_, all, asked) {
+    asked == certificate and Store.changes(_) returned all
+  }
+
+  claim before Request.effect_on(asked, status) {
+    asked == request and changes.status_of returned status
+  }
 
   // The record that's written is the one that was read, with just that change at its end.
   claim before record.write(_, _, written) {
@@ -513,7 +460,7 @@ pub fn Store.amend(
   }
 
   var history = @history(), all = @changes()
-  effect = try request.effect_on(status_of(edit history, all, certificate))
+  effect = try request.effect_on(changes.status_of(edit history, all, certificate))
   outside = if effect.now() is some(now) { references.from_outside([now]) } else { [] }
   new_references = references.unknown_to(edit history, outside)
   lost = staleness.names_lost(edit history, effect)
@@ -527,35 +474,6 @@ pub fn Store.amend(
   current_again = unmark_undone(edit next, @folder, effect)
   @commit(next)
   Amended { outdated, current_again, new_references }
-}
-
-// Refuses a certificate that was never stored.
-pub fn status_of(edit history: History, all: [Change], certificate: Str) -> Status {
-  // It's what stands under that certificate, and one that was entered is never refused.
-  claim if succeeds { blocks.load never failed }
-  claim every entered: List<Calibration> {
-    every stood: List<Calibration> {
-      if history.agrees_with(stood)
-          and is_what_stands(stood, entered, all)
-          and leads_from(entered, all)
-          and entered.all_distinct(each => each.certificate) {
-        if succeeds {
-          result.latest.certificate == certificate
-            and was_entered(certificate, entered)
-            and is_standing_under(result.standing(), certificate, entered, all)
-        } else {
-          not (fails Refusal and was_entered(certificate, entered))
-        }
-      }
-    }
-  } by {
-    standing.starts_as_entered(entered, all, certificate)
-  }
-
-  if changes.statuses(all).get(certificate) is some(status) { return status }
-  latest = history.first(Range { order: :certificate, name: certificate })
-    else fail Refusal.unknown_certificate(certificate)
-  Status { latest, stands: true }
 }
 
 // They're sorted by name.

@@ -1,6 +1,7 @@
 import system { FakeDisk }
 import ./blocks { Damaged }
 import ./changes { Correction }
+import ./history { Range }
 import ./model { Day, Event, Gauge, day, expect_right, fault_of }
 import ./saved_trace { Unreadable }
 
