@@ -156,3 +156,18 @@ pub proof fn no_exposure_at_end(trace: Trace, period: Period, last: Calibration)
   require is_consistent(trace), trace.periods.has(period), period.cleared_by == last
   claim not exposes(trace, period.instrument, last.at)
 }
+
+// Whether two traces have the same rows in the same order, and the same chains. That leaves out
+// just the rest of each calibration under "cleared by", which no report prints.
+pub spec fn print_alike(a: Trace, b: Trace) -> Bool {
+  a.fault == b.fault
+    and a.links == b.links
+    and a.periods.size == b.periods.size
+    and every i in 0..a.periods.size {
+      a.periods[i].instrument == b.periods[i].instrument
+        and a.periods[i].start == b.periods[i].start
+        and a.periods[i].cause == b.periods[i].cause
+        and a.periods[i].cleared_by?.at == b.periods[i].cleared_by?.at
+        and a.periods[i].cleared_by?.certificate == b.periods[i].cleared_by?.certificate
+    }
+}

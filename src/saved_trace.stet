@@ -2,11 +2,9 @@
 import io
 import ./blocks { Block }
 import ./calibration { Calibration }
-import ./changes { Effect }
 import ./trace { Fault, Link, Period, Trace }
-import ./undoing { puts_back, undo_after }
 
-// The manifest's entry for a saved trace.
+// The manifest's entry for a saved trace. Its last two fields are its mark, which marks.stet keeps.
 pub data SavedTrace {
   name: Text,
   fault: Fault,
@@ -21,24 +19,6 @@ pub data SavedTrace {
 // The way back from a mark. `was` is what stood under its certificate just before it, if anything.
 // Putting that back `is_enough` as long as no other certificate has been entered or changed since.
 pub data Undo { was: Calibration?, is_enough: Bool }
-
-// Notes whether any of these calibrations, which come or go, has another certificate than the mark.
-pub fn SavedTrace.note_others(edit self, fresh: [Calibration]) {
-  claim self == SavedTrace { ..old self, undo: undo_after(old @undo, @outdated_by, fresh) }
-
-  if edit @undo is some(undo) and fresh.any(each => each.certificate != @outdated_by) {
-    undo.is_enough = false
-  }
-}
-
-// Whether this puts the mark's certificate back as it was just before it made the mark.
-pub fn SavedTrace.is_undone_by(self, effect: Effect) -> Bool {
-  claim result == puts_back(effect, self)
-
-  @outdated_by == effect.status().latest.certificate
-    and @undo is some(undo)
-    and undo.was == effect.now()
-}
 
 pub data Unreadable { name: Text, reason: Text }
 

@@ -4,21 +4,20 @@ import file_trees
 import io
 import ./blocks { Damaged }
 import ./calibration { Calibration }
-import ./changes { Change, Effect, Request, Signature }
+import ./changes { Change, Request, Signature }
 import ./history { History }
 import ./later_uses { LaterUse }
 import ./manifest { Manifest }
+import ./marks { are_marked, are_unmarked }
 import ./merging
 import ./planner { Outcome, Strategy }
 import ./record
 import ./reentry { Sifted, Skipped }
 import ./references { FirstUse }
 import ./refusal { Refusal }
-import ./saved_trace { SavedTrace, Undo }
+import ./saved_trace { SavedTrace }
 import ./segment { Patch, Segment }
-import ./staleness { Batch, is_touched_by, is_untouched }
 import ./trace { Fault, Trace }
-import ./undoing { print_alike, puts_back, undo_after }
 
 // Holds the folder's lock until it's dropped.
 pub type Store { folder: io.Folder, _lock: io.Lock, manifest: Manifest }
@@ -120,7 +119,7 @@ pub data Receipt {
 // safe to run a command again when it isn't known to have finished.
 pub fn Store.enter(edit self, take calibrations: List<Calibration>) -> Receipt {
   // Nothing is committed until the saved traces have been marked and the segment has been written.
-  claim before Store.commit(_, _) { mark_outdated returned _ and segment.write returned _ }
+  claim before Store.commit(_, _) { marks.put_on returned _ and segment.write returned _ }
 
   // What's committed is that one new segment, with the marks that its calibrations call for.
   claim before Manifest.save(next, _) {
@@ -184,7 +183,7 @@ pub fn Store.enter(edit self, take calibrations: List<Calibration>) -> Receipt {
 
   // The marks go in the same commit as the calibrations, so no crash can part them.
   var next = copy @manifest
-  outdated = mark_outdated(edit next.traces, @folder, fresh)
+  outdated = marks.put_on(edit next.traces, @folder, fresh)
   receipt = Receipt {
     stored: fresh.size,
     repeated: offered - fresh.size,
@@ -197,175 +196,6 @@ pub fn Store.enter(edit self, take calibrations: List<Calibration>) -> Receipt {
   next.segments.push(segment.write(@folder, file, fresh))
   @commit(next)
   receipt
-}
-
-// Whether `after` is `before` with the marks that these calibrations and lost names call for, and
-// no other change. `was` is what stood before a change.
-spec fn are_marked(
-  before: [SavedTrace],
-  after: [SavedTrace],
-  fresh: [Calibration],
-  lost: Map<Text, Text>,
-  was: Calibration?,
-) -> Bool {
-  after.size == before.size
-    and every i in 0..before.size { is_marked(before[i], after[i], fresh, lost, was) }
-}
-
-// A trace stays current only if its periods were read, none of them is touched and its gauge isn't
-// lost. A new mark names a certificate that touches one or was the last to name the gauge, and an
-// old mark is kept. Each keeps its way back, and notes whether other certificates have come or
-// gone.
-spec fn is_marked(
-  before: SavedTrace,
-  after: SavedTrace,
-  fresh: [Calibration],
-  lost: Map<Text, Text>,
-  was: Calibration?,
-) -> Bool {
-  is_new = before.outdated_by is none and after.outdated_by is not none
-  undo = if is_new { some(Undo { was, is_enough: true }) } else { before.undo }
-  after.undo == undo_after(undo, after.outdated_by, fresh)
-    and after == SavedTrace { ..before, outdated_by: after.outdated_by, undo: after.undo }
-    and if before.outdated_by is not none {
-      after.outdated_by == before.outdated_by
-    } else {
-      any SavedTrace.load_periods(saved, _) returned periods {
-        saved == before and match after.outdated_by {
-          none => is_untouched(periods, fresh) and not lost.has(before.fault.instrument)
-          some(certificate) => is_touched_by(periods, fresh, certificate)
-            or lost.get(before.fault.instrument) == certificate
-        }
-      }
-    }
-}
-
-// Returns the names of the traces that it marks. `fresh` has the calibrations that come or go, and
-// `lost` has the last certificate of each gauge that can't be traced any more. `was` is what stood
-// before a change.
-fn mark_outdated(
-  edit traces: [SavedTrace],
-  folder: io.Folder,
-  fresh: [Calibration],
-  lost: Map<Text, Text> = Map(),
-  was: Calibration? = none,
-) -> List<Text> {
-  claim if succeeds { are_marked(old traces, traces, fresh, lost, was) }
-  claim if succeeds { blocks.load never failed }
-  claim every name: Text {
-    if succeeds {
-      result.has(name) == any i in 0..traces.size {
-        traces[i].name == name and traces[i].outdated_by != (old traces)[i].outdated_by
-      }
-    }
-  }
-
-  // A large entry is sorted only if there's a trace that it could mark.
-  var names = List<Text>()
-  if traces.all(saved => saved.outdated_by is not none) {
-    for edit saved in traces { saved.note_others(fresh) }
-    return names
-  }
-
-  batch = Batch.new(fresh)
-  for edit saved in traces {
-    if saved.outdated_by is none {
-      touching = batch.could_alter(saved.load_periods(folder))
-      saved.outdated_by = touching else lost.get(saved.fault.instrument)
-      if saved.outdated_by is not none {
-        saved.undo = Undo { was, is_enough: true }
-        names.push(saved.name)
-      }
-    }
-
-    saved.note_others(fresh)
-  }
-
-  names
-}
-
-// Whether `after` is `before` without the marks that this change undoes, and with no other change.
-spec fn are_unmarked(before: Manifest, after: Manifest, effect: Effect) -> Bool {
-  after == Manifest { ..before, traces: after.traces }
-    and after.traces.size == before.traces.size
-    and every i in 0..before.traces.size {
-      is_unmarked(before.traces[i], after.traces[i], effect, before.segments, before.record?.patch)
-    }
-}
-
-// A mark comes off just if its certificate is put back, and either nothing else has happened or
-// the trace is found again in these segments and this patch.
-spec fn is_unmarked(
-  before: SavedTrace,
-  after: SavedTrace,
-  effect: Effect,
-  segments: [Segment],
-  patch: Patch?,
-) -> Bool {
-  current = SavedTrace { ..before, outdated_by: none, undo: none }
-  if not puts_back(effect, before) {
-    after == before
-  } else if before.undo?.is_enough == true {
-    after == current
-  } else {
-    any is_found_again(saved, _, searched, applied) returned is_found {
-      saved == before
-        and searched == segments
-        and applied == patch
-        and after == if is_found { current } else { before }
-    }
-  }
-}
-
-// Takes off the marks that a change undoes, and returns their traces' names. `next` has its record.
-fn unmark_undone(edit next: Manifest, folder: io.Folder, effect: Effect) -> List<Text> {
-  claim if succeeds { are_unmarked(old next, next, effect) }
-  claim if succeeds { blocks.load never failed }
-  claim every name: Text {
-    if succeeds {
-      result.has(name) == any i in 0..next.traces.size {
-        next.traces[i].name == name and next.traces[i] != (old next).traces[i]
-      }
-    }
-  }
-
-  var names = List<Text>()
-  for edit saved in next.traces {
-    if not saved.is_undone_by(effect) { continue }
-
-    // A trace has just one mark, so other calibrations may have altered it behind that one.
-    is_as_saved = saved.undo?.is_enough == true
-      or is_found_again(saved, folder, next.segments, next.record?.patch)
-    if not is_as_saved { continue }
-    saved.outdated_by = none
-    saved.undo = none
-    names.push(saved.name)
-  }
-
-  names
-}
-
-// Whether tracing again in these segments and this patch would print the saved report.
-fn is_found_again(
-  saved: SavedTrace,
-  folder: io.Folder,
-  segments: [Segment],
-  patch: Patch?,
-) -> Bool {
-  claim before History.open(_, searched, applied) { searched == segments and applied == patch }
-  claim before planner.run(_, fault, _) { fault == saved.fault }
-  claim if succeeds { blocks.load never failed }
-  claim if succeeds {
-    (not result and planner.run failed Refusal) or any planner.run(_, _, _) returned outcome {
-      any SavedTrace.load(loaded, _) returned kept {
-        loaded == saved and result == print_alike(outcome.trace, kept)
-      }
-    }
-  }
-
-  var history = History.open(folder, segments, patch)
-  outcome = planner.run(edit history, saved.fault) catch Refusal(_) { return false }
-  outcome.trace.reads_as(saved.load(folder))
 }
 
 // They're in the order in which they were made.
@@ -406,7 +236,7 @@ pub fn Store.amend(
   }
 
   claim before record.write(_, _, _) {
-    references.unknown_to returned _ and staleness.names_lost returned _
+    references.unknown_to returned _ and marks.names_lost returned _
   }
 
   claim before changes.status_of(_, all, asked) {
@@ -435,11 +265,11 @@ pub fn Store.amend(
     next.segments == old @manifest.segments
       and next.files_made == old @manifest.files_made + 1
       and (any record.write(_, _, _) returned written { next.record == written })
-      and any unmark_undone(marked, _, effect) returned _ { are_unmarked(marked, next, effect) }
+      and any marks.take_off(marked, _, effect) returned _ { are_unmarked(marked, next, effect) }
   }
 
-  claim before unmark_undone(marked, _, effect) {
-    Request.effect_on returned some(effect) and any staleness.names_lost(_, given) returned lost {
+  claim before marks.take_off(marked, _, effect) {
+    Request.effect_on returned some(effect) and any marks.names_lost(_, given) returned lost {
       given == effect
         and are_marked(old @manifest.traces, marked.traces, effect.versions(), lost, effect.was())
     }
@@ -463,15 +293,15 @@ pub fn Store.amend(
   effect = try request.effect_on(changes.status_of(edit history, all, certificate))
   outside = if effect.now() is some(now) { references.from_outside([now]) } else { [] }
   new_references = references.unknown_to(edit history, outside)
-  lost = staleness.names_lost(edit history, effect)
+  lost = marks.names_lost(edit history, effect)
 
   // The change, its record and its marks go in one commit.
   var next = copy @manifest
-  outdated = mark_outdated(edit next.traces, @folder, effect.versions(), lost, effect.was())
+  outdated = marks.put_on(edit next.traces, @folder, effect.versions(), lost, effect.was())
   all.push(Change { signature, effect })
   file = next.new_file(:record)
   next.record = record.write(@folder, file, all)
-  current_again = unmark_undone(edit next, @folder, effect)
+  current_again = marks.take_off(edit next, @folder, effect)
   @commit(next)
   Amended { outdated, current_again, new_references }
 }

@@ -1,8 +1,7 @@
 // The answer to "how far could this fault have spread?"
 import bytes { Bytes }
 import ./calibration { Calibration }
-import ./rules { periods_are_apart }
-import ./undoing { print_alike }
+import ./rules { periods_are_apart, print_alike }
 
 // `instrument` was wrong from the time `since`, until it was next put right.
 pub data Fault { instrument: Text, since: Moment }

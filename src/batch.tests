@@ -2,6 +2,7 @@ import system { FakeDisk }
 import ./fixtures { history_of }
 import ./model { Day, Event, Events, Gauge, calibrations_of, fault_of }
 import ./sweep
+import ./trace { Trace }
 
 with Fs, Disk, FileInfo, FileControl = FakeDisk.new()
 

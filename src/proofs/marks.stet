@@ -1,43 +1,43 @@
-// What it means to undo a mark, and why a trace whose mark comes off is right. None of this is
-// compiled into the program.
-import ./calibration { Calibration }
-import ./changes { Effect }
-import ./rules { is_right }
-import ./saved_trace { SavedTrace, Undo }
-import ./staleness { is_untouched }
-import ./trace { Fault, Trace }
+// Why a trace that has no mark is right, whether it was never marked or its mark came off.
+part of marks
 
-// Whether a change leaves the mark's certificate as it was just before it made the mark.
-pub spec fn puts_back(effect: Effect, saved: SavedTrace) -> Bool {
-  saved.undo is some(undo) and match effect {
-    :correct(_, now) | :reinstate(now) => saved.outdated_by == now.certificate and undo.was == now
-    :withdraw(gone) => saved.outdated_by == gone.certificate and undo.was is none
+// A right trace that no new calibration touches is still right, so it has the periods and the
+// certificates that tracing again would find.
+pub proof fn untouched_trace_stands(
+  saved: Trace,
+  again: Trace,
+  fault: Fault,
+  stored: [Calibration],
+  fresh: [Calibration],
+) {
+  require is_right(saved, fault, stored), is_untouched(saved.periods, fresh)
+  claim is_right(saved, fault, stored + fresh)
+  claim if is_right(again, fault, stored + fresh) { have_same_findings(saved, again) } by {
+    right_traces_agree(saved, again, fault, stored + fresh)
   }
 }
 
-// The way back from a mark that names `certificate`, once `fresh` have come or gone.
-pub spec fn undo_after(undo: Undo?, certificate: Text?, fresh: [Calibration]) -> Undo? {
-  kept = try undo
-  is_alone = every each in fresh { each.certificate == certificate }
-  Undo { was: kept.was, is_enough: kept.is_enough and is_alone }
+// So is one that's touched by no calibration that comes or goes.
+pub proof fn trace_outlasts_change(
+  saved: Trace,
+  again: Trace,
+  fault: Fault,
+  stood: [Calibration],
+  stands: [Calibration],
+  effect: Effect,
+) {
+  require is_right(saved, fault, stood), is_untouched(saved.periods, effect.versions())
+  require every each: Calibration {
+    stands.has(each) == (effect.now() == each or (stood.has(each) and effect.was() != each))
+  }
+
+  claim is_right(saved, fault, stands)
+  claim if is_right(again, fault, stands) { have_same_findings(saved, again) } by {
+    right_traces_agree(saved, again, fault, stands)
+  }
 }
 
-// Whether two traces have the same rows in the same order, and the same chains. That leaves out
-// just the rest of each calibration under "cleared by", which no report prints.
-pub spec fn print_alike(a: Trace, b: Trace) -> Bool {
-  a.fault == b.fault
-    and a.links == b.links
-    and a.periods.size == b.periods.size
-    and every i in 0..a.periods.size {
-      a.periods[i].instrument == b.periods[i].instrument
-        and a.periods[i].start == b.periods[i].start
-        and a.periods[i].cause == b.periods[i].cause
-        and a.periods[i].cleared_by?.at == b.periods[i].cleared_by?.at
-        and a.periods[i].cleared_by?.certificate == b.periods[i].cleared_by?.certificate
-    }
-}
-
-// So a trace that was found again is marked later just as the new one would have been.
+// A trace that was found again is marked later just as the new one would have been.
 pub proof fn alike_are_marked_alike(saved: Trace, again: Trace, fresh: [Calibration]) {
   require print_alike(saved, again)
   claim is_untouched(saved.periods, fresh) == is_untouched(again.periods, fresh)
