@@ -27,17 +27,17 @@ import ./segment { Patch, Segment }
 import ./trace { Fault, Period, Trace }
 import ./uniqueness { have_same_findings, right_traces_agree }
 
-// Returns the names of the traces that it marks. `fresh` has the calibrations that come or go, and
+// Returns the names of the traces that it marks. `moved` has the calibrations that come or go, and
 // `lost` has the last certificate of each gauge that can't be traced any more. `was` is what stood
 // before a change.
 pub fn put_on(
   edit traces: [SavedTrace],
   folder: io.Folder,
-  fresh: [Calibration],
+  moved: [Calibration],
   lost: Map<Text, Text> = Map(),
   was: Calibration? = none,
 ) -> List<Text> {
-  claim if succeeds { are_marked(old traces, traces, fresh, lost, was) }
+  claim if succeeds { are_marked(old traces, traces, moved, lost, was) }
   claim if succeeds { blocks.load never failed }
   claim every name: Text {
     if succeeds {
@@ -48,13 +48,9 @@ pub fn put_on(
   }
 
   // A large entry is sorted only if there's a trace that it could mark.
+  is_any_current = traces.any(saved => saved.outdated_by is none)
+  sorted = Batch.new(if is_any_current { moved } else { [] })
   var names = List<Text>()
-  if traces.all(saved => saved.outdated_by is not none) {
-    for edit saved in traces { note_others(edit saved, fresh) }
-    return names
-  }
-
-  sorted = Batch.new(fresh)
   for edit saved in traces {
     if saved.outdated_by is none {
       touching = sorted.could_alter(saved.load_periods(folder))
@@ -65,18 +61,18 @@ pub fn put_on(
       }
     }
 
-    note_others(edit saved, fresh)
+    note_others(edit saved, moved)
   }
 
   names
 }
 
 // Notes whether any of these calibrations, which come or go, has another certificate than the mark.
-fn note_others(edit saved: SavedTrace, fresh: [Calibration]) {
+fn note_others(edit saved: SavedTrace, moved: [Calibration]) {
   claim saved
-    == SavedTrace { ..old saved, undo: undo_after(old saved.undo, saved.outdated_by, fresh) }
+    == SavedTrace { ..old saved, undo: undo_after(old saved.undo, saved.outdated_by, moved) }
 
-  if edit saved.undo is some(undo) and fresh.any(each => each.certificate != saved.outdated_by) {
+  if edit saved.undo is some(undo) and moved.any(each => each.certificate != saved.outdated_by) {
     undo.is_enough = false
   }
 }
@@ -194,12 +190,12 @@ pub spec fn is_touched_by(
 pub spec fn are_marked(
   before: [SavedTrace],
   after: [SavedTrace],
-  fresh: [Calibration],
+  moved: [Calibration],
   lost: Map<Text, Text>,
   was: Calibration?,
 ) -> Bool {
   after.size == before.size
-    and every i in 0..before.size { is_marked(before[i], after[i], fresh, lost, was) }
+    and every i in 0..before.size { is_marked(before[i], after[i], moved, lost, was) }
 }
 
 // A trace stays current only if its periods were read, none of them is touched and its gauge isn't
@@ -209,31 +205,31 @@ pub spec fn are_marked(
 spec fn is_marked(
   before: SavedTrace,
   after: SavedTrace,
-  fresh: [Calibration],
+  moved: [Calibration],
   lost: Map<Text, Text>,
   was: Calibration?,
 ) -> Bool {
   is_new = before.outdated_by is none and after.outdated_by is not none
   undo = if is_new { some(Undo { was, is_enough: true }) } else { before.undo }
-  after.undo == undo_after(undo, after.outdated_by, fresh)
+  after.undo == undo_after(undo, after.outdated_by, moved)
     and after == SavedTrace { ..before, outdated_by: after.outdated_by, undo: after.undo }
     and if before.outdated_by is not none {
       after.outdated_by == before.outdated_by
     } else {
       any SavedTrace.load_periods(saved, _) returned periods {
         saved == before and match after.outdated_by {
-          none => is_untouched(periods, fresh) and not lost.has(before.fault.instrument)
-          some(certificate) => is_touched_by(periods, fresh, certificate)
+          none => is_untouched(periods, moved) and not lost.has(before.fault.instrument)
+          some(certificate) => is_touched_by(periods, moved, certificate)
             or lost.get(before.fault.instrument) == certificate
         }
       }
     }
 }
 
-// The way back from a mark that names `certificate`, once `fresh` have come or gone.
-spec fn undo_after(undo: Undo?, certificate: Text?, fresh: [Calibration]) -> Undo? {
+// The way back from a mark that names `certificate`, once `moved` have come or gone.
+spec fn undo_after(undo: Undo?, certificate: Text?, moved: [Calibration]) -> Undo? {
   kept = try undo
-  is_alone = every each in fresh { each.certificate == certificate }
+  is_alone = every each in moved { each.certificate == certificate }
   Undo { was: kept.was, is_enough: kept.is_enough and is_alone }
 }
 

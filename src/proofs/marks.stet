@@ -38,9 +38,9 @@ pub proof fn trace_outlasts_change(
 }
 
 // A trace that was found again is marked later just as the new one would have been.
-pub proof fn alike_are_marked_alike(saved: Trace, again: Trace, fresh: [Calibration]) {
+pub proof fn alike_are_marked_alike(saved: Trace, again: Trace, moved: [Calibration]) {
   require print_alike(saved, again)
-  claim is_untouched(saved.periods, fresh) == is_untouched(again.periods, fresh)
+  claim is_untouched(saved.periods, moved) == is_untouched(again.periods, moved)
 }
 
 // Whether a mark is truthful: if it says that putting its certificate back is enough, then that
@@ -75,11 +75,11 @@ pub proof fn stays_truthful(
   stood: [Calibration],
   before: [Calibration],
   after: [Calibration],
-  fresh: [Calibration],
+  moved: [Calibration],
 ) {
   require leads_back(undo, certificate, before, stood)
-  require every each: Calibration { fresh.has(each) or after.has(each) == before.has(each) }
-  claim leads_back(undo_after(undo, certificate, fresh), certificate, after, stood)
+  require every each: Calibration { moved.has(each) or after.has(each) == before.has(each) }
+  claim leads_back(undo_after(undo, certificate, moved), certificate, after, stood)
 }
 
 // So a mark never comes off a wrong trace for want of tracing again.
