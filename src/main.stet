@@ -5,11 +5,11 @@ import system
 import ./blocks { Damaged }
 import ./calibration { Calibration, Name }
 import ./changes { Change, Correction, Request, Signature }
+import ./inquiry { Findings }
 import ./later_uses { LaterUse }
 import ./manifest { NewerFile }
 import ./midnight
 import ./options { Command, Options, SignOptions, TraceOptions }
-import ./planner { Outcome, Strategy }
 import ./references { FirstUse }
 import ./refusal { Refusal }
 import ./report
@@ -33,14 +33,15 @@ claim never uses manifest.Manifest.save except [
   Store.tidy,
 ]
 
-// This looks for the uses at a fault's midnight first.
-claim never uses Store.trace_and_save except [save_trace]
-
 // This has a claim about what it removes.
 claim never uses io.Folder.remove except [Store.remove_leftovers]
 
 // This leaves out a trace's self-checks.
 claim never uses report.print_trace except [print_report]
+
+// Only `show` prints a report without its warnings, and those are the ones that were found for it.
+claim never uses print_report except [print_findings, show]
+claim before print_findings(findings, _, _) { inquiry.run returned findings }
 
 fn main() -> u8 {
   given = cli.read<Options>("caltrace", reject_repeats: true) catch e { return cli.report(e) }
@@ -190,40 +191,31 @@ fn load_changes(path: Path, certificate: Name?) -> List<Change> {
   all
 }
 
-// A trace, with the uses of its gauge that it leaves out and has to warn of.
-data Traced { outcome: Outcome, at_midnight: List<Calibration>, later: LaterUse? }
-
 fn trace_fault(path: Path, fault: Fault, how: TraceOptions) {
-  // No report is printed without the warning that was found for it.
-  claim before print_report(found, _, _) {
-    any later_uses.first_left_out(_, searched) returned later {
-      searched == found and warn_of_uses(_, later) returned _
-    }
-  }
-
-  traced = if how.save is some(name) {
-    change(path, (edit opened) => save_trace(edit opened, name, fault, how.strategy))
+  findings = if how.save is some(name) {
+    change(path, (edit opened) => opened.trace_and_save(name, fault, how.strategy))
   } else {
     var history = Store.open_to_read(path).history()
-    at_midnight = midnight.missed_uses(edit history, fault)
-    outcome = planner.run(edit history, fault, how.strategy)
-    later = later_uses.first_left_out(edit history, outcome.trace)
-    Traced { outcome, at_midnight, later }
+    inquiry.run(edit history, fault, how.strategy)
   }
 
-  warn_of_uses(traced.at_midnight, traced.later)
-  if how.explain { io.print_error(traced.outcome.plan.describe()) }
-  print_report(traced.outcome.trace, how.short_chains)
+  print_findings(findings, how.short_chains, how.explain)
 }
 
-fn save_trace(edit opened: Store, name: Str, fault: Fault, forced: Strategy? = none) -> Traced {
-  // Nothing is saved unless the uses that it may have to warn of could be read.
-  claim before Store.trace_and_save(_, _, traced, _) { midnight.missed_uses(_, traced) returned _ }
+fn refresh(path: Path, name: Str, has_short_chains: Bool) {
+  findings =
+    change(path, (edit opened) => opened.trace_and_save(name, opened.saved_trace(name).fault))
+  print_findings(findings, has_short_chains)
+}
 
-  var history = opened.history()
-  at_midnight = midnight.missed_uses(edit history, fault)
-  (outcome, later) = opened.trace_and_save(name, fault, forced)
-  Traced { outcome, at_midnight, later }
+fn print_findings(take findings: Findings, has_short_chains: Bool, should_explain: Bool = false) {
+  claim before print_report(found, _, _) {
+    found == findings.trace and warn_of_uses(findings.at_midnight, findings.later) returned _
+  }
+
+  warn_of_uses(findings.at_midnight, findings.later)
+  if should_explain { io.print_error(findings.plan.describe()) }
+  print_report(findings.trace, has_short_chains)
 }
 
 fn warn_of_uses(at_midnight: [Calibration], later: LaterUse?) {
@@ -266,20 +258,6 @@ fn show(path: Path, name: Str, has_short_chains: Bool) -> u8 {
   heading = "The saved trace {name} is {report.describe_state(saved)}.\n"
   print_report(found, has_short_chains, heading)
   if saved.outdated_by is none { 0 } else { exit_out_of_date }
-}
-
-fn refresh(path: Path, name: Str, has_short_chains: Bool) {
-  // No report is printed without the warning that was found for it.
-  claim before print_report(found, _, _) {
-    any later_uses.first_left_out(_, searched) returned later {
-      searched == found and warn_of_uses(_, later) returned _
-    }
-  }
-
-  traced =
-    change(path, (edit opened) => save_trace(edit opened, name, opened.saved_trace(name).fault))
-  warn_of_uses(traced.at_midnight, traced.later)
-  print_report(traced.outcome.trace, has_short_chains)
 }
 
 fn check(path: Path) -> u8 {

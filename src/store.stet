@@ -6,11 +6,13 @@ import ./blocks { Damaged }
 import ./calibration { Calibration }
 import ./changes { Change, Request, Signature }
 import ./history { History }
-import ./later_uses { LaterUse }
+import ./inquiry { Findings }
+import ./later_uses
 import ./manifest { Manifest }
 import ./marks { are_marked, are_unmarked }
 import ./merging
-import ./planner { Outcome, Strategy }
+import ./midnight
+import ./planner { Strategy }
 import ./record
 import ./reentry { Sifted, Skipped }
 import ./references { FirstUse }
@@ -316,14 +318,13 @@ pub fn Store.saved_trace(self, name: Str) -> read SavedTrace {
 pub fn Store.load_trace(self, name: Str) -> Trace { @saved_trace(name).load(@folder) }
 
 // Traces a fault and saves the result, in place of any earlier one of that name for the same fault.
-// It runs the trace itself, so that no calibration can be entered between the two. It also returns
-// the first later use that the trace leaves out.
+// It runs the trace itself, so that no calibration can be entered between the two.
 pub fn Store.trace_and_save(
   edit self,
   name: Str,
   fault: Fault,
   forced: Strategy? = none,
-) -> (Outcome, LaterUse?) {
+) -> Findings {
   // What's saved is the trace that was just run on all that stands. No other trace changes.
   claim before History.open(_, segments, patch) { (old self).is_read_from(segments, patch) }
   claim before planner.run(_, traced, _) { traced == fault }
@@ -340,8 +341,10 @@ pub fn Store.trace_and_save(
     }
   }
 
-  // Nothing is saved unless the use that it may have to warn of could be read.
-  claim before saved_trace.write(_, _, _, trace) { later_uses.first_left_out(_, trace) returned _ }
+  // Nothing is saved unless the uses that it may have to warn of could be read.
+  claim before saved_trace.write(_, _, _, trace) {
+    midnight.missed_uses(_, fault) returned _ and later_uses.first_left_out(_, trace) returned _
+  }
 
   claim if succeeds { Manifest.save returned _ }
 
@@ -350,19 +353,21 @@ pub fn Store.trace_and_save(
 
   claim before Manifest.save(next, _) { next.record == old @manifest.record }
 
+  var history = @history()
   if @manifest.traces.any(saved => saved.name == name and saved.fault != fault) {
+    // Damage to a page that the midnight warning needs is reported ahead of this refusal.
+    _ = midnight.missed_uses(edit history, fault)
     fail Refusal.trace_name_taken(name)
   }
 
-  var history = @history(), next = copy @manifest
-  outcome = planner.run(edit history, fault, forced)
-  later = later_uses.first_left_out(edit history, outcome.trace)
+  findings = inquiry.run(edit history, fault, forced)
+  var next = copy @manifest
   file = next.new_file(:trace)
   next.traces.retain(saved => saved.name != name)
-  next.traces.push(saved_trace.write(@folder, file, name, outcome.trace))
+  next.traces.push(saved_trace.write(@folder, file, name, findings.trace))
   next.traces.sort_by(saved => saved.name[..])
   @commit(next)
-  (outcome, later)
+  findings
 }
 
 pub fn Store.forget_trace(edit self, name: Str) {
