@@ -18,6 +18,8 @@ import ./saved_trace { SavedTrace, Unreadable }
 import ./store { Store }
 import ./trace { Fault, Trace }
 
+const program: Literal = "caltrace"
+
 // A wrong command line exits with 2.
 const exit_refused: u8 = 1
 const exit_file_trouble: u8 = 3
@@ -44,7 +46,7 @@ claim never uses print_report except [print_findings, show]
 claim before print_findings(findings, _, _) { inquiry.run returned findings }
 
 fn main() -> u8 {
-  given = cli.read<Options>("caltrace", reject_repeats: true) catch e { return cli.report(e) }
+  given = cli.read<Options>(program, reject_repeats: true) catch e { return cli.report(e) }
   run(given.store.path(), given.command) catch failure {
     match failure {
       Refusal(reason) => report_error(exit_refused, reason.message())
@@ -57,8 +59,10 @@ fn main() -> u8 {
 }
 
 fn report_error(exit_code: u8, message: Str) -> u8 {
-  io.report(exit_code, "caltrace: {system.unquoted_line(message)}")
+  io.report(exit_code, "{program}: {system.unquoted_line(message)}")
 }
+
+fn warn(message: Str) { io.print_error("{program}: {message}") }
 
 fn run(path: Path, command: Command) -> u8 {
   match command {
@@ -107,7 +111,7 @@ fn change<T: Owned, E>(path: Path, make: fn(edit Store) -> T fails E | io.Error)
   // The change is safe by now, and the next one will tidy whatever this can't.
   opened.tidy() catch e {
     if e is io.Error(failure) { opened.give_back_space(failure) }
-    io.print_error("caltrace: that's done, but the store couldn't be tidied: {e}")
+    warn("that's done, but the store couldn't be tidied: {e}")
   }
 
   outcome
@@ -115,7 +119,7 @@ fn change<T: Owned, E>(path: Path, make: fn(edit Store) -> T fails E | io.Error)
 
 fn enter(path: Path, take calibrations: List<Calibration>) {
   receipt = change(path, (edit opened) => opened.enter(replace(edit calibrations, [])))
-  for each in receipt.skipped { io.print_error("caltrace: {each.warning()}") }
+  for each in receipt.skipped { warn(each.warning()) }
   warn_of_references(receipt.new_references)
   repeats = if receipt.repeated > 0 {
     ", and skipped {receipt.repeated.with_noun("repeat", "repeats")}"
@@ -147,7 +151,7 @@ fn amend(path: Path, certificate: Str, request: Request, sign: SignOptions) {
 }
 
 fn warn_of_references(first_uses: [FirstUse]) {
-  for first_use in first_uses { io.print_error("caltrace: {first_use.warning()}") }
+  for first_use in first_uses { warn(first_use.warning()) }
 }
 
 fn announce_marks(outdated: List<Text>, current_again: List<Text> = []) {
@@ -219,8 +223,8 @@ fn print_findings(take findings: Findings, has_short_chains: Bool, should_explai
 }
 
 fn warn_of_uses(at_midnight: [Calibration], later: LaterUse?) {
-  if midnight.warning(at_midnight) is some(warning) { io.print_error("caltrace: {warning}") }
-  if later is some(found) { io.print_error("caltrace: {found.warning()}") }
+  if midnight.warning(at_midnight) is some(warning) { warn(warning) }
+  if later is some(found) { warn(found.warning()) }
 }
 
 // Self-checks are left out here and not by the tracer, since older saved traces have them too.
