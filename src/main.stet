@@ -25,11 +25,11 @@ const exit_refused: u8 = 1
 const exit_file_trouble: u8 = 3
 const exit_out_of_date: u8 = 4
 
-// Each of these has a claim about what it commits. A new way to change a store needs one too.
+// Each of these has a claim about what it commits. A new way to write to a store needs one too.
 claim never uses manifest.Manifest.save except [
   store.create,
   Store.enter,
-  Store.amend,
+  Store.make_change,
   Store.trace_and_save,
   Store.forget_trace,
   Store.tidy,
@@ -83,32 +83,32 @@ fn run(path: Path, command: Command) -> u8 {
         reference: to.reference,
       }
 
-      amend(path, certificate, :correct(correction), sign)
+      make_change(path, certificate, :correct(correction), sign)
     }
-    :withdraw(certificate, sign) => amend(path, certificate, :withdraw, sign)
-    :reinstate(certificate, sign) => amend(path, certificate, :reinstate, sign)
+    :withdraw(certificate, sign) => make_change(path, certificate, :withdraw, sign)
+    :reinstate(certificate, sign) => make_change(path, certificate, :reinstate, sign)
     :changes(certificate) => list_changes(path, certificate)
     :list => list(path)
     :trace(instrument, how) => trace_fault(path, Fault { instrument, since: how.since.moment }, how)
     :traces => list_traces(path)
     :show(name, how) => return show(path, name, how.short_chains)
     :refresh(name, how) => refresh(path, name, how.short_chains)
-    :forget(name) => change(path, (edit opened) => opened.forget_trace(name))
+    :forget(name) => write_store(path, (edit opened) => opened.forget_trace(name))
     :check => return check(path)
   }
 
   0
 }
 
-// Makes a change, and lets the store go before anything is printed.
-fn change<T: Owned, E>(path: Path, make: fn(edit Store) -> T fails E | io.Error) -> T {
+// Makes a write, and lets the store go before anything is printed.
+fn write_store<T: Owned, E>(path: Path, make: fn(edit Store) -> T fails E | io.Error) -> T {
   var opened = Store.open_to_edit(path)
   outcome = make(edit opened) catch io.Error(e) {
     opened.give_back_space(e)
     fail e
   }
 
-  // The change is safe by now, and the next one will tidy whatever this can't.
+  // The write is safe by now, and the next one will tidy whatever this can't.
   opened.tidy() catch e {
     if e is io.Error(failure) { opened.give_back_space(failure) }
     warn("that's done, but the store couldn't be tidied: {e}")
@@ -118,7 +118,7 @@ fn change<T: Owned, E>(path: Path, make: fn(edit Store) -> T fails E | io.Error)
 }
 
 fn enter(path: Path, take calibrations: List<Calibration>) {
-  receipt = change(path, (edit opened) => opened.enter(replace(edit calibrations, [])))
+  receipt = write_store(path, (edit opened) => opened.enter(replace(edit calibrations, [])))
   for each in receipt.skipped { warn(each.warning()) }
   warn_of_references(receipt.new_references)
   repeats = if receipt.repeated > 0 {
@@ -131,11 +131,11 @@ fn enter(path: Path, take calibrations: List<Calibration>) {
   announce_marks(receipt.outdated)
 }
 
-fn amend(path: Path, certificate: Str, request: Request, sign: SignOptions) {
+fn make_change(path: Path, certificate: Str, request: Request, sign: SignOptions) {
   // The clock is read once the store is ours, in case there's a long wait for it.
-  outcome = change(path, (edit opened) => {
+  outcome = write_store(path, (edit opened) => {
     on = sign.on?.moment else Clock.now()
-    opened.amend(certificate, request, Signature { on, by: sign.by, reason: sign.reason })
+    opened.make_change(certificate, request, Signature { on, by: sign.by, reason: sign.reason })
   })
 
   receipt = outcome else return Console.print("{certificate} is unchanged.")
@@ -197,7 +197,7 @@ fn load_changes(path: Path, certificate: Name?) -> List<Change> {
 
 fn trace_fault(path: Path, fault: Fault, how: TraceOptions) {
   findings = if how.save is some(name) {
-    change(path, (edit opened) => opened.trace_and_save(name, fault, how.strategy))
+    write_store(path, (edit opened) => opened.trace_and_save(name, fault, how.strategy))
   } else {
     var history = Store.open_to_read(path).history()
     inquiry.run(edit history, fault, how.strategy)
@@ -208,7 +208,7 @@ fn trace_fault(path: Path, fault: Fault, how: TraceOptions) {
 
 fn refresh(path: Path, name: Str, has_short_chains: Bool) {
   findings =
-    change(path, (edit opened) => opened.trace_and_save(name, opened.saved_trace(name).fault))
+    write_store(path, (edit opened) => opened.trace_and_save(name, opened.saved_trace(name).fault))
   print_findings(findings, has_short_chains)
 }
 

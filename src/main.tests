@@ -653,7 +653,7 @@ test "each trace that a calibration makes out of date is named, once" with scena
   })
 }
 
-test "a change that can't be merged is still stored, with a warning" with scenarios {
+test "an entry that can't be merged is still stored, with a warning" with scenarios {
   with_lab(() => {
     // The first page is in the time index, which a merge reads and an entry doesn't.
     intact = read_file_bytes("lab/1.segment") else panic("the store has that file")
@@ -1309,7 +1309,7 @@ test "a change can't slip past another, an entry of its row or a trace that's be
 
 test "whatever fails, a change, its record and its marks are all stored or none is" with scenarios {
   with_record(() => {
-    // As with a trace, the old record's file may be left for the next change to remove.
+    // As with a trace, the old record's file may be left for the next write to remove.
     command = each(Sample.correct, Sample.withdraw, Sample.reinstate).arguments
     check_all_or_nothing(command, reads: reads, ignored_files: ["lab/5.record"])
   })
@@ -1358,7 +1358,7 @@ test "whatever fails, a saved trace is the old one or the new one" with scenario
     _ = lab(add_backdated)
 
     // If the old trace's file can't be removed, the command warns, and leaves it for the next
-    // change.
+    // write.
     command = each(Sample.save, Sample.refresh, Sample.forget).arguments
     check_all_or_nothing(command, reads: reads, ignored_files: ["lab/4.trace"])
   })
@@ -1368,7 +1368,7 @@ fn set_free_bytes(count: Int) {
   main_host().edit_disk(disk => { disk.free_bytes = count })
 }
 
-test "an import that doesn't fit leaves room for a change that does" with scenarios {
+test "an import that doesn't fit leaves room for a write that does" with scenarios {
   with_saved_trace(() => {
     set_free_bytes(2000)
     many = List.filled_by(100, n => "D{n},2026-01-01,jig,NPL\n").join("")
@@ -1397,7 +1397,7 @@ test "wherever the disk fills up, a command keeps only the files that the store 
 
     warnings: Str = if command == Sample.save.arguments { mic_warning } else { "" }
 
-    // Each try has a little more room, until there's enough for the change and its merge.
+    // Each try has a little more room, until there's enough for the write and its merge.
     var room = 0
     loop {
       set_free_bytes(room)

@@ -1,5 +1,5 @@
 // The manifest names the files that make up a store. It's the only file that's ever replaced, so
-// saving it is what commits a change.
+// saving it is what commits a write.
 import bytes { Bytes }
 import crc
 import file_trees

@@ -186,7 +186,7 @@ pub spec fn is_touched_by(
 }
 
 // Whether `after` is `before` with the marks that these calibrations and lost names call for, and
-// no other change. `was` is what stood before a change.
+// no other difference. `was` is what stood before a change.
 pub spec fn are_marked(
   before: [SavedTrace],
   after: [SavedTrace],
@@ -242,7 +242,8 @@ spec fn is_lost(name: Str, effect: Effect, stood: [Calibration]) -> Bool {
     }
 }
 
-// Whether `after` is `before` without the marks that this change undoes, and with no other change.
+// Whether `after` is `before` without the marks that this change undoes, and with no other
+// difference.
 pub spec fn are_unmarked(before: Manifest, after: Manifest, effect: Effect) -> Bool {
   after == Manifest { ..before, traces: after.traces }
     and after.traces.size == before.traces.size

@@ -1,4 +1,4 @@
-// Each change adds a segment, and each search reads them all. Merging keeps them few.
+// Each entry adds a segment, and each search reads them all. Merging keeps them few.
 import io
 import ./blocks
 import ./history { History }

@@ -97,10 +97,10 @@ fn Model.enter_two(edit self, edit lab: Store, first: Event, second: Event) {
   }
 }
 
-fn Model.amend(edit self, edit lab: Store, certificate: Str, request: Request) {
+fn Model.make_change(edit self, edit lab: Store, certificate: Str, request: Request) {
   signature = Signature { on: day(0), by: "QA", reason: "Mistyped" }
   last = copy @past.last_where(each => each.certificate == certificate) else {
-    expect lab.amend(certificate, request, signature) fails Refusal.unknown_certificate(_)
+    expect lab.make_change(certificate, request, signature) fails Refusal.unknown_certificate(_)
     return
   }
 
@@ -108,7 +108,7 @@ fn Model.amend(edit self, edit lab: Store, certificate: Str, request: Request) {
   var now: Calibration? = if request is :withdraw { none } else { last }
   if request is :correct(to) and edit now is some(row) {
     if was is none {
-      expect lab.amend(certificate, request, signature) fails Refusal.withdrawn(_)
+      expect lab.make_change(certificate, request, signature) fails Refusal.withdrawn(_)
       return
     }
 
@@ -118,7 +118,7 @@ fn Model.amend(edit self, edit lab: Store, certificate: Str, request: Request) {
   }
 
   traces = current_traces(lab)
-  outcome = lab.amend(certificate, request, signature)
+  outcome = lab.make_change(certificate, request, signature)
   expect (outcome is none) == (was == now)
   receipt = outcome else return
   is_new = now is some(row) and not @names(row.reference) and row.reference != row.instrument
@@ -159,10 +159,10 @@ fn Model.unmark(edit self, lab: Store, certificate: Text, now: Calibration?) -> 
 
 // Puts a certificate back to `to`, in as few changes as it takes.
 fn Model.go_back(edit self, edit lab: Store, certificate: Str, to: Calibration?) {
-  row = to else return @amend(edit lab, certificate, :withdraw)
-  @amend(edit lab, certificate, :reinstate)
+  row = to else return @make_change(edit lab, certificate, :withdraw)
+  @make_change(edit lab, certificate, :reinstate)
   correction = Correction { at: row.at, instrument: row.instrument, reference: row.reference }
-  @amend(edit lab, certificate, :correct(correction))
+  @make_change(edit lab, certificate, :correct(correction))
 }
 
 // Each entered row and each change, with its certificate and what stood under that before.
@@ -196,7 +196,7 @@ fn Model.take_step(edit self, edit lab: Store, step: Step) {
     :enter(number, event) => @enter(edit lab, event.calibration(number))
     :enter_two(first, second) => @enter_two(edit lab, first, second)
     :enter_all_again => expect lab.enter(copy @past).repeated == @past.size
-    :correct(number, at, instrument, reference) => @amend(
+    :correct(number, at, instrument, reference) => @make_change(
       edit lab,
       "C{number}",
       :correct(Correction {
@@ -205,8 +205,8 @@ fn Model.take_step(edit self, edit lab: Store, step: Step) {
         reference: reference?.name,
       }),
     )
-    :withdraw(number) => @amend(edit lab, "C{number}", :withdraw)
-    :reinstate(number) => @amend(edit lab, "C{number}", :reinstate)
+    :withdraw(number) => @make_change(edit lab, "C{number}", :withdraw)
+    :reinstate(number) => @make_change(edit lab, "C{number}", :reinstate)
     :go_back(ago) => if @earlier_states().reversed().get(ago) is some((certificate, was)) {
       @go_back(edit lab, certificate, was)
     }

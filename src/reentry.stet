@@ -34,9 +34,9 @@ pub fn sift(take entry: List<Calibration>, record: [Change]) -> Sifted {
   }
 
   // Just the old rows are taken out, and each of their certificates is named once.
-  claim fails == any row in entry { is_outdated(row, record) and not once_stood(row, record) }
+  claim fails == any row in entry { is_overruled(row, record) and not once_stood(row, record) }
   claim if succeeds {
-    result.rows == entry.filter(row => not is_outdated(row, record))
+    result.rows == entry.filter(row => not is_overruled(row, record))
   }
 
   claim if succeeds { result.skipped.all_distinct(each => each.certificate) }
@@ -51,7 +51,7 @@ pub fn sift(take entry: List<Calibration>, record: [Change]) -> Sifted {
   var skipped = List<Skipped>(), seen = Set<Text>()
   for done, row in entry {
     invariant every i in 0..done {
-      not is_outdated(entry[i], record) or once_stood(entry[i], record)
+      not is_overruled(entry[i], record) or once_stood(entry[i], record)
     }
 
     invariant skipped.all_distinct(each => each.certificate)
@@ -79,7 +79,7 @@ pub fn sift(take entry: List<Calibration>, record: [Change]) -> Sifted {
 }
 
 // Whether a row's certificate has been changed, and the row isn't what stands under it.
-spec fn is_outdated(row: Calibration, record: [Change]) -> Bool {
+spec fn is_overruled(row: Calibration, record: [Change]) -> Bool {
   last_status(record, row.certificate) is some(status)
     and not (status.stands and status.latest == row)
 }
@@ -89,7 +89,7 @@ spec fn once_stood(row: Calibration, record: [Change]) -> Bool {
 }
 
 spec fn is_skipped_as(skipped: Skipped, row: Calibration, record: [Change]) -> Bool {
-  is_outdated(row, record)
+  is_overruled(row, record)
     and skipped.certificate == row.certificate
     and last_status(record, row.certificate)?.stands == skipped.stands
 }
@@ -107,15 +107,15 @@ pub fn without_repeats(
   claim if succeeds { blocks.load never failed }
 
   // No calibration is lost, and no certificate is stored twice.
-  claim every stored: List<Calibration> {
-    if succeeds and history.agrees_with(stored) {
-      every each in calibrations { result.has(each) or stored.has(each) }
+  claim every standing: List<Calibration> {
+    if succeeds and history.agrees_with(standing) {
+      every each in calibrations { result.has(each) or standing.has(each) }
     }
   }
 
   claim if succeeds { result.all_distinct(each => each.certificate) }
-  claim every stored: List<Calibration> {
-    if succeeds and history.agrees_with(stored) { shares_no_certificate(result, stored) }
+  claim every standing: List<Calibration> {
+    if succeeds and history.agrees_with(standing) { shares_no_certificate(result, standing) }
   }
 
   calibrations.sort_by(each => each.certificate[..])
@@ -127,10 +127,10 @@ pub fn without_repeats(
       every j in 0..i { fresh[j].certificate < fresh[i].certificate }
     }
 
-    invariant every stored: List<Calibration> {
-      if history.agrees_with(stored) {
-        shares_no_certificate(fresh, stored)
-          and every i in 0..done { fresh.has(sorted[i]) or stored.has(sorted[i]) }
+    invariant every standing: List<Calibration> {
+      if history.agrees_with(standing) {
+        shares_no_certificate(fresh, standing)
+          and every i in 0..done { fresh.has(sorted[i]) or standing.has(sorted[i]) }
       }
     }
 
@@ -149,8 +149,8 @@ pub fn without_repeats(
   fresh
 }
 
-spec fn shares_no_certificate(fresh: [Calibration], stored: [Calibration]) -> Bool {
+spec fn shares_no_certificate(fresh: [Calibration], standing: [Calibration]) -> Bool {
   every each in fresh {
-    every known in stored { known.certificate != each.certificate }
+    every known in standing { known.certificate != each.certificate }
   }
 }

@@ -48,12 +48,12 @@ spec fn first_uses(entry: [Calibration], count: Int) -> [FirstUse] {
     }
 }
 
-// Keeps those whose reference no stored calibration names.
+// Keeps those whose reference no standing calibration names.
 pub fn unknown_to(edit history: History, take uses: List<FirstUse>) -> List<FirstUse> {
   claim if succeeds { blocks.load never failed }
-  claim every stored: List<Calibration> {
-    if succeeds and history.agrees_with(stored) {
-      result == uses.filter(each => not stored.any(known => known.mentions(each.reference)))
+  claim every standing: List<Calibration> {
+    if succeeds and history.agrees_with(standing) {
+      result == uses.filter(each => not standing.any(known => known.mentions(each.reference)))
     }
   }
 
@@ -61,11 +61,11 @@ pub fn unknown_to(edit history: History, take uses: List<FirstUse>) -> List<Firs
   var names = uses.map(each => each.reference[..]), known = Set<Text>()
   names.sort()
   for done, name in names {
-    invariant every stored: List<Calibration> {
-      if history.agrees_with(stored) {
+    invariant every standing: List<Calibration> {
+      if history.agrees_with(standing) {
         every other: Text {
           known.has(other)
-            == (names[..done].has(other) and stored.any(each => each.mentions(other)))
+            == (names[..done].has(other) and standing.any(each => each.mentions(other)))
         }
       }
     }
@@ -73,10 +73,10 @@ pub fn unknown_to(edit history: History, take uses: List<FirstUse>) -> List<Firs
     if history.knows(name) { known.add(name) }
   }
 
-  prove every stored: List<Calibration> {
-    if history.agrees_with(stored) {
+  prove every standing: List<Calibration> {
+    if history.agrees_with(standing) {
       every each in uses {
-        known.has(each.reference) == stored.any(row => row.mentions(each.reference))
+        known.has(each.reference) == standing.any(row => row.mentions(each.reference))
       }
     }
   }

@@ -1,4 +1,4 @@
-// The reasons to turn a request down. A command that's refused has changed nothing.
+// The reasons to turn a request down. A command that's refused has written nothing.
 
 pub type Refusal =
   | no_store

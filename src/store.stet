@@ -1,5 +1,8 @@
-// A store is a folder. Any number of runs may read it at once, but one that changes it has it
+// A store is a folder. Any number of runs may read it at once, but one that writes to it has it
 // alone.
+//
+// A write is anything that commits a new manifest. An entry is a write that adds calibrations, and
+// a change is one that corrects, withdraws or reinstates a calibration.
 import file_trees
 import io
 import ./blocks { Damaged }
@@ -55,7 +58,7 @@ pub fn Store.open_to_edit(path: Path) -> Store {
   // A run that was killed may have left a manifest that wouldn't yet survive a power cut.
   store.folder.sync()
 
-  // If the manifest is one change behind, the only record would otherwise be taken for a leftover.
+  // If the manifest is one write behind, the only record would otherwise be taken for a leftover.
   if store.manifest.record is some(kept) { _ = store.folder.open(kept.file) }
   store
 }
@@ -109,7 +112,7 @@ spec fn Store.is_read_from(self, segments: [Segment], patch: Patch?) -> Bool {
 }
 
 // `outdated` names the saved traces that were current until now.
-pub data Receipt {
+pub data EntryReceipt {
   stored: Size,
   repeated: Size,
   outdated: List<Text> = [],
@@ -119,7 +122,7 @@ pub data Receipt {
 
 // Stores all of the calibrations or none. One that stands or once stood is passed over, so it's
 // safe to run a command again when it isn't known to have finished.
-pub fn Store.enter(edit self, take calibrations: List<Calibration>) -> Receipt {
+pub fn Store.enter(edit self, take calibrations: List<Calibration>) -> EntryReceipt {
   // Nothing is committed until the saved traces have been marked and the segment has been written.
   claim before Store.commit(_, _) { marks.put_on returned _ and segment.write returned _ }
 
@@ -170,7 +173,7 @@ pub fn Store.enter(edit self, take calibrations: List<Calibration>) -> Receipt {
   // Nothing is committed on the strength of a page that couldn't be read.
   claim before Manifest.save(_, _) { blocks.load never failed }
 
-  // Its one new file is counted, so the next change won't write over it.
+  // Its one new file is counted, so the next write won't replace it.
   claim before Manifest.save(next, _) { next.files_made == old @manifest.files_made + 1 }
 
   claim before Manifest.save(next, _) { next.record == old @manifest.record }
@@ -180,13 +183,16 @@ pub fn Store.enter(edit self, take calibrations: List<Calibration>) -> Receipt {
   outside = references.from_outside(rows)
   var history = @history()
   fresh = reentry.without_repeats(edit history, rows)
-  if fresh.is_empty() { return Receipt { stored: 0, repeated: offered, skipped } }
+  if fresh.is_empty() {
+    return EntryReceipt { stored: 0, repeated: offered, skipped }
+  }
+
   new_references = references.unknown_to(edit history, outside)
 
   // The marks go in the same commit as the calibrations, so no crash can part them.
   var next = copy @manifest
   outdated = marks.put_on(edit next.traces, @folder, fresh)
-  receipt = Receipt {
+  receipt = EntryReceipt {
     stored: fresh.size,
     repeated: offered - fresh.size,
     outdated,
@@ -212,20 +218,20 @@ pub fn Store.changes(self) -> List<Change> {
   if @manifest.record is some(kept) { kept.load(@folder) } else { [] }
 }
 
-// `current_again` names the saved traces whose marks came off. The rest are as in a Receipt.
-pub data Amended {
+// `current_again` names the saved traces whose marks came off. The rest are as in an EntryReceipt.
+pub data ChangeReceipt {
   outdated: List<Text> = [],
   current_again: List<Text> = [],
   new_references: List<FirstUse> = [],
 }
 
 // Corrects, withdraws or reinstates a calibration. Returns none if that would alter nothing.
-pub fn Store.amend(
+pub fn Store.make_change(
   edit self,
   certificate: Str,
   request: Request,
   signature: Signature,
-) -> Amended? {
+) -> ChangeReceipt? {
   // The effect is the request's, on what the whole store and its record have for that certificate.
   claim before History.open(_, segments, patch) {
     if record.write never called {
@@ -305,7 +311,7 @@ pub fn Store.amend(
   next.record = record.write(@folder, file, all)
   current_again = marks.take_off(edit next, @folder, effect)
   @commit(next)
-  Amended { outdated, current_again, new_references }
+  ChangeReceipt { outdated, current_again, new_references }
 }
 
 // They're sorted by name.
@@ -325,7 +331,7 @@ pub fn Store.trace_and_save(
   fault: Fault,
   forced: Strategy? = none,
 ) -> Findings {
-  // What's saved is the trace that was just run on all that stands. No other trace changes.
+  // What's saved is the trace that was just run on all that stands. Every other trace is kept.
   claim before History.open(_, segments, patch) { (old self).is_read_from(segments, patch) }
   claim before planner.run(_, traced, _) { traced == fault }
   claim before saved_trace.write(_, _, _, trace) {
@@ -348,7 +354,7 @@ pub fn Store.trace_and_save(
 
   claim if succeeds { Manifest.save returned _ }
 
-  // Its one new file is counted, so the next change won't write over it.
+  // Its one new file is counted, so the next write won't replace it.
   claim before Manifest.save(next, _) { next.files_made == old @manifest.files_made + 1 }
 
   claim before Manifest.save(next, _) { next.record == old @manifest.record }
@@ -392,10 +398,10 @@ fn Store.commit(edit self, take next: Manifest) {
   @manifest = next
 }
 
-// Merges segments and frees space, without changing what the store holds. It removes files first
+// Merges segments and frees space, without altering what the store holds. It removes files first
 // too, since a merge may need their space.
 pub fn Store.tidy(edit self) {
-  // It changes no mark, and drops only the segments that it has merged.
+  // It alters no mark, and drops only the segments that it has merged.
   claim before Manifest.save(next, _) {
     next.traces == old @manifest.traces and any merging.merge(_, _, inputs) returned merged {
       next.segments.last() == merged
@@ -403,7 +409,7 @@ pub fn Store.tidy(edit self) {
     }
   }
 
-  // Its one new file is counted, so the next change won't write over it.
+  // Its one new file is counted, so the next write won't replace it.
   claim before Manifest.save(next, _) { next.files_made == old @manifest.files_made + 1 }
 
   claim before Manifest.save(next, _) { next.record == old @manifest.record }
@@ -418,8 +424,7 @@ pub fn Store.tidy(edit self) {
   @remove_leftovers()
 }
 
-// A change that filled the disk would otherwise keep it full, so that no other change could be
-// made.
+// A write that filled the disk would otherwise keep it full, so that no other could be made.
 pub fn Store.give_back_space(edit self, failure: io.Error) {
   // A commit that failed may still have replaced the manifest, so it goes by the one on the disk.
   claim before Store.remove_leftovers(store) {

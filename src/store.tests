@@ -11,7 +11,7 @@ fn numbered(number: Int) -> Calibration {
   Calibration { certificate: "C{number}", at: day(number), instrument: "b", reference: "a" }
 }
 
-fn enter(calibrations: [Calibration]) -> Receipt {
+fn enter(calibrations: [Calibration]) -> EntryReceipt {
   var store = Store.open_to_edit("lab")
   receipt = store.enter(copy calibrations)
   store.tidy()
@@ -20,9 +20,9 @@ fn enter(calibrations: [Calibration]) -> Receipt {
 
 const signature = Signature { on: day(0), by: "QA", reason: "Mistyped" }
 
-fn amend(certificate: Str, request: Request) -> Amended? {
+fn make_change(certificate: Str, request: Request) -> ChangeReceipt? {
   var store = Store.open_to_edit("lab")
-  receipt = store.amend(certificate, request, signature)
+  receipt = store.make_change(certificate, request, signature)
   store.tidy()
   receipt
 }
@@ -40,14 +40,14 @@ fn stored() -> List<Calibration> {
 
 test "a repeated calibration is stored once" {
   create("lab")
-  expect enter([numbered(2), numbered(1), numbered(2)]) == Receipt {
+  expect enter([numbered(2), numbered(1), numbered(2)]) == EntryReceipt {
     stored: 2,
     repeated: 1,
     new_references: [FirstUse { reference: "a", certificate: "C2" }],
   }
 
-  expect enter([numbered(0), numbered(1)]) == Receipt { stored: 1, repeated: 1 }
-  expect enter([]) == Receipt { stored: 0, repeated: 0 }
+  expect enter([numbered(0), numbered(1)]) == EntryReceipt { stored: 1, repeated: 1 }
+  expect enter([]) == EntryReceipt { stored: 0, repeated: 0 }
   expect stored() == List.filled_by(3, numbered)
 }
 
@@ -75,21 +75,21 @@ test "merging loses nothing, and doesn't disturb a reader" {
   }
 
   expect early.first(Range { order: :time }) == numbered(0)
-  expect enter(List.filled_by(60, numbered)) == Receipt { stored: 0, repeated: 60 }
+  expect enter(List.filled_by(60, numbered)) == EntryReceipt { stored: 0, repeated: 60 }
 }
 
 test "changes outlast merges, and don't disturb a reader" {
   create("lab")
   _ = enter([numbered(0), numbered(1)])
-  _ = amend("C0", :withdraw)
+  _ = make_change("C0", :withdraw)
   var early = Store.open_to_read("lab").history()
   corrected = Calibration { ..numbered(1), instrument: "c" }
-  _ = amend("C1", :correct(Correction { instrument: "c" }))
+  _ = make_change("C1", :correct(Correction { instrument: "c" }))
   for number in 2..20 { _ = enter([numbered(number)]) }
   expect stored() == [corrected] + List.filled_by(20, numbered)[2..]
   expect early.first(Range { order: :time }) == numbered(1)
 
-  _ = amend("C0", :reinstate)
+  _ = make_change("C0", :reinstate)
   expect stored()[..2] == [numbered(0), corrected]
   expect Store.open_to_read("lab").changes().map(change => copy change.effect)
     == [:withdraw(numbered(0)), :correct(numbered(1), corrected), :reinstate(numbered(0))]
@@ -99,12 +99,15 @@ test "changes outlast merges, and don't disturb a reader" {
 test "a change that's refused, or that alters nothing, writes nothing" {
   create("lab")
   _ = enter([numbered(0), numbered(1)])
-  _ = amend("C0", :withdraw)
+  _ = make_change("C0", :withdraw)
   files = copy Fs.files
   correct = Request.correct(Correction { instrument: "b" })
-  expect amend("C2", each(correct, :withdraw, :reinstate)) fails Refusal.unknown_certificate("C2")
-  expect amend("C0", correct) fails Refusal.withdrawn("C0")
-  expect amend("C0", :withdraw) is none and amend("C1", each(correct, :reinstate)) is none
+  expect make_change("C2", each(correct, :withdraw, :reinstate)) fails Refusal.unknown_certificate(
+    "C2"
+  )
+  expect make_change("C0", correct) fails Refusal.withdrawn("C0")
+  expect make_change("C0", :withdraw) is none
+    and make_change("C1", each(correct, :reinstate)) is none
   expect Fs.files == files
 }
 
@@ -113,7 +116,7 @@ test "a trace is marked when the last calibration that names its gauge goes, how
   _ = enter([numbered(0), numbered(1)])
   save_trace("of a", Fault { instrument: "a", since: day(5) })
   save_trace("of b", Fault { instrument: "b", since: day(5) })
-  expect amend("C0", :withdraw) == Amended {}
+  expect make_change("C0", :withdraw) == ChangeReceipt {}
   (request, outdated) = each<(Request, List<Text>)>(
     (:withdraw, ["of a", "of b"]),
     (:correct(Correction { reference: "b" }), ["of a"]),
@@ -122,7 +125,7 @@ test "a trace is marked when the last calibration that names its gauge goes, how
     (:correct(Correction { at: day(4) }), []),
   )
 
-  expect amend("C1", request) == Amended { outdated }
+  expect make_change("C1", request) == ChangeReceipt { outdated }
 }
 
 test "a trace is marked by a calibration that moves out of its periods, or into them" {
@@ -130,8 +133,8 @@ test "a trace is marked by a calibration that moves out of its periods, or into 
   _ = enter([numbered(0), numbered(6)])
   save_trace("recall", Fault { instrument: "a", since: day(5) })
   (certificate, to) = each(("C6", 4), ("C0", 5))
-  expect amend(certificate, :correct(Correction { at: day(to) }))
-    == Amended { outdated: ["recall"] }
+  expect make_change(certificate, :correct(Correction { at: day(to) }))
+    == ChangeReceipt { outdated: ["recall"] }
   store = Store.open_to_read("lab")
   expect store.saved_trace("recall").outdated_by == certificate
 }
@@ -141,49 +144,50 @@ test "an undoing traces again only if another certificate has been entered or ch
   create("lab")
   _ = enter([numbered(0), numbered(1)])
   save_trace("recall", Fault { instrument: "a", since: day(1) })
-  _ = amend("C1", :withdraw)
+  _ = make_change("C1", :withdraw)
   Fs.files["lab/2.trace"] = []
-  expect amend("C1", :reinstate) == Amended { current_again: ["recall"] }
+  expect make_change("C1", :reinstate) == ChangeReceipt { current_again: ["recall"] }
 
   save_trace("recall", Fault { instrument: "a", since: day(1) })
-  _ = amend("C1", :withdraw)
+  _ = make_change("C1", :withdraw)
   Fs.files["lab/5.trace"] = []
   if each(true, false) {
     _ = enter([numbered(-1)])
   } else {
-    _ = amend("C0", :correct(Correction { at: day(-1) }))
+    _ = make_change("C0", :correct(Correction { at: day(-1) }))
   }
 
   before = stored()
-  expect amend("C1", :reinstate) fails Unreadable { .. }
+  expect make_change("C1", :reinstate) fails Unreadable { .. }
   expect stored() == before
   save_trace("recall", Fault { instrument: "a", since: day(1) })
-  expect amend("C1", :reinstate) == Amended { outdated: ["recall"] }
+  expect make_change("C1", :reinstate) == ChangeReceipt { outdated: ["recall"] }
 }
 
 test "a reference is new again once no standing calibration names it" {
   create("lab")
   _ = enter([numbered(0)])
-  new = Amended { new_references: [FirstUse { reference: "a", certificate: "C0" }] }
-  expect amend("C0", :withdraw) == Amended {} and amend("C0", :reinstate) == new
-  expect amend("C0", :correct(Correction { at: day(1) })) == Amended {}
-  expect amend("C0", :correct(Correction { instrument: "c", reference: "c" })) == Amended {}
-  expect amend("C0", :correct(Correction { reference: "a" })) == new
+  new = ChangeReceipt { new_references: [FirstUse { reference: "a", certificate: "C0" }] }
+  expect make_change("C0", :withdraw) == ChangeReceipt {} and make_change("C0", :reinstate) == new
+  expect make_change("C0", :correct(Correction { at: day(1) })) == ChangeReceipt {}
+  expect make_change("C0", :correct(Correction { instrument: "c", reference: "c" }))
+    == ChangeReceipt {}
+  expect make_change("C0", :correct(Correction { reference: "a" })) == new
 }
 
 // C0 is withdrawn, and C1 has gone from the instrument b to c and then to d.
 fn make_changed_store() {
   create("lab")
   _ = enter([numbered(0), numbered(1)])
-  _ = amend("C0", :withdraw)
-  for instrument in ["c", "d"] { _ = amend("C1", :correct(Correction { instrument })) }
+  _ = make_change("C0", :withdraw)
+  for instrument in ["c", "d"] { _ = make_change("C1", :correct(Correction { instrument })) }
 }
 
 test "every row that once stood is skipped, and its certificate is named once" {
   make_changed_store()
   before = stored()
   versions = ["b", "c", "d"].map(instrument => Calibration { ..numbered(1), instrument })
-  expect enter(versions + [numbered(0), numbered(0)]) == Receipt {
+  expect enter(versions + [numbered(0), numbered(0)]) == EntryReceipt {
     stored: 0,
     repeated: 5,
     skipped: [
@@ -193,8 +197,8 @@ test "every row that once stood is skipped, and its certificate is named once" {
   }
 
   expect stored() == before
-  _ = amend("C0", :reinstate)
-  expect enter([numbered(0), versions[2]]) == Receipt { stored: 0, repeated: 2 }
+  _ = make_change("C0", :reinstate)
+  expect enter([numbered(0), versions[2]]) == EntryReceipt { stored: 0, repeated: 2 }
 }
 
 test "a row that never stood is refused, even if its certificate is withdrawn" {
@@ -208,7 +212,7 @@ test "a row that never stood is refused, even if its certificate is withdrawn" {
 test "a skipped row plays no part in finding new references" {
   create("lab")
   _ = enter([numbered(0)])
-  _ = amend("C0", :withdraw)
+  _ = make_change("C0", :withdraw)
   reference = each("a", "b")
   expect enter([
     numbered(0),
@@ -263,9 +267,9 @@ test "a manifest that lacks two entries or more is never used" (earlier: u8, lat
 test "a manifest that lacks any change to its record is never used" {
   create("lab")
   _ = enter(List.filled_by(4, numbered))
-  _ = amend("C0", :withdraw)
+  _ = make_change("C0", :withdraw)
   backup = io.read("lab/manifest")
-  for number in 1..=each(1, 2, 3) { _ = amend("C{number}", :withdraw) }
+  for number in 1..=each(1, 2, 3) { _ = make_change("C{number}", :withdraw) }
 
   Fs.files["lab/manifest"] = backup
   files = copy Fs.files
@@ -312,7 +316,7 @@ test "a segment, a record or a saved trace that's changed, cut short or missing 
   _ = enter(List.filled_by(120, numbered))
   _ = enter([numbered(120)])
   save_trace("recall", Fault { instrument: "a", since: day(110) })
-  _ = amend("C5", :correct(Correction { instrument: "c" }))
+  _ = make_change("C5", :correct(Correction { instrument: "c" }))
 
   expect read_everything() succeeds
   name = each("lab/1.segment", "lab/2.segment", "lab/3.trace", "lab/4.record")

@@ -7,13 +7,13 @@ pub proof fn untouched_trace_stands(
   saved: Trace,
   again: Trace,
   fault: Fault,
-  stored: [Calibration],
+  stood: [Calibration],
   fresh: [Calibration],
 ) {
-  require is_right(saved, fault, stored), is_untouched(saved.periods, fresh)
-  claim is_right(saved, fault, stored + fresh)
-  claim if is_right(again, fault, stored + fresh) { have_same_findings(saved, again) } by {
-    right_traces_agree(saved, again, fault, stored + fresh)
+  require is_right(saved, fault, stood), is_untouched(saved.periods, fresh)
+  claim is_right(saved, fault, stood + fresh)
+  claim if is_right(again, fault, stood + fresh) { have_same_findings(saved, again) } by {
+    right_traces_agree(saved, again, fault, stood + fresh)
   }
 }
 
