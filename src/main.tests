@@ -24,12 +24,30 @@ fn new_reference(name: Str, certificate: Str) -> Text {
   "caltrace: the reference \"{name}\" of certificate {certificate} is new, so check its spelling\n"
 }
 
+// Runs a scene on a machine that has the program, and no store yet.
+fn with_machine(scene: fn()) { scenarios.run(main, autostart: false, scene) }
+
+// Makes a store that has just these rows, and returns the import's warnings.
+fn make_lab(csv: Str) -> Text {
+  expect lab("init") == ""
+  stored = (csv.lines().size - 1).with_noun("calibration", "calibrations")
+  outcome = run_command("lab import -", input: csv)
+  expect outcome == CommandResult { stdout: "Stored {stored}.\n", stderr: outcome.stderr }
+  outcome.stderr
+}
+
+// Runs a scene with a store that has just these rows, whose import gives just these warnings.
+fn with_rows(csv: Str, warnings: Str, scene: fn()) {
+  with_machine(() => {
+    expect make_lab(csv) == warnings
+    scene()
+  })
+}
+
 // Runs a scene with a store in which a micrometer has been calibrated from a gauge.
 fn with_lab(scene: fn()) {
-  scenarios.run(main, autostart: false, files: [("more.csv", more_rows)], () => {
-    expect lab("init") == ""
-    expect run_command("lab add C1 --instrument mic --reference gauge --at 2026-03-10")
-      == CommandResult { stdout: "Stored 1 calibration.\n", stderr: new_reference("gauge", "C1") }
+  with_rows("{rows.header}C1,2026-03-10,mic,gauge\n", new_reference("gauge", "C1"), () => {
+    write_file("more.csv", more_rows)
     scene()
   })
 }
@@ -214,14 +232,7 @@ const mass_report = """
 const mass_warning = put_right("C5", "C6", "2026-02-01", "mass")
 
 // Runs a scene with a store in which a mass, a balance and a pipette have all had self-checks.
-fn with_self_checks(scene: fn()) {
-  scenarios.run(main, autostart: false, () => {
-    expect lab("init") == ""
-    expect run_command("lab import -", input: mass_rows)
-      == CommandResult { stdout: "Stored 10 calibrations.\n", stderr: new_reference("NPL", "C5") }
-    scene()
-  })
-}
+fn with_self_checks(scene: fn()) { with_rows(mass_rows, new_reference("NPL", "C5"), scene) }
 
 test "a self-check is in a chain only as its last link" with scenarios {
   with_self_checks(() => {
@@ -417,17 +428,8 @@ const block_report = """
 
   """
 
-// Runs a scene with a store that has just these rows.
-fn with_rows(csv: Str, scene: fn()) {
-  scenarios.run(main, autostart: false, () => {
-    expect lab("init") == ""
-    expect run_command("lab import -", input: csv).exit_code == 0
-    scene()
-  })
-}
-
 test "a cautious date doesn't empty a recall without a warning" with scenarios {
-  with_rows(cautious_rows, () => {
+  with_rows(cautious_rows, new_reference("NPL", "C1"), () => {
     expect lab(trace_gauge).contains("gauge > mic (C2)")
     warned = CommandResult { stdout: cautious_report, stderr: put_right("C1", "C2", "2026-01-15") }
     for option in ["", "--strategy sweep", "--strategy probe", "--save recall"] {
@@ -441,7 +443,7 @@ test "a cautious date doesn't empty a recall without a warning" with scenarios {
 }
 
 test "following the midnight warning doesn't lose a certificate without another" with scenarios {
-  with_rows(cautious_rows, () => {
+  with_rows(cautious_rows, new_reference("NPL", "C1"), () => {
     timed = run_command("lab trace block --since 2026-03-10T09:00:00Z")
     expect timed.stdout.contains("(D3)") and timed.stderr == left_out("2026-03-10", "D2")
     expect run_command("lab trace block --since 2026-03-10") == CommandResult {
@@ -464,7 +466,7 @@ const relapse_rows = """
   """
 
 test "the warning names the first use that's left out, and the period before it" with scenarios {
-  with_rows(relapse_rows, () => {
+  with_rows(relapse_rows, new_reference("NPL", "C2"), () => {
     printed = lab("{trace_gauge} --save recall")
     for (addition, warning) in [
       ("C9 --instrument flask --at 2026-05-01", put_right("C5", "C9", "2026-04-01")),
@@ -486,7 +488,7 @@ test "the warning names the first use that's left out, and the period before it"
 test "a trace isn't printed or saved if damage hides whether it leaves out a use" with scenarios {
   // These put C2 on the last page of the index by reference, which a sweep has no other need of.
   early = List.filled_by(100, n => "E{n},2025-01-01,jig,gauge\n").join("")
-  with_rows(cautious_rows + early, () => {
+  with_rows(cautious_rows + early, new_reference("NPL", "C1"), () => {
     sweep = "trace gauge --since 2026-01-01 --strategy sweep"
     _ = lab("{sweep} --save recall", put_right("C1", "C2", "2026-01-15"))
     before = read_file_bytes("lab/manifest")
@@ -512,7 +514,8 @@ test "a trace warns if it lacks a certificate that a later date would report" (
   events: Events,
   gauge: Gauge,
 ) with scenarios {
-  with_rows(rows.header + calibrations_of(events).map(each => rows.line_for(each)).join(""), () => {
+  with_machine(() => {
+    _ = make_lab(rows.header + calibrations_of(events).map(each => rows.line_for(each)).join(""))
     var reported_later = Set<Text>()
     for number in reverse 0..=7 {
       outcome = run_command("lab trace {gauge.name} --since {day(number)} --short-chains")
@@ -766,13 +769,7 @@ fn old_row(certificate: Str, state: Str) -> Text {
 
 // Runs a scene in which two mistakes had cut a saved trace short, and have been put right.
 fn with_changes(scene: fn()) {
-  scenarios.run(main, autostart: false, () => {
-    expect lab("init") == ""
-    expect run_command("lab import -", input: export_rows) == CommandResult {
-      stdout: "Stored 5 calibrations.\n",
-      stderr: new_reference("NPL", "C2") + new_reference("Mic", "C4"),
-    }
-
+  with_rows(export_rows, new_reference("NPL", "C2") + new_reference("Mic", "C4"), () => {
     expect lab("{trace_gauge} --save recall") == short_recall
     expect lab(
       "correct C4 --reference mic --by QA --on 2026-06-02 --reason 'Mistyped, see worksheet'"
@@ -937,7 +934,7 @@ test "the record can be read when a segment is lost" with scenarios {
   })
 }
 
-const readme_rows = """
+const recall_rows = """
   certificate,at,instrument,reference
   C1,2026-03-01,jig,mic
   C2,2026-03-10,mic,gauge
@@ -947,7 +944,7 @@ const readme_rows = """
 
   """
 
-const readme_recall = """
+const recall_report = """
   Fault: gauge was wrong from 2026-02-01.
 
   Suspect periods: 3
@@ -982,26 +979,24 @@ const recall_marked = "The saved trace recall is now out of date.\n"
 const recall_unmarked = "The saved trace recall is current again.\n"
 const add_scale = "add C6 --instrument scale --reference gauge --at 2026-02-15"
 
+// Runs a scene in which the trace of `recall_report` has been saved.
 fn with_recall(scene: fn()) {
-  scenarios.run(main, autostart: false, () => {
-    expect lab("init") == ""
-    expect run_command("lab import -", input: readme_rows)
-      == CommandResult { stdout: "Stored 5 calibrations.\n", stderr: new_reference("NPL", "C4") }
-    expect lab("{trace_gauge} --save recall", recall_warning) == readme_recall
+  with_rows(recall_rows, new_reference("NPL", "C4"), () => {
+    expect lab("{trace_gauge} --save recall", recall_warning) == recall_report
     scene()
   })
 }
 
 fn expect_recall_current(warnings: Str = recall_warning) {
-  expect lab("show recall") == "The saved trace recall is current.\n{readme_recall}"
+  expect lab("show recall") == "The saved trace recall is current.\n{recall_report}"
   expect lab("traces").lines().any(line => line.starts_with("recall") and line.ends_with("current"))
-  expect lab(trace_gauge, warnings) == readme_recall
+  expect lab(trace_gauge, warnings) == recall_report
 }
 
 fn expect_recall_marked_by(certificate: Str) {
   state = "out of date, as certificate {certificate} could alter it"
   expect run_command("lab show recall")
-    == CommandResult { exit_code: 4, stdout: "The saved trace recall is {state}.\n{readme_recall}" }
+    == CommandResult { exit_code: 4, stdout: "The saved trace recall is {state}.\n{recall_report}" }
 }
 
 test "undoing a slip takes its mark off, and marks a trace that was saved in between"
@@ -1042,7 +1037,7 @@ test "a mark stays until the last of the changes that it takes to get back" with
     expect lab("withdraw C3 {signed}") == "Withdrew C3.\n"
     expect lab("reinstate C3 {signed}") == "Reinstated C3.\n"
     expect lab("reinstate C3 {signed}") == "C3 is unchanged.\n"
-    expect run_command("lab import -", input: readme_rows) == CommandResult {
+    expect run_command("lab import -", input: recall_rows) == CommandResult {
       stdout: "Stored 0 calibrations, and skipped 5 repeats.\n",
       stderr: old_row("C3", "corrected"),
     }
@@ -1118,7 +1113,7 @@ fn contents_of(file: Str) -> List<u8> {
 
 test "a check finds damage that a list, the record and a trace all pass over" with scenarios {
   many = List.filled_by(1000, n => "C{n},2026-03-10,jig,gauge\n").join("")
-  with_rows(rows.header + many, () => {
+  with_rows(rows.header + many, new_reference("gauge", "C0"), () => {
     expect lab("check") == no_damage
     var contents = contents_of("1.segment")
     contents[contents.size - 10] ^= 1
@@ -1129,7 +1124,7 @@ test "a check finds damage that a list, the record and a trace all pass over" wi
 }
 
 test "a check names one damaged file, and then two" with scenarios {
-  with_rows(cautious_rows, () => {
+  with_rows(cautious_rows, new_reference("NPL", "C1"), () => {
     warning = put_right("C1", "C2", "2026-01-15")
     _ = lab("trace gauge --since 2026-01-01 --save recall", warning)
     _ = lab("refresh recall", warning)
@@ -1162,7 +1157,7 @@ fn fill_store(store: Str, gauge: Str) {
 }
 
 fn with_every_kind_of_file(scene: fn()) {
-  scenarios.run(main, autostart: false, () => {
+  with_machine(() => {
     fill_store("lab", "gauge")
     expect lab("check") == no_damage
     scene()
@@ -1343,7 +1338,7 @@ test "whatever fails, the first change starts the record or isn't made" with sce
 }
 
 test "whatever fails, a store is made or can still be" with scenarios {
-  scenarios.run(main, autostart: false, () => check_all_or_nothing("lab init", reads: reads))
+  with_machine(() => check_all_or_nothing("lab init", reads: reads))
 }
 
 test "whatever fails, calibrations and their marks are all stored or none is" with scenarios {
@@ -1445,7 +1440,7 @@ fn write_encoded(files: [(Text, Text)]) {
 }
 
 test "a store from before there was a record opens, and can be changed" with scenarios {
-  scenarios.run(main, autostart: false, () => {
+  with_machine(() => {
     write_encoded(old_store)
     expect lab("check") == no_damage
     expect lab("list") == "{rows.header}C1,2026-03-10,mic,gauge\n"
@@ -1489,7 +1484,7 @@ const old_mark: List<(Text, Text)> = [
 ]
 
 test "a mark from before marks could be undone stays until its trace is refreshed" with scenarios {
-  scenarios.run(main, autostart: false, () => {
+  with_machine(() => {
     write_encoded(old_store + old_mark)
     expect lab("check") == no_damage
     expect lab("withdraw C1 {signed}") == "Withdrew C1.\n"
@@ -1529,7 +1524,8 @@ const worn_report = """
   """
 
 test "an export is imported and traced, and a slip is made and undone" with scenarios {
-  scenarios.run(main, autostart: false, files: [("export.csv", worn_rows)], () => {
+  with_machine(() => {
+    write_file("export.csv", worn_rows)
     expect lab("init") == ""
     expect lab("import export.csv", new_reference("NPL", "C3")) == "Stored 4 calibrations.\n"
     plan = "Strategy: probe, as asked. Calibrations since the fault: 4.\n"
