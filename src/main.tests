@@ -229,7 +229,7 @@ const mass_report = """
 
   """
 
-const mass_warning = put_right("C5", "C6", "2026-02-01", "mass")
+const mass_warning = later_use_warning("C5", "C6", "2026-02-01", "mass")
 
 // Runs a scene with a store in which a mass, a balance and a pipette have all had self-checks.
 fn with_self_checks(scene: fn()) { with_rows(mass_rows, new_reference("NPL", "C5"), scene) }
@@ -309,12 +309,21 @@ test "of two entries at once, just one warns of their new reference" with scenar
   })
 }
 
+fn contents_of(file: Str, store: Str = "lab") -> List<u8> {
+  read_file_bytes("{store}/{file}") else panic("the store has that file")
+}
+
+// Damages one of the store's files.
+fn flip_bit(file: Str, position: Int, bit: Int = 0) {
+  var contents = contents_of(file)
+  contents[position] ^= 1 << bit
+  write_file("lab/{file}", contents)
+}
+
 // Damages the root of one of the indexes in the store's first segment, or what comes before it.
 fn damage_index(order: Order, bytes_before: Int = 0) {
   root = copy manifest.load(io.Folder.open_to_read("lab")).segments[0].root(order)
-  var contents = read_file_bytes("lab/1.segment") else panic("the store has that file")
-  contents[root.block.at - bytes_before] ^= 1
-  write_file("lab/1.segment", contents)
+  flip_bit("1.segment", root.block.at - bytes_before)
 }
 
 test "an entry isn't stored if damage hides whether its reference is new" with scenarios {
@@ -322,12 +331,12 @@ test "an entry isn't stored if damage hides whether its reference is new" with s
     before = lab("list")
     damage_index(each(Order.reference, Order.instrument))
     expect run_command("lab add C2 --instrument jig --reference mic --at 2026-03-11")
-      == CommandResult { exit_code: 3, stderr: "caltrace: lab/1.segment is damaged\n" }
+      == found_damaged(["1.segment"])
     expect lab("list") == before
   })
 }
 
-fn left_out(date: Str, certificates: Str) -> Text {
+fn midnight_warning(date: Str, certificates: Str) -> Text {
   "caltrace: these certificates are left out, as their date means midnight, "
     + "but --since {date} would take them in: {certificates}\n"
 }
@@ -349,13 +358,13 @@ test "a fault with a time of day warns of that day's dated certificates" with sc
     command = "lab trace mass --since 2026-01-05T09:00:00Z {option}"
     expect run_command(command) == CommandResult {
       stdout: mid_morning_report,
-      stderr: left_out("2026-01-05", "C1") + mass_warning,
+      stderr: midnight_warning("2026-01-05", "C1") + mass_warning,
     }
 
     _ = lab("add S4 --instrument mass --reference mass --at 2026-01-05T00:00:00Z")
     expect run_command(command) == CommandResult {
       stdout: mid_morning_report,
-      stderr: left_out("2026-01-05", "C1, S4") + mass_warning,
+      stderr: midnight_warning("2026-01-05", "C1, S4") + mass_warning,
     }
   })
 }
@@ -366,7 +375,7 @@ test "refreshing gives that warning too, and showing doesn't" with scenarios {
     _ = lab("add S4 --instrument mass --reference mass --at 2026-01-05")
     expect run_command("lab refresh recall") == CommandResult {
       stdout: mid_morning_report,
-      stderr: left_out("2026-01-05", "C1, S4") + mass_warning,
+      stderr: midnight_warning("2026-01-05", "C1, S4") + mass_warning,
     }
 
     expect lab("show recall") == "The saved trace recall is current.\n{mid_morning_report}"
@@ -376,8 +385,8 @@ test "refreshing gives that warning too, and showing doesn't" with scenarios {
 test "that day is the one in UTC, and a fault at its midnight needs no warning" with scenarios {
   with_lab(() => {
     (since, stderr) = each(
-      ("2026-03-09T23:00:00-05:00", left_out("2026-03-10", "C1")),
-      ("2026-03-11T00:30:00+01:00", left_out("2026-03-10", "C1")),
+      ("2026-03-09T23:00:00-05:00", midnight_warning("2026-03-10", "C1")),
+      ("2026-03-11T00:30:00+01:00", midnight_warning("2026-03-10", "C1")),
       ("2026-03-10T00:30:00+01:00", ""),
       ("2026-03-10T01:00:00+01:00", ""),
       ("2026-03-11T09:00:00Z", ""),
@@ -388,7 +397,7 @@ test "that day is the one in UTC, and a fault at its midnight needs no warning" 
   })
 }
 
-fn put_right(cleared_by: Str, first_use: Str, until: Str, gauge: Str = "gauge") -> Text {
+fn later_use_warning(cleared_by: Str, first_use: Str, until: Str, gauge: Str = "gauge") -> Text {
   "caltrace: {cleared_by} is taken to have put {gauge} right, so later uses such as {first_use} "
     + "are left out; if it was still wrong, also trace --since {until}\n"
 }
@@ -431,7 +440,11 @@ const block_report = """
 test "a cautious date doesn't empty a recall without a warning" with scenarios {
   with_rows(cautious_rows, new_reference("NPL", "C1"), () => {
     expect lab(trace_gauge).contains("gauge > mic (C2)")
-    warned = CommandResult { stdout: cautious_report, stderr: put_right("C1", "C2", "2026-01-15") }
+    warned = CommandResult {
+      stdout: cautious_report,
+      stderr: later_use_warning("C1", "C2", "2026-01-15"),
+    }
+
     for option in ["", "--strategy sweep", "--strategy probe", "--save recall"] {
       expect run_command("lab trace gauge --since 2026-01-01 {option}") == warned
     }
@@ -445,10 +458,10 @@ test "a cautious date doesn't empty a recall without a warning" with scenarios {
 test "following the midnight warning doesn't lose a certificate without another" with scenarios {
   with_rows(cautious_rows, new_reference("NPL", "C1"), () => {
     timed = run_command("lab trace block --since 2026-03-10T09:00:00Z")
-    expect timed.stdout.contains("(D3)") and timed.stderr == left_out("2026-03-10", "D2")
+    expect timed.stdout.contains("(D3)") and timed.stderr == midnight_warning("2026-03-10", "D2")
     expect run_command("lab trace block --since 2026-03-10") == CommandResult {
       stdout: block_report,
-      stderr: put_right("D1", "D3", "2026-03-10T08:00:00Z", "block"),
+      stderr: later_use_warning("D1", "D3", "2026-03-10T08:00:00Z", "block"),
     }
   })
 }
@@ -469,11 +482,11 @@ test "the warning names the first use that's left out, and the period before it"
   with_rows(relapse_rows, new_reference("NPL", "C2"), () => {
     printed = lab("{trace_gauge} --save recall")
     for (addition, warning) in [
-      ("C9 --instrument flask --at 2026-05-01", put_right("C5", "C9", "2026-04-01")),
-      ("C8 --instrument pipette --at 2026-05-01", put_right("C5", "C8", "2026-04-01")),
+      ("C9 --instrument flask --at 2026-05-01", later_use_warning("C5", "C9", "2026-04-01")),
+      ("C8 --instrument pipette --at 2026-05-01", later_use_warning("C5", "C8", "2026-04-01")),
       (
         "S1 --instrument gauge --at 2026-02-10T00:00:00.000001Z",
-        put_right("C2", "S1", "2026-02-10"),
+        later_use_warning("C2", "S1", "2026-02-10"),
       ),
     ] {
       expect lab("add {addition} --reference gauge") == "Stored 1 calibration.\n"
@@ -481,7 +494,7 @@ test "the warning names the first use that's left out, and the period before it"
     }
 
     _ = lab("withdraw S1 {signed}")
-    expect lab(trace_gauge, put_right("C5", "C8", "2026-04-01")) == printed
+    expect lab(trace_gauge, later_use_warning("C5", "C8", "2026-04-01")) == printed
   })
 }
 
@@ -490,14 +503,14 @@ test "a trace isn't printed or saved if damage hides whether it leaves out a use
   early = List.filled_by(100, n => "E{n},2025-01-01,jig,gauge\n").join("")
   with_rows(cautious_rows + early, new_reference("NPL", "C1"), () => {
     sweep = "trace gauge --since 2026-01-01 --strategy sweep"
-    _ = lab("{sweep} --save recall", put_right("C1", "C2", "2026-01-15"))
-    before = read_file_bytes("lab/manifest")
+    _ = lab("{sweep} --save recall", later_use_warning("C1", "C2", "2026-01-15"))
+    before = contents_of("manifest")
 
     // An index's last leaf comes just before its branches.
     damage_index(:reference, bytes_before: 1)
     expect run_command("lab {each<Text>(sweep, "{sweep} --save other", "refresh recall")}")
-      == CommandResult { exit_code: 3, stderr: "caltrace: lab/1.segment is damaged\n" }
-    expect read_file_bytes("lab/manifest") == before
+      == found_damaged(["1.segment"])
+    expect contents_of("manifest") == before
   })
 }
 
@@ -592,12 +605,9 @@ test "an option that's given twice is a wrong command line" with scenarios {
 test "a damaged file is named" with scenarios {
   with_lab(() => {
     // A list is printed as it's read, so it can get as far as the damage.
-    (file, stdout) = each(("lab/manifest", ""), ("lab/1.segment", rows.header))
-    var contents = read_file_bytes(file) else panic("the store has that file")
-    contents[20] ^= 1
-    write_file(file, contents)
-    expect run_command("lab list")
-      == CommandResult { exit_code: 3, stdout, stderr: "caltrace: {file} is damaged\n" }
+    (file, stdout) = each(("manifest", ""), ("1.segment", rows.header))
+    flip_bit(file, 20)
+    expect run_command("lab list") == CommandResult { ..found_damaged([file]), stdout }
   })
 }
 
@@ -610,7 +620,7 @@ fn with_saved_trace(scene: fn()) {
   })
 }
 
-const mic_warning = put_right("C1", "C3", "2026-03-10", "mic")
+const mic_warning = later_use_warning("C1", "C3", "2026-03-10", "mic")
 const add_backdated = "add C5 --instrument scale --reference gauge --at 2026-02-15"
 
 test "a backdated calibration makes a saved trace out of date, until it's refreshed"
@@ -659,10 +669,8 @@ test "each trace that a calibration makes out of date is named, once" with scena
 test "an entry that can't be merged is still stored, with a warning" with scenarios {
   with_lab(() => {
     // The first page is in the time index, which a merge reads and an entry doesn't.
-    intact = read_file_bytes("lab/1.segment") else panic("the store has that file")
-    var damaged = copy intact
-    damaged[20] ^= 1
-    write_file("lab/1.segment", damaged)
+    intact = contents_of("1.segment")
+    flip_bit("1.segment", 20)
     expect run_command("lab {add_earlier}") == CommandResult {
       stdout: "Stored 1 calibration.\n",
       stderr: "caltrace: that's done, but the store couldn't be tidied: lab/1.segment is damaged\n"
@@ -704,11 +712,11 @@ test "a manifest from an older backup is reported, and what came after it is kep
   with_saved_trace(() => {
     many = List.filled_by(20, n => "D{n},2026-01-01,jig,NPL\n").join("")
     expect run_command("lab import -", input: "{rows.header}{many}").exit_code == 0
-    backup = read_file_bytes("lab/manifest") else panic("the store has that file")
+    backup = contents_of("manifest")
     _ = lab(add_backdated)
     _ = lab(add_earlier)
     listed = lab("list")
-    latest = read_file_bytes("lab/manifest") else panic("the store has that file")
+    latest = contents_of("manifest")
 
     write_file("lab/manifest", backup)
     problem = "lab/9.segment is newer than the manifest, so restore a later one or move that file"
@@ -794,7 +802,7 @@ test "a trace goes by what stands, even after an old export is imported" with sc
       stdout: "The saved trace recall is {state}.\n{short_recall}",
     }
 
-    warning = put_right("C5", "C6", "2026-05-01")
+    warning = later_use_warning("C5", "C6", "2026-05-01")
     expect lab("refresh recall", warning) == full_recall
     expect lab("{trace_gauge} --strategy {each("sweep", "probe")}", warning) == full_recall
   })
@@ -881,7 +889,7 @@ test "a gauge that no standing calibration names can't be traced or refreshed" w
 test "the midnight warning goes by what stands" with scenarios {
   with_changes(() => {
     command = "lab trace mic --since 2026-03-15T09:00:00Z"
-    expect run_command(command).stderr == left_out("2026-03-15", "C4")
+    expect run_command(command).stderr == midnight_warning("2026-03-15", "C4")
     _ = lab("withdraw C4 {signed}")
     expect run_command(command).stderr == ""
   })
@@ -891,8 +899,7 @@ test "a change isn't made if damage hides whether its reference is new" with sce
   with_lab(() => {
     before = lab("list")
     damage_index(each(Order.reference, Order.instrument))
-    expect run_command("lab correct C1 --reference NPL {signed}")
-      == CommandResult { exit_code: 3, stderr: "caltrace: lab/1.segment is damaged\n" }
+    expect run_command("lab correct C1 --reference NPL {signed}") == found_damaged(["1.segment"])
     expect lab("list") == before
   })
 }
@@ -974,7 +981,7 @@ const second_report = """
 
   """
 
-const recall_warning = put_right("C4", "C5", "2026-05-01")
+const recall_warning = later_use_warning("C4", "C5", "2026-05-01")
 const recall_marked = "The saved trace recall is now out of date.\n"
 const recall_unmarked = "The saved trace recall is current again.\n"
 const add_scale = "add C6 --instrument scale --reference gauge --at 2026-02-15"
@@ -1107,17 +1114,11 @@ fn found_damaged(files: [Text]) -> CommandResult {
   }
 }
 
-fn contents_of(file: Str) -> List<u8> {
-  read_file_bytes("lab/{file}") else panic("the store has that file")
-}
-
 test "a check finds damage that a list, the record and a trace all pass over" with scenarios {
   many = List.filled_by(1000, n => "C{n},2026-03-10,jig,gauge\n").join("")
   with_rows(rows.header + many, new_reference("gauge", "C0"), () => {
     expect lab("check") == no_damage
-    var contents = contents_of("1.segment")
-    contents[contents.size - 10] ^= 1
-    write_file("lab/1.segment", contents)
+    flip_bit("1.segment", contents_of("1.segment").size - 10)
     for command in ["list", "changes", trace_gauge] { _ = lab(command) }
     expect run_command("lab check") == found_damaged(["1.segment"])
   })
@@ -1125,7 +1126,7 @@ test "a check finds damage that a list, the record and a trace all pass over" wi
 
 test "a check names one damaged file, and then two" with scenarios {
   with_rows(cautious_rows, new_reference("NPL", "C1"), () => {
-    warning = put_right("C1", "C2", "2026-01-15")
+    warning = later_use_warning("C1", "C2", "2026-01-15")
     _ = lab("trace gauge --since 2026-01-01 --save recall", warning)
     _ = lab("refresh recall", warning)
     expect lab("check") == no_damage
@@ -1169,10 +1170,9 @@ test "a check names a file in which any one byte has changed" with scenarios {
     file = each(files_in_use)
     whole = contents_of(file)
     for position in 0..whole.size {
-      var changed = copy whole
-      changed[position] ^= 1 << (position % 8)
-      write_file("lab/{file}", changed)
+      flip_bit(file, position, bit: position % 8)
       expect run_command("lab check") == found_damaged([file])
+      write_file("lab/{file}", whole)
     }
   })
 }
@@ -1185,14 +1185,14 @@ test "a check names just the files that were harmed, in any way" (harms: [Harm; 
     intact = files_in_use.map(file => contents_of(file))
     var stderr = ""
     for position, file in files_in_use {
-      var contents = copy intact[position]
+      whole = intact[position]
       match harms[position] {
         :spare => continue
-        :flip(at) => contents[Int(at) % contents.size] ^= 1
-        :cut(at) => contents.truncate(Int(at) % contents.size)
-        :lengthen(byte) => contents.push(byte)
-        :swap_in_store => contents = copy intact[(position + 1) % intact.size]
-        :swap_with_other => contents = read_file_bytes("other/{file}") else panic("it has one too")
+        :flip(at) => flip_bit(file, Int(at) % whole.size)
+        :cut(at) => write_file("lab/{file}", whole[..Int(at) % whole.size])
+        :lengthen(byte) => write_file("lab/{file}", concat([whole, [byte]]))
+        :swap_in_store => write_file("lab/{file}", intact[(position + 1) % intact.size])
+        :swap_with_other => write_file("lab/{file}", contents_of(file, store: "other"))
         :remove => {
           io.remove("lab/{file}")
           stderr.add("caltrace: lab/{file}: no such file or folder\n")
@@ -1200,7 +1200,6 @@ test "a check names just the files that were harmed, in any way" (harms: [Harm; 
         }
       }
 
-      write_file("lab/{file}", contents)
       stderr.add(found_damaged([file]).stderr)
     }
 
