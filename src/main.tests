@@ -1,58 +1,25 @@
-// These tests run the real main on a simulated machine.
-import server/scenarios {
-  CommandResult, check_all_or_nothing, check_concurrent, main_host, read_file_bytes, run_command,
-  write_file,
-}
+// The tests here and in commands/ run the real main on a simulated machine. That folder has a file
+// for each subject.
 import codec
 import tasks
+import server/scenarios {
+  CommandResult, check_all_or_nothing, check_concurrent, main_host, run_command, write_file,
+}
 import ./model { Events, Gauge, calibrations_of, day }
 import ./segment { Order }
-
-// Runs a command on the store, which has to succeed with just these warnings, and returns what it
-// printed.
-fn lab(arguments: Str, warnings: Str = "") -> Text {
-  outcome = run_command("lab {arguments}")
-  expect outcome == CommandResult { stdout: outcome.stdout, stderr: warnings }
-  outcome.stdout
+import ./commands/helpers {
+  contents_of, damage_index, flip_bit, found_damaged, lab, later_use_warning, make_lab,
+  midnight_warning, new_reference, no_damage, old_row, recall_marked, recall_unmarked, refused,
+  signed, with_rows,
 }
-
-fn refused(message: Str) -> CommandResult {
-  CommandResult { exit_code: 1, stderr: "caltrace: {message}\n" }
-}
-
-fn new_reference(name: Str, certificate: Str) -> Text {
-  "caltrace: the reference \"{name}\" of certificate {certificate} is new, so check its spelling\n"
+import ./commands/samples {
+  add_backdated, add_earlier, cautious_rows, export_rows, first_changes, gauge_report, import_more,
+  mass_warning, mic_warning, more_rows, short_recall, trace_gauge, with_changes, with_lab,
+  with_saved_trace, with_self_checks,
 }
 
 // Runs a scene on a machine that has the program, and no store yet.
-fn with_machine(scene: fn()) { scenarios.run(main, autostart: false, scene) }
-
-// Makes a store that has just these rows, and returns the import's warnings.
-fn make_lab(csv: Str) -> Text {
-  expect lab("init") == ""
-  stored = (csv.lines().size - 1).with_noun("calibration", "calibrations")
-  outcome = run_command("lab import -", input: csv)
-  expect outcome == CommandResult { stdout: "Stored {stored}.\n", stderr: outcome.stderr }
-  outcome.stderr
-}
-
-// Runs a scene with a store that has just these rows, whose import gives just these warnings.
-fn with_rows(csv: Str, warnings: Str, scene: fn()) {
-  with_machine(() => {
-    expect make_lab(csv) == warnings
-    scene()
-  })
-}
-
-// Runs a scene with a store in which a micrometer has been calibrated from a gauge.
-fn with_lab(scene: fn()) {
-  with_rows("{rows.header}C1,2026-03-10,mic,gauge\n", new_reference("gauge", "C1"), () => {
-    write_file("more.csv", more_rows)
-    scene()
-  })
-}
-
-const add_earlier = "add C0 --instrument gauge --reference NPL --at 2026-01-05T09:30:00+01:00"
+pub fn with_machine(scene: fn()) { scenarios.run(main, autostart: false, scene) }
 
 test "calibrations are listed by their times, and each is stored once" with scenarios {
   with_lab(() => {
@@ -68,19 +35,6 @@ test "calibrations are listed by their times, and each is stored once" with scen
 
       """
   })
-}
-
-const more_rows = """
-  certificate,at,instrument,reference
-  C2,2026-03-01,jig,mic
-  C3,2026-04-02T10:15:00.5Z,"6"" caliper, steel",mic
-  C4,2026-05-01,gauge,NPL
-
-  """
-
-fn import_more() {
-  expect run_command("lab import more.csv")
-    == CommandResult { stdout: "Stored 3 calibrations.\n", stderr: new_reference("NPL", "C4") }
 }
 
 test "what's imported is listed, and a list can be imported" with scenarios {
@@ -129,25 +83,6 @@ test "one bad row stops a whole import" with scenarios {
   })
 }
 
-const trace_gauge = "trace gauge --since 2026-02-01"
-
-// The jig isn't here, since it was calibrated from the micrometer before that went wrong.
-const gauge_report = """
-  Fault: gauge was wrong from 2026-02-01.
-
-  Suspect periods: 3
-    instrument         from                    until          cleared by  chain
-    gauge              2026-02-01              2026-05-01     C4          gauge
-    mic                2026-03-10              still suspect  -           gauge > mic (C1)
-    6" caliper, steel  2026-04-02T10:15:00.5Z  still suspect  -           gauge > mic (C1) > 6" caliper, steel (C3)
-
-  Affected certificates: 2
-    certificate  at                      instrument         reference  chain
-    C1           2026-03-10              mic                gauge      gauge > mic (C1)
-    C3           2026-04-02T10:15:00.5Z  6" caliper, steel  mic        gauge > mic (C1) > 6" caliper, steel (C3)
-
-  """
-
 test "a trace has the periods and the certificates, each with its chain" with scenarios {
   with_lab(() => {
     import_more()
@@ -190,21 +125,6 @@ test "a chain is whole unless short ones are asked for" with scenarios {
   })
 }
 
-const mass_rows = """
-  certificate,at,instrument,reference
-  S0,2026-01-03,mass,mass
-  C1,2026-01-05,balance,mass
-  S1,2026-01-06,balance,balance
-  S2,2026-01-07,balance,balance
-  C2,2026-01-08,pipette,balance
-  S3,2026-01-09,pipette,pipette
-  C3,2026-01-10,flask,pipette
-  C4,2026-01-11,burette,flask
-  C5,2026-02-01,mass,NPL
-  C6,2026-02-02,balance,mass
-
-  """
-
 const mass_report = """
   Fault: mass was wrong from 2026-01-01.
 
@@ -228,11 +148,6 @@ const mass_report = """
     C4           2026-01-11  burette     flask      mass > balance (C1) > pipette (C2) > flask (C3) > burette (C4)
 
   """
-
-const mass_warning = later_use_warning("C5", "C6", "2026-02-01", "mass")
-
-// Runs a scene with a store in which a mass, a balance and a pipette have all had self-checks.
-fn with_self_checks(scene: fn()) { with_rows(mass_rows, new_reference("NPL", "C5"), scene) }
 
 test "a self-check is in a chain only as its last link" with scenarios {
   with_self_checks(() => {
@@ -309,23 +224,6 @@ test "of two entries at once, just one warns of their new reference" with scenar
   })
 }
 
-fn contents_of(file: Str, store: Str = "lab") -> List<u8> {
-  read_file_bytes("{store}/{file}") else panic("the store has that file")
-}
-
-// Damages one of the store's files.
-fn flip_bit(file: Str, position: Int, bit: Int = 0) {
-  var contents = contents_of(file)
-  contents[position] ^= 1 << bit
-  write_file("lab/{file}", contents)
-}
-
-// Damages the root of one of the indexes in the store's first segment, or what comes before it.
-fn damage_index(order: Order, bytes_before: Int = 0) {
-  root = copy manifest.load(io.Folder.open_to_read("lab")).segments[0].root(order)
-  flip_bit("1.segment", root.block.at - bytes_before)
-}
-
 test "an entry isn't stored if damage hides whether its reference is new" with scenarios {
   with_lab(() => {
     before = lab("list")
@@ -334,11 +232,6 @@ test "an entry isn't stored if damage hides whether its reference is new" with s
       == found_damaged(["1.segment"])
     expect lab("list") == before
   })
-}
-
-fn midnight_warning(date: Str, certificates: Str) -> Text {
-  "caltrace: these certificates are left out, as their date means midnight, "
-    + "but --since {date} would take them in: {certificates}\n"
 }
 
 const mid_morning_report = """
@@ -396,21 +289,6 @@ test "that day is the one in UTC, and a fault at its midnight needs no warning" 
     expect outcome == CommandResult { stdout: outcome.stdout, stderr }
   })
 }
-
-fn later_use_warning(cleared_by: Str, first_use: Str, until: Str, gauge: Str = "gauge") -> Text {
-  "caltrace: {cleared_by} is taken to have put {gauge} right, so later uses such as {first_use} "
-    + "are left out; if it was still wrong, also trace --since {until}\n"
-}
-
-const cautious_rows = """
-  certificate,at,instrument,reference
-  C1,2026-01-15,gauge,NPL
-  C2,2026-03-10,mic,gauge
-  D1,2026-03-10T08:00:00Z,block,NPL
-  D2,2026-03-10,scale,block
-  D3,2026-04-01,jig,block
-
-  """
 
 const cautious_report = """
   Fault: gauge was wrong from 2026-01-01.
@@ -611,18 +489,6 @@ test "a damaged file is named" with scenarios {
   })
 }
 
-// Runs a scene in which the trace of `gauge_report` has been saved.
-fn with_saved_trace(scene: fn()) {
-  with_lab(() => {
-    import_more()
-    expect lab("{trace_gauge} --save recall") == gauge_report
-    scene()
-  })
-}
-
-const mic_warning = later_use_warning("C1", "C3", "2026-03-10", "mic")
-const add_backdated = "add C5 --instrument scale --reference gauge --at 2026-02-15"
-
 test "a backdated calibration makes a saved trace out of date, until it's refreshed"
     with scenarios {
   with_saved_trace(() => {
@@ -727,32 +593,6 @@ test "a manifest from an older backup is reported, and what came after it is kep
   })
 }
 
-const signed = "--by QA --reason Mistyped --on 2026-06-02"
-
-const export_rows = """
-  certificate,at,instrument,reference
-  C1,2026-03-10,mic,gauge
-  C2,2026-03-20,mic,NPL
-  C3,2026-04-02,caliper,mic
-  C4,2026-03-15,jig,Mic
-  C5,2026-05-01,gauge,NPL
-
-  """
-
-const short_recall = """
-  Fault: gauge was wrong from 2026-02-01.
-
-  Suspect periods: 2
-    instrument  from        until       cleared by  chain
-    gauge       2026-02-01  2026-05-01  C5          gauge
-    mic         2026-03-10  2026-03-20  C2          gauge > mic (C1)
-
-  Affected certificates: 1
-    certificate  at          instrument  reference  chain
-    C1           2026-03-10  mic         gauge      gauge > mic (C1)
-
-  """
-
 const full_recall = """
   Fault: gauge was wrong from 2026-02-01.
 
@@ -770,23 +610,6 @@ const full_recall = """
     C3           2026-04-02  caliper     mic        gauge > mic (C1) > caliper (C3)
 
   """
-
-fn old_row(certificate: Str, state: Str) -> Text {
-  "caltrace: certificate {certificate} has been {state}, so its old row was skipped\n"
-}
-
-// Runs a scene in which two mistakes had cut a saved trace short, and have been put right.
-fn with_changes(scene: fn()) {
-  with_rows(export_rows, new_reference("NPL", "C2") + new_reference("Mic", "C4"), () => {
-    expect lab("{trace_gauge} --save recall") == short_recall
-    expect lab(
-      "correct C4 --reference mic --by QA --on 2026-06-02 --reason 'Mistyped, see worksheet'"
-    ) == "Corrected C4.\nThe saved trace recall is now out of date.\n"
-    expect lab("withdraw C2 --by QA --on 2026-06-01T09:30:00Z --reason 'Booked but never done'")
-      == "Withdrew C2.\n"
-    scene()
-  })
-}
 
 test "a trace goes by what stands, even after an old export is imported" with scenarios {
   with_changes(() => {
@@ -904,13 +727,6 @@ test "a change isn't made if damage hides whether its reference is new" with sce
   })
 }
 
-const first_changes = """
-  change,on,by,action,certificate,at,instrument,reference,was_at,was_instrument,was_reference,reason
-  1,2026-06-02,QA,correct,C4,2026-03-15,jig,mic,2026-03-15,jig,Mic,"Mistyped, see worksheet"
-  2,2026-06-01T09:30:00Z,QA,withdraw,C2,,,,2026-03-20,mic,NPL,Booked but never done
-
-  """
-
 test "the record is in the order in which changes were made, and keeps its numbers" with scenarios {
   with_changes(() => {
     expect lab("changes") == first_changes
@@ -982,8 +798,6 @@ const second_report = """
   """
 
 const recall_warning = later_use_warning("C4", "C5", "2026-05-01")
-const recall_marked = "The saved trace recall is now out of date.\n"
-const recall_unmarked = "The saved trace recall is current again.\n"
 const add_scale = "add C6 --instrument scale --reference gauge --at 2026-02-15"
 
 // Runs a scene in which the trace of `recall_report` has been saved.
@@ -1103,15 +917,6 @@ test "a mark comes off only if its gauge can still be traced" with scenarios {
     expect lab("withdraw C2 {signed}") == "Withdrew C2.\n"
     expect run_command("lab show recall").exit_code == 4
   })
-}
-
-const no_damage = "No damage found.\n"
-
-fn found_damaged(files: [Text]) -> CommandResult {
-  CommandResult {
-    exit_code: 3,
-    stderr: files.map(file => "caltrace: lab/{file} is damaged\n").join(""),
-  }
 }
 
 test "a check finds damage that a list, the record and a trace all pass over" with scenarios {
