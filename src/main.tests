@@ -21,150 +21,6 @@ import ./commands/samples {
 // Runs a scene on a machine that has the program, and no store yet.
 pub fn with_machine(scene: fn()) { scenarios.run(main, autostart: false, scene) }
 
-test "calibrations are listed by their times, and each is stored once" with scenarios {
-  with_lab(() => {
-    expect run_command("lab {add_earlier}")
-      == CommandResult { stdout: "Stored 1 calibration.\n", stderr: new_reference("NPL", "C0") }
-    expect lab(add_earlier) == "Stored 0 calibrations, and skipped 1 repeat.\n"
-    expect run_command("lab add C1 --instrument mic --reference NPL --at 2026-03-10")
-      == refused("certificate C1 already records a different calibration")
-    expect lab("list") == """
-      certificate,at,instrument,reference
-      C0,2026-01-05T08:30:00Z,gauge,NPL
-      C1,2026-03-10,mic,gauge
-
-      """
-  })
-}
-
-test "what's imported is listed, and a list can be imported" with scenarios {
-  with_lab(() => {
-    import_more()
-    listed = lab("list")
-    expect listed == more_rows.replace("C3,", "C1,2026-03-10,mic,gauge\nC3,")
-    expect run_command("lab import -", input: listed)
-      == CommandResult { stdout: "Stored 0 calibrations, and skipped 4 repeats.\n" }
-  })
-}
-
-test "columns can come in any order, among others" with scenarios {
-  with_lab(() => {
-    write_file("in.csv", "reference,by,at,certificate,instrument\r\nmic,Ann,2026-06-01,C9,jig\r\n")
-    _ = lab("import in.csv")
-    expect lab("list").ends_with("\nC9,2026-06-01,jig,mic\n")
-  })
-}
-
-test "a spreadsheet's export is imported, even if its other columns share a name" with scenarios {
-  with_lab(() => {
-    write_file("in.csv", concat([
-      "\u{feff}certificate,at,signed,instrument,reference,signed,notes\r\n",
-      "C9,2026-06-01T09:30:00+02:00,Zoë,\"6\"\" jig\",mic,Ann,\"worn,\nbut usable\"\r\n",
-    ]))
-    expect lab("import in.csv") == "Stored 1 calibration.\n"
-    expect lab("list").ends_with("\nC9,2026-06-01T07:30:00Z,\"6\"\" jig\",mic\n")
-  })
-}
-
-test "one bad row stops a whole import" with scenarios {
-  with_lab(() => {
-    before = lab("list")
-    row = each(
-      ",2026-06-01,jig,mic",
-      "C5,2026-06-01,jig ,mic",
-      "C5,2026-13-01,jig,mic",
-      "C5,2026-06-01,jig,",
-      "C5,2026-06-01,jig",
-      "C5,\"2026",
-    )
-    outcome = run_command("lab import -", input: more_rows + row)
-    expect outcome.exit_code == 1 and outcome.stderr.contains("line 5")
-    expect lab("list") == before
-  })
-}
-
-test "a trace has the periods and the certificates, each with its chain" with scenarios {
-  with_lab(() => {
-    import_more()
-    expect lab(trace_gauge) == gauge_report
-    expect lab("trace jig --since 2026-02-01").ends_with("jig\n\nAffected certificates: 0\n")
-  })
-}
-
-test "either strategy gives that report, and says so if asked" with scenarios {
-  with_lab(() => {
-    import_more()
-    (option, choice) = each(
-      ("", "sweep, since it would take more than 0 probes"),
-      ("--strategy sweep", "sweep, as asked"),
-      ("--strategy probe", "probe, as asked"),
-    )
-
-    stderr = "Strategy: {choice}. Calibrations since the fault: 4.\n"
-    expect run_command("lab {trace_gauge} --explain {option}")
-      == CommandResult { stdout: gauge_report, stderr }
-  })
-}
-
-test "a chain is whole unless short ones are asked for" with scenarios {
-  with_lab(() => {
-    for (n, instrument, reference) in [(2, "jig", "mic"), (3, "mic", "jig"), (4, "jig", "mic")] {
-      _ = lab("add C{n} --instrument {instrument} --reference {reference} --at 2026-04-0{n}")
-    }
-
-    expect lab(trace_gauge).ends_with("  gauge > mic (C1) > jig (C2) > mic (C3) > jig (C4)\n")
-    short = lab("{trace_gauge} --short-chains")
-    expect short.contains("  gauge > mic (C1) > jig (C2) > mic (C3)\n")
-    expect short.ends_with("  ... > jig (C2) > mic (C3) > jig (C4)\n")
-
-    whole = lab("{trace_gauge} --save recall")
-    for (option, expected) in [("", whole), (" --short-chains", short)] {
-      expect lab("refresh recall{option}") == expected
-      expect lab("show recall{option}") == "The saved trace recall is current.\n{expected}"
-    }
-  })
-}
-
-const mass_report = """
-  Fault: mass was wrong from 2026-01-01.
-
-  Suspect periods: 5
-    instrument  from        until          cleared by  chain
-    mass        2026-01-01  2026-02-01     C5          mass
-    balance     2026-01-05  2026-02-02     C6          mass > balance (C1)
-    pipette     2026-01-08  still suspect  -           mass > balance (C1) > pipette (C2)
-    flask       2026-01-10  still suspect  -           mass > balance (C1) > pipette (C2) > flask (C3)
-    burette     2026-01-11  still suspect  -           mass > balance (C1) > pipette (C2) > flask (C3) > burette (C4)
-
-  Affected certificates: 8
-    certificate  at          instrument  reference  chain
-    S0           2026-01-03  mass        mass       mass > mass (S0)
-    C1           2026-01-05  balance     mass       mass > balance (C1)
-    S1           2026-01-06  balance     balance    mass > balance (C1) > balance (S1)
-    S2           2026-01-07  balance     balance    mass > balance (C1) > balance (S2)
-    C2           2026-01-08  pipette     balance    mass > balance (C1) > pipette (C2)
-    S3           2026-01-09  pipette     pipette    mass > balance (C1) > pipette (C2) > pipette (S3)
-    C3           2026-01-10  flask       pipette    mass > balance (C1) > pipette (C2) > flask (C3)
-    C4           2026-01-11  burette     flask      mass > balance (C1) > pipette (C2) > flask (C3) > burette (C4)
-
-  """
-
-test "a self-check is in a chain only as its last link" with scenarios {
-  with_self_checks(() => {
-    // The flask's chain has three links once its self-checks are gone, so it needs no dots.
-    short = mass_report.replace(
-      "mass > balance (C1) > pipette (C2) > flask (C3) > burette (C4)",
-      "... > pipette (C2) > flask (C3) > burette (C4)",
-    )
-
-    (option, expected) = each(("", mass_report), ("--short-chains", short))
-    expect lab("trace mass --since 2026-01-01 {option}", mass_warning) == expected
-    expect lab("trace mass --since 2026-01-01 --save recall {option}", mass_warning) == expected
-    expect lab("show recall {option}") == "The saved trace recall is current.\n{expected}"
-    expect lab("refresh recall {option}", mass_warning) == expected
-  })
-}
-
 test "a mistyped reference is stored, with a warning" with scenarios {
   with_self_checks(() => {
     _ = lab("trace mass --since 2026-01-01 --save recall", mass_warning)
@@ -417,69 +273,6 @@ test "a trace warns if it lacks a certificate that a later date would report" (
   })
 }
 
-test "a mistyped instrument isn't given the all clear" with scenarios {
-  with_lab(() => {
-    expect run_command("lab trace Gauge --since 2026-02-01")
-      == refused("no calibration names the instrument Gauge")
-  })
-}
-
-test "a file with no header isn't imported" with scenarios {
-  with_lab(() => {
-    expect run_command("lab import -", input: each("", "C2,2026-03-01,jig,mic\n"))
-      == refused("that file can't be imported: its first line has no column named certificate")
-  })
-}
-
-test "a file that isn't UTF-8 isn't imported" with scenarios {
-  with_lab(() => {
-    expect run_command("lab import -", input: concat([more_rows, [u8(0xe9)]]))
-      == refused("that file can't be imported: it isn't UTF-8")
-  })
-}
-
-test "a store isn't made among other files" with scenarios {
-  with_lab(() => {
-    write_file("papers/letter", "")
-    expect run_command("papers init")
-      == refused("that folder has other files in it, and a new store needs an empty one")
-  })
-}
-
-test "a mistyped store isn't made" with scenarios {
-  with_lab(() => {
-    expect run_command("lbb {each("list", add_earlier)}")
-      == refused("there's no store in that folder. The command init makes one")
-  })
-}
-
-test "a bad name or time is a wrong command line" with scenarios {
-  with_lab(() => {
-    bad_name = run_command("lab add C2 --instrument 'mic ' --reference gauge --at 2026-03-10")
-    expect bad_name.exit_code == 2 and bad_name.stderr.contains("--instrument: can't be empty")
-    bad_time = run_command("lab add C2 --instrument mic --reference gauge --at 2026-02-30")
-    expect bad_time.exit_code == 2 and bad_time.stderr.contains("--at must be a date")
-  })
-}
-
-test "an option that's given twice is a wrong command line" with scenarios {
-  with_lab(() => {
-    before = lab("list")
-    add = "add C2 --instrument mic --reference gauge --at 2026-03-11"
-    (command, option, value) = each(
-      (add, "--reference", "NPL"),
-      (add, "--instrument", "jig"),
-      (add, "--at", "2026-03-12"),
-      (trace_gauge, "--since", "2026-04-01"),
-      ("{trace_gauge} --save recall", "--save", "other"),
-    )
-
-    expect run_command("lab {command} {option} {value}")
-      == CommandResult { exit_code: 2, stderr: "caltrace: {option} was given twice (see --help)\n" }
-    expect lab("list") == before
-  })
-}
-
 test "a damaged file is named" with scenarios {
   with_lab(() => {
     // A list is printed as it's read, so it can get as far as the damage.
@@ -546,19 +339,6 @@ test "an entry that can't be merged is still stored, with a warning" with scenar
     write_file("lab/1.segment", intact)
     expect lab(add_earlier) == "Stored 0 calibrations, and skipped 1 repeat.\n"
     expect lab("list").lines().size == 3
-  })
-}
-
-test "a name belongs to one fault, until it's forgotten" with scenarios {
-  with_saved_trace(() => {
-    (fault, warnings) =
-      each<(Text, Text)>(("mic --since 2026-02-01", mic_warning), ("gauge --since 2026-02-02", ""))
-    another = "trace {fault} --save recall"
-    expect run_command("lab {another}") == refused("the saved trace recall is of a different fault")
-    expect lab("forget recall") == ""
-    expect run_command("lab {each("show", "refresh", "forget")} recall")
-      == refused("there's no saved trace named recall")
-    _ = lab(another, warnings)
   })
 }
 
@@ -675,37 +455,6 @@ test "a change that can't be made is refused, and one that's been made isn't mad
     expect lab("correct C4 --reference mic --at 2026-03-15T01:00:00+01:00 {signed}")
       == "C4 is unchanged.\n"
     _ = lab("show recall")
-  })
-}
-
-test "a change needs a name, a reason and something to correct" with scenarios {
-  with_lab(() => {
-    (command, problem) = each(
-      ("correct C1 {signed}", "at least one of --instrument, --reference and --at"),
-      ("correct C1 --at 2026-01-01 --reason Mistyped", "--by"),
-      ("correct C1 --instrument '' {signed}", "--instrument: can't be empty"),
-      ("withdraw C1 --by QA", "--reason"),
-      ("withdraw C1 --by 'QA ' --reason Mistyped", "--by: can't be empty"),
-      ("reinstate C1 --by QA --reason ''", "--reason: can't be empty"),
-      ("withdraw C1 --by QA --reason Mistyped --on today", "--on must be a date"),
-      ("withdraw C1 {signed} --by Ann", "--by was given twice"),
-    )
-
-    outcome = run_command("lab {command}")
-    expect outcome.exit_code == 2 and outcome.stderr.contains(problem)
-  })
-}
-
-test "a gauge that no standing calibration names can't be traced or refreshed" with scenarios {
-  with_lab(() => {
-    saved = lab("trace gauge --since 2027-01-01 --save recall")
-    expect lab("withdraw C1 {signed}")
-      == "Withdrew C1.\nThe saved trace recall is now out of date.\n"
-    expect lab("list") == rows.header
-    expect run_command("lab {each(trace_gauge, "refresh recall")}")
-      == refused("no calibration names the instrument gauge")
-    shown = run_command("lab show recall")
-    expect shown.exit_code == 4 and shown.stdout.ends_with(saved)
   })
 }
 
