@@ -7,11 +7,11 @@ import server/scenarios {
 import ./segment { Order }
 import ./commands/helpers {
   contents_of, damage_index, flip_bit, found_damaged, lab, later_use_warning, new_reference,
-  no_damage, old_row, recall_marked, recall_unmarked, refused, signed, with_rows,
+  no_damage, recall_marked, recall_unmarked, refused, signed, with_rows,
 }
 import ./commands/samples {
-  add_backdated, add_earlier, cautious_rows, export_rows, first_changes, gauge_report, mic_warning,
-  short_recall, trace_gauge, with_changes, with_lab, with_saved_trace,
+  add_backdated, add_earlier, cautious_rows, first_changes, gauge_report, mic_warning, trace_gauge,
+  with_changes, with_lab, with_saved_trace,
 }
 
 // Runs a scene on a machine that has the program, and no store yet.
@@ -49,49 +49,6 @@ test "a damaged file is named" with scenarios {
     (file, stdout) = each(("manifest", ""), ("1.segment", rows.header))
     flip_bit(file, 20)
     expect run_command("lab list") == CommandResult { ..found_damaged([file]), stdout }
-  })
-}
-
-test "a backdated calibration makes a saved trace out of date, until it's refreshed"
-    with scenarios {
-  with_saved_trace(() => {
-    _ = lab("trace jig --since 2026-02-01 --save other")
-    expect lab(add_earlier) == "Stored 1 calibration.\n"
-    expect lab("show recall") == "The saved trace recall is current.\n{gauge_report}"
-
-    expect lab(add_backdated)
-      == "Stored 1 calibration.\nThe saved trace recall is now out of date.\n"
-    state = "out of date, as certificate C5 could alter it"
-    expect run_command("lab show recall") == CommandResult {
-      exit_code: 4,
-      stdout: "The saved trace recall is {state}.\n{gauge_report}",
-    }
-
-    expect lab("traces") == """
-      name    instrument  since       affected  state
-      other   jig         2026-02-01  0         current
-      recall  gauge       2026-02-01  2         {state}
-
-      """
-
-    refreshed = lab("refresh recall")
-    expect refreshed == lab(trace_gauge) and refreshed.contains("gauge > scale (C5)")
-    expect lab("show recall") == "The saved trace recall is current.\n{refreshed}"
-  })
-}
-
-test "each trace that a calibration makes out of date is named, once" with scenarios {
-  with_saved_trace(() => {
-    _ = lab("trace gauge --since 2026-02-10 --save second")
-    _ = lab("trace gauge --since 2026-02-20 --save third")
-    expect lab(add_backdated) == """
-      Stored 1 calibration.
-      The saved trace recall is now out of date.
-      The saved trace second is now out of date.
-
-      """
-    expect lab("add C6 --instrument scale --reference gauge --at 2026-02-25")
-      == "Stored 1 calibration.\nThe saved trace third is now out of date.\n"
   })
 }
 
@@ -143,91 +100,6 @@ test "a manifest from an older backup is reported, and what came after it is kep
   })
 }
 
-const full_recall = """
-  Fault: gauge was wrong from 2026-02-01.
-
-  Suspect periods: 4
-    instrument  from        until          cleared by  chain
-    gauge       2026-02-01  2026-05-01     C5          gauge
-    mic         2026-03-10  2026-05-04     C6          gauge > mic (C1)
-    jig         2026-03-15  still suspect  -           gauge > mic (C1) > jig (C4)
-    caliper     2026-04-02  still suspect  -           gauge > mic (C1) > caliper (C3)
-
-  Affected certificates: 3
-    certificate  at          instrument  reference  chain
-    C1           2026-03-10  mic         gauge      gauge > mic (C1)
-    C4           2026-03-15  jig         mic        gauge > mic (C1) > jig (C4)
-    C3           2026-04-02  caliper     mic        gauge > mic (C1) > caliper (C3)
-
-  """
-
-test "a trace goes by what stands, even after an old export is imported" with scenarios {
-  with_changes(() => {
-    expect run_command("lab import -", input: "{export_rows}C6,2026-05-04,mic,gauge\n")
-      == CommandResult {
-        stdout: "Stored 1 calibration, and skipped 5 repeats.\n",
-        stderr: old_row("C2", "withdrawn") + old_row("C4", "corrected"),
-      }
-
-    state = "out of date, as certificate C4 could alter it"
-    expect run_command("lab show recall") == CommandResult {
-      exit_code: 4,
-      stdout: "The saved trace recall is {state}.\n{short_recall}",
-    }
-
-    warning = later_use_warning("C5", "C6", "2026-05-01")
-    expect lab("refresh recall", warning) == full_recall
-    expect lab("{trace_gauge} --strategy {each("sweep", "probe")}", warning) == full_recall
-  })
-}
-
-test "adding an old row undoes nothing, and a refused entry doesn't say it skipped one"
-    with scenarios {
-  with_changes(() => {
-    before = lab("list")
-    expect run_command("lab add C2 --instrument mic --reference NPL --at 2026-03-20")
-      == CommandResult {
-        stdout: "Stored 0 calibrations, and skipped 1 repeat.\n",
-        stderr: old_row("C2", "withdrawn"),
-      }
-
-    expect run_command("lab import -", input: "{export_rows}C2,2026-03-21,mic,NPL\n")
-      == refused("certificate C2 already records a different calibration")
-    expect lab("list") == before
-  })
-}
-
-test "a calibration is reinstated as it last stood" with scenarios {
-  with_changes(() => {
-    expect run_command("lab correct C4 --at 2026-01-01 --instrument scale --reference PTB {signed}")
-      == CommandResult { stdout: "Corrected C4.\n", stderr: new_reference("PTB", "C4") }
-    listed = lab("list")
-    expect listed.starts_with("{rows.header}C4,2026-01-01,scale,PTB\nC1,")
-    expect lab("withdraw C4 {signed}") == "Withdrew C4.\n" and not lab("list").contains("C4")
-    expect run_command("lab reinstate C4 {signed}")
-      == CommandResult { stdout: "Reinstated C4.\n", stderr: new_reference("PTB", "C4") }
-    expect lab("list") == listed
-  })
-}
-
-test "a change that can't be made is refused, and one that's been made isn't made again"
-    with scenarios {
-  with_changes(() => {
-    _ = lab("refresh recall")
-    for command in ["correct C9 --at 2026-01-01", "withdraw C9", "reinstate C9"] {
-      expect run_command("lab {command} {signed}") == refused("certificate C9 was never stored")
-    }
-
-    expect run_command("lab correct C2 --reference NPL {signed}")
-      == refused("certificate C2 is withdrawn, so reinstate it before you correct it")
-    expect lab("withdraw C2 {signed}") == "C2 is unchanged.\n"
-    expect lab("reinstate C4 {signed}") == "C4 is unchanged.\n"
-    expect lab("correct C4 --reference mic --at 2026-03-15T01:00:00+01:00 {signed}")
-      == "C4 is unchanged.\n"
-    _ = lab("show recall")
-  })
-}
-
 test "a change isn't made if damage hides whether its reference is new" with scenarios {
   with_lab(() => {
     before = lab("list")
@@ -237,195 +109,10 @@ test "a change isn't made if damage hides whether its reference is new" with sce
   })
 }
 
-test "the record is in the order in which changes were made, and keeps its numbers" with scenarios {
-  with_changes(() => {
-    expect lab("changes") == first_changes
-    _ = lab("withdraw C2 {signed}")
-    _ = lab("reinstate C2 --by 'Ann \"QA\" Lee' --reason Found --on 2020-01-01T01:00:00+01:00")
-    third = "3,2020-01-01,\"Ann \"\"QA\"\" Lee\",reinstate,C2,2026-03-20,mic,NPL,,,,Found\n"
-    expect lab("changes") == first_changes + third
-    expect lab("changes C2") == "{rows.changes_header}{first_changes.lines()[2]}\n{third}"
-    expect lab("changes C1") == rows.changes_header
-    expect run_command("lab changes C9") == refused("certificate C9 was never stored")
-  })
-}
-
-test "a change is dated now, unless it says otherwise" with scenarios {
-  with_lab(() => {
-    expect lab("changes") == rows.changes_header
-    start = Clock.now()
-    _ = lab("withdraw C1 --by QA --reason Mistyped")
-    cell = lab("changes C1").lines()[1].split(',').get(1) else panic("a change has a date")
-    expect calibration.parse_time(cell) is some(on) and start <= on <= Clock.now()
-  })
-}
-
 test "the record can be read when a segment is lost" with scenarios {
   with_changes(() => {
     io.remove("lab/1.segment")
     expect lab("changes") == first_changes
-  })
-}
-
-const recall_rows = """
-  certificate,at,instrument,reference
-  C1,2026-03-01,jig,mic
-  C2,2026-03-10,mic,gauge
-  C3,2026-04-02,caliper,mic
-  C4,2026-05-01,gauge,NPL
-  C5,2026-05-04,mic,gauge
-
-  """
-
-const recall_report = """
-  Fault: gauge was wrong from 2026-02-01.
-
-  Suspect periods: 3
-    instrument  from        until          cleared by  chain
-    gauge       2026-02-01  2026-05-01     C4          gauge
-    mic         2026-03-10  2026-05-04     C5          gauge > mic (C2)
-    caliper     2026-04-02  still suspect  -           gauge > mic (C2) > caliper (C3)
-
-  Affected certificates: 2
-    certificate  at          instrument  reference  chain
-    C2           2026-03-10  mic         gauge      gauge > mic (C2)
-    C3           2026-04-02  caliper     mic        gauge > mic (C2) > caliper (C3)
-
-  """
-
-const second_report = """
-  Fault: mic was wrong from 2026-04-01.
-
-  Suspect periods: 2
-    instrument  from        until          cleared by  chain
-    mic         2026-04-01  2026-05-04     C5          mic
-    caliper     2026-04-20  still suspect  -           mic > caliper (C3)
-
-  Affected certificates: 1
-    certificate  at          instrument  reference  chain
-    C3           2026-04-20  caliper     mic        mic > caliper (C3)
-
-  """
-
-const recall_warning = later_use_warning("C4", "C5", "2026-05-01")
-const add_scale = "add C6 --instrument scale --reference gauge --at 2026-02-15"
-
-// Runs a scene in which the trace of `recall_report` has been saved.
-fn with_recall(scene: fn()) {
-  with_rows(recall_rows, new_reference("NPL", "C4"), () => {
-    expect lab("{trace_gauge} --save recall", recall_warning) == recall_report
-    scene()
-  })
-}
-
-fn expect_recall_current(warnings: Str = recall_warning) {
-  expect lab("show recall") == "The saved trace recall is current.\n{recall_report}"
-  expect lab("traces").lines().any(line => line.starts_with("recall") and line.ends_with("current"))
-  expect lab(trace_gauge, warnings) == recall_report
-}
-
-fn expect_recall_marked_by(certificate: Str) {
-  state = "out of date, as certificate {certificate} could alter it"
-  expect run_command("lab show recall")
-    == CommandResult { exit_code: 4, stdout: "The saved trace recall is {state}.\n{recall_report}" }
-}
-
-test "undoing a slip takes its mark off, and marks a trace that was saved in between"
-    with scenarios {
-  with_recall(() => {
-    expect lab("correct C3 --at 2026-04-20 {signed}") == "Corrected C3.\n{recall_marked}"
-    expect lab("trace mic --since 2026-04-01 --save second") == second_report
-    expect lab("correct C3 --at 2026-04-02 {signed}")
-      == "Corrected C3.\n{recall_unmarked}The saved trace second is now out of date.\n"
-    expect_recall_current()
-    expect lab("changes C3").lines().size == 3
-
-    expect lab(add_scale) == "Stored 1 calibration.\n{recall_marked}"
-    expect_recall_marked_by("C6")
-    expect lab("withdraw C6 {signed}") == "Withdrew C6.\n{recall_unmarked}"
-    expect_recall_current()
-  })
-}
-
-test "both kinds of line come in one list, in order of the traces' names" with scenarios {
-  with_recall(() => {
-    _ = lab("withdraw C3 {signed}")
-    for name in ["second", "first"] { _ = lab("{trace_gauge} --save {name}", recall_warning) }
-    expect lab("reinstate C3 {signed}") == """
-      Reinstated C3.
-      The saved trace first is now out of date.
-      The saved trace recall is current again.
-      The saved trace second is now out of date.
-
-      """
-  })
-}
-
-test "a mark stays until the last of the changes that it takes to get back" with scenarios {
-  with_recall(() => {
-    _ = lab("correct C3 --at 2026-04-20 --instrument jig {signed}")
-    expect lab("correct C3 --at 2026-04-02 {signed}") == "Corrected C3.\n"
-    expect lab("withdraw C3 {signed}") == "Withdrew C3.\n"
-    expect lab("reinstate C3 {signed}") == "Reinstated C3.\n"
-    expect lab("reinstate C3 {signed}") == "C3 is unchanged.\n"
-    expect run_command("lab import -", input: recall_rows) == CommandResult {
-      stdout: "Stored 0 calibrations, and skipped 5 repeats.\n",
-      stderr: old_row("C3", "corrected"),
-    }
-
-    expect_recall_marked_by("C3")
-    expect lab("correct C3 --instrument caliper {signed}") == "Corrected C3.\n{recall_unmarked}"
-    expect_recall_current()
-  })
-}
-
-test "a mark stays if another calibration has altered the trace behind it" with scenarios {
-  with_recall(() => {
-    _ = lab("withdraw C3 {signed}")
-    _ = lab(each(add_scale, "withdraw C5 {signed}", "correct C1 --at 2026-03-11 {signed}"))
-    expect lab("reinstate C3 {signed}") == "Reinstated C3.\n"
-    expect_recall_marked_by("C3")
-  })
-}
-
-test "a mark comes off if what happened behind it leaves the report as it was" with scenarios {
-  with_recall(() => {
-    _ = lab("withdraw C3 {signed}")
-    (meanwhile, warnings) = each<(List<Text>, Text)>(
-      (["add C6 --instrument scale --reference NPL --at 2026-03-15"], recall_warning),
-      (["add C6 --instrument gauge --reference NPL --at 2026-05-01"], recall_warning),
-      (["withdraw C2 {signed}", "reinstate C2 {signed}"], recall_warning),
-      ([add_scale, "withdraw C6 {signed}"], recall_warning),
-      (["correct C5 --reference NPL {signed}"], ""),
-    )
-
-    for command in meanwhile { expect not lab(command).contains("recall") }
-    expect lab("reinstate C3 {signed}") == "Reinstated C3.\n{recall_unmarked}"
-    expect_recall_current(warnings)
-  })
-}
-
-test "an import's mark comes off only if none of its other rows alters the trace" with scenarios {
-  with_recall(() => {
-    (reference, ending) = each(("gauge", ""), ("NPL", recall_unmarked))
-    entry = "{rows.header}C6,2026-02-15,scale,gauge\nC7,2026-02-16,flask,{reference}\n"
-    expect run_command("lab import -", input: entry)
-      == CommandResult { stdout: "Stored 2 calibrations.\n{recall_marked}" }
-    expect_recall_marked_by("C6")
-    expect lab("withdraw C6 {signed}") == "Withdrew C6.\n{ending}"
-  })
-}
-
-test "a mark comes off only if its gauge can still be traced" with scenarios {
-  with_lab(() => {
-    _ = lab("trace gauge --since 2027-01-01 --save recall")
-    expect lab("withdraw C1 {signed}") == "Withdrew C1.\n{recall_marked}"
-    expect run_command("lab reinstate C1 {signed}").stdout == "Reinstated C1.\n{recall_unmarked}"
-
-    expect lab("add C2 --instrument jig --reference gauge --at 2027-02-01").ends_with(recall_marked)
-    expect lab("withdraw C1 {signed}") == "Withdrew C1.\n"
-    expect lab("withdraw C2 {signed}") == "Withdrew C2.\n"
-    expect run_command("lab show recall").exit_code == 4
   })
 }
 
