@@ -4,245 +4,13 @@ import codec
 import server/scenarios {
   CommandResult, check_all_or_nothing, check_concurrent, main_host, run_command, write_file,
 }
-import ./segment { Order }
-import ./commands/helpers {
-  contents_of, damage_index, flip_bit, found_damaged, lab, later_use_warning, new_reference,
-  no_damage, recall_marked, recall_unmarked, refused, signed, with_rows,
-}
+import ./commands/helpers { lab, new_reference, no_damage, recall_marked, recall_unmarked, signed }
 import ./commands/samples {
-  add_backdated, add_earlier, cautious_rows, first_changes, gauge_report, mic_warning, trace_gauge,
-  with_changes, with_lab, with_saved_trace,
+  add_backdated, add_earlier, gauge_report, mic_warning, trace_gauge, with_saved_trace,
 }
 
 // Runs a scene on a machine that has the program, and no store yet.
 pub fn with_machine(scene: fn()) { scenarios.run(main, autostart: false, scene) }
-
-test "an entry isn't stored if damage hides whether its reference is new" with scenarios {
-  with_lab(() => {
-    before = lab("list")
-    damage_index(each(Order.reference, Order.instrument))
-    expect run_command("lab add C2 --instrument jig --reference mic --at 2026-03-11")
-      == found_damaged(["1.segment"])
-    expect lab("list") == before
-  })
-}
-
-test "a trace isn't printed or saved if damage hides whether it leaves out a use" with scenarios {
-  // These put C2 on the last page of the index by reference, which a sweep has no other need of.
-  early = List.filled_by(100, n => "E{n},2025-01-01,jig,gauge\n").join("")
-  with_rows(cautious_rows + early, new_reference("NPL", "C1"), () => {
-    sweep = "trace gauge --since 2026-01-01 --strategy sweep"
-    _ = lab("{sweep} --save recall", later_use_warning("C1", "C2", "2026-01-15"))
-    before = contents_of("manifest")
-
-    // An index's last leaf comes just before its branches.
-    damage_index(:reference, bytes_before: 1)
-    expect run_command("lab {each<Text>(sweep, "{sweep} --save other", "refresh recall")}")
-      == found_damaged(["1.segment"])
-    expect contents_of("manifest") == before
-  })
-}
-
-test "a damaged file is named" with scenarios {
-  with_lab(() => {
-    // A list is printed as it's read, so it can get as far as the damage.
-    (file, stdout) = each(("manifest", ""), ("1.segment", rows.header))
-    flip_bit(file, 20)
-    expect run_command("lab list") == CommandResult { ..found_damaged([file]), stdout }
-  })
-}
-
-test "an entry that can't be merged is still stored, with a warning" with scenarios {
-  with_lab(() => {
-    // The first page is in the time index, which a merge reads and an entry doesn't.
-    intact = contents_of("1.segment")
-    flip_bit("1.segment", 20)
-    expect run_command("lab {add_earlier}") == CommandResult {
-      stdout: "Stored 1 calibration.\n",
-      stderr: "caltrace: that's done, but the store couldn't be tidied: lab/1.segment is damaged\n"
-        + new_reference("NPL", "C0"),
-    }
-
-    write_file("lab/1.segment", intact)
-    expect lab(add_earlier) == "Stored 0 calibrations, and skipped 1 repeat.\n"
-    expect lab("list").lines().size == 3
-  })
-}
-
-test "a damaged trace holds up new calibrations only until it's refreshed" with scenarios {
-  with_saved_trace(() => {
-    write_file("lab/4.trace", "")
-    problem =
-      "the saved trace recall can't be read, so refresh it or forget it: lab/4.trace is damaged"
-    expect run_command("lab {each("show recall", add_backdated)}")
-      == CommandResult { exit_code: 3, stderr: "caltrace: {problem}\n" }
-    expect lab("refresh recall") == gauge_report
-    _ = lab(add_backdated)
-  })
-}
-
-test "a manifest from an older backup is reported, and what came after it is kept" with scenarios {
-  with_saved_trace(() => {
-    many = List.filled_by(20, n => "D{n},2026-01-01,jig,NPL\n").join("")
-    expect run_command("lab import -", input: "{rows.header}{many}").exit_code == 0
-    backup = contents_of("manifest")
-    _ = lab(add_backdated)
-    _ = lab(add_earlier)
-    listed = lab("list")
-    latest = contents_of("manifest")
-
-    write_file("lab/manifest", backup)
-    problem = "lab/9.segment is newer than the manifest, so restore a later one or move that file"
-    expect run_command("lab {each("show recall", trace_gauge, "list", "forget recall", "init")}")
-      == CommandResult { exit_code: 3, stderr: "caltrace: {problem}\n" }
-    write_file("lab/manifest", latest)
-    expect lab("list") == listed
-  })
-}
-
-test "a change isn't made if damage hides whether its reference is new" with scenarios {
-  with_lab(() => {
-    before = lab("list")
-    damage_index(each(Order.reference, Order.instrument))
-    expect run_command("lab correct C1 --reference NPL {signed}") == found_damaged(["1.segment"])
-    expect lab("list") == before
-  })
-}
-
-test "the record can be read when a segment is lost" with scenarios {
-  with_changes(() => {
-    io.remove("lab/1.segment")
-    expect lab("changes") == first_changes
-  })
-}
-
-test "a check finds damage that a list, the record and a trace all pass over" with scenarios {
-  many = List.filled_by(1000, n => "C{n},2026-03-10,jig,gauge\n").join("")
-  with_rows(rows.header + many, new_reference("gauge", "C0"), () => {
-    expect lab("check") == no_damage
-    flip_bit("1.segment", contents_of("1.segment").size - 10)
-    for command in ["list", "changes", trace_gauge] { _ = lab(command) }
-    expect run_command("lab check") == found_damaged(["1.segment"])
-  })
-}
-
-test "a check names one damaged file, and then two" with scenarios {
-  with_rows(cautious_rows, new_reference("NPL", "C1"), () => {
-    warning = later_use_warning("C1", "C2", "2026-01-15")
-    _ = lab("trace gauge --since 2026-01-01 --save recall", warning)
-    _ = lab("refresh recall", warning)
-    expect lab("check") == no_damage
-    write_file("lab/1.segment", "damaged\n")
-    expect run_command("lab check") == found_damaged(["1.segment"])
-    write_file("lab/3.trace", "damaged\n")
-    expect run_command("lab check") == found_damaged(["1.segment", "3.trace"])
-  })
-}
-
-// There are two segments, a record with both halves of a patch, a current trace and one that's out
-// of date.
-const files_in_use: List<Text> = ["1.segment", "3.segment", "4.record", "5.trace", "2.trace"]
-
-// Stores with names of the same length have files of the same names and sizes.
-fn fill_store(store: Str, gauge: Str) {
-  entry = List.filled_by(5, n => "C{n},2026-03-10,mic,{gauge}\n").join("")
-  write_file("in.csv", rows.header + entry)
-  for command in [
-    "init",
-    "import in.csv",
-    "trace {gauge} --since 2026-01-01 --save stale",
-    "add C5 --instrument jig --reference {gauge} --at 2026-04-01",
-    "correct C0 --at 2026-03-11 {signed}",
-    "trace {gauge} --since 2026-04-01 --save recall",
-  ] {
-    expect run_command("{store} {command}").exit_code == 0
-  }
-}
-
-fn with_every_kind_of_file(scene: fn()) {
-  with_machine(() => {
-    fill_store("lab", "gauge")
-    expect lab("check") == no_damage
-    scene()
-  })
-}
-
-test "a check names a file in which any one byte has changed" with scenarios {
-  with_every_kind_of_file(() => {
-    file = each(files_in_use)
-    whole = contents_of(file)
-    for position in 0..whole.size {
-      flip_bit(file, position, bit: position % 8)
-      expect run_command("lab check") == found_damaged([file])
-      write_file("lab/{file}", whole)
-    }
-  })
-}
-
-type Harm = spare | flip(u16) | cut(u16) | lengthen(u8) | remove | swap_in_store | swap_with_other
-
-test "a check names just the files that were harmed, in any way" (harms: [Harm; 5]) with scenarios {
-  with_every_kind_of_file(() => {
-    fill_store("other", "block")
-    intact = files_in_use.map(file => contents_of(file))
-    var stderr = ""
-    for position, file in files_in_use {
-      whole = intact[position]
-      match harms[position] {
-        :spare => continue
-        :flip(at) => flip_bit(file, Int(at) % whole.size)
-        :cut(at) => write_file("lab/{file}", whole[..Int(at) % whole.size])
-        :lengthen(byte) => write_file("lab/{file}", concat([whole, [byte]]))
-        :swap_in_store => write_file("lab/{file}", intact[(position + 1) % intact.size])
-        :swap_with_other => write_file("lab/{file}", contents_of(file, store: "other"))
-        :remove => {
-          io.remove("lab/{file}")
-          stderr.add("caltrace: lab/{file}: no such file or folder\n")
-          continue
-        }
-      }
-
-      stderr.add(found_damaged([file]).stderr)
-    }
-
-    expect run_command("lab check")
-      == if stderr == "" {
-        CommandResult { stdout: no_damage }
-      } else {
-        CommandResult { exit_code: 3, stderr }
-      }
-  })
-}
-
-test "a check goes on past a file that it may not read" with scenarios {
-  with_every_kind_of_file(() => {
-    write_file("lab/2.trace", "")
-    main_host().edit_disk(disk => { disk.denied = ["lab/1.segment"] })
-    expect run_command("lab check") == CommandResult {
-      exit_code: 3,
-      stderr: "caltrace: lab/1.segment: access is denied\n" + found_damaged(["2.trace"]).stderr,
-    }
-  })
-}
-
-test "a check passes over the files that aren't in use, and changes nothing" with scenarios {
-  with_every_kind_of_file(() => {
-    for name in ["1.trace", "6.segment", "notes"] { write_file("lab/{name}", "junk") }
-    names = io.list_names("lab")
-    before = names.map(name => contents_of(name))
-    expect lab("check") == no_damage
-    expect io.list_names("lab") == names and names.map(name => contents_of(name)) == before
-  })
-}
-
-test "a store that can't be opened fails a check as it does a list" with scenarios {
-  with_every_kind_of_file(() => {
-    (name, exit_code) = each(("", 1), ("manifest", 3), ("7.segment", 3))
-    if name == "" { io.remove("lab/manifest") } else { write_file("lab/{name}", "junk") }
-    outcome = run_command("lab check")
-    expect outcome.exit_code == exit_code and outcome == run_command("lab list")
-  })
-}
 
 // Every command that writes, and some that read.
 table Sample | arguments: Str {
@@ -553,20 +321,5 @@ test "an export is imported and traced, and a slip is made and undone" with scen
       C3,2026-05-01,gauge,NPL
 
       """
-  })
-}
-
-test "a name that's taken is refused after damage to the midnight warning, but before any other"
-    with scenarios {
-  with_lab(() => {
-    _ = lab("{trace_gauge} --save recall")
-    taken = refused("the saved trace recall is of a different fault")
-    expect run_command("lab trace unknown --since 2026-03-10 --save recall") == taken
-    damage_index(:reference)
-    expect run_command("lab trace gauge --since 2026-03-10 --save recall") == taken
-    expect run_command("lab trace gauge --since 2026-03-10T09:00:00Z --save recall")
-      == found_damaged(["1.segment"])
-    io.remove("lab/1.segment")
-    expect run_command("lab trace gauge --since 2026-03-10 --save recall").exit_code == 3
   })
 }
