@@ -1,9 +1,11 @@
-// Helpers for tests that need calibrations on a fake disk.
+// Helpers for tests that need calibrations on a fake disk, or the report of a trace.
 import io
 import ./blocks
 import ./calibration { Calibration }
 import ./history { History }
+import ./report
 import ./segment { Patch, Segment }
+import ./trace { Trace }
 
 pub type SegmentCount = Int where 1 <= it <= 3
 
@@ -35,4 +37,11 @@ fn patch_of(folder: io.Folder, replaced: [Calibration], latest: [Calibration]) -
   patch = segment.add_patch(edit writer, "patch", copy replaced, copy latest)
   writer.finish()
   patch
+}
+
+// Prints a trace as the commands do.
+pub fn report_of(found: Trace, has_short_chains: Bool = false) -> Text {
+  var printed = List<u8>()
+  report.print_trace(found.bypass_self_checks(), has_short_chains, line => printed.extend(line))
+  printed.into_text() else panic("a report is text")
 }

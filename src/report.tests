@@ -1,6 +1,6 @@
 import system { FakeDisk }
 import ./calibration { Calibration, parse_time }
-import ./fixtures { history_of }
+import ./fixtures { history_of, report_of }
 import ./model { Day, Event, Events, Gauge, calibrations_of, expect_right, fault_of }
 import ./sweep
 import ./trace { Fault }
@@ -28,13 +28,6 @@ fn read_chain(chain: Str, gauge: Str, all: [Calibration]) -> List<Calibration> {
     copy all.first_where(each => part == "{each.instrument} ({each.certificate})")
       else panic("a step names a calibration")
   })
-}
-
-// Prints a trace as the commands do.
-fn report_of(found: Trace, has_short_chains: Bool) -> Text {
-  var printed = List<u8>()
-  print_trace(found.bypass_self_checks(), has_short_chains, line => printed.extend(line))
-  printed.into_text() else panic("a report is text")
 }
 
 test "each row is printed once, with a chain that leads to it" (

@@ -1,15 +1,15 @@
-// Generated runs of entries, changes and saves, against a model that's written from the rules.
+// A model of the whole store that's written from the rules, and generated runs of entries, changes
+// and saves that compare the two.
 import system { FakeDisk }
 import ./calibration { Calibration }
 import ./changes { Correction, Request, Signature }
-import ./fixtures { history_of }
+import ./fixtures { history_of, report_of }
 import ./history { History }
 import ./model { Day, Event, Gauge, day, expect_right, fault_of }
 import ./planner { Strategy }
 import ./refusal { Refusal }
 import ./store { Store }
 import ./trace { Fault, Trace }
-import ./report
 
 with Fs, Disk, FileInfo, FileControl = FakeDisk.new()
 
@@ -134,12 +134,6 @@ fn Model.make_change(edit self, edit lab: Store, certificate: Str, request: Requ
   expect receipt.outdated == marked_by(traces, [was, now].filter_map(each => copy each), self)
   expect receipt.current_again == @unmark(lab, certificate, now)
   for name in receipt.outdated { @marks[name] = (certificate, was) }
-}
-
-fn report_of(trace: Trace) -> List<u8> {
-  var printed = List<u8>()
-  report.print_trace(trace.bypass_self_checks(), false, line => printed.extend(line))
-  printed
 }
 
 // A mark comes off when its certificate is back as it was, unless the report would now differ.
