@@ -1,12 +1,8 @@
 #!/bin/sh
 # Follows README.md's steps from a damaged segment back to a working store.
 set -eu
+. "$(dirname "$0")/helpers.sh"
 . "$(dirname "$0")/steps.sh"
-
-rows() {
-  echo certificate,at,instrument,reference
-  for number in $(seq "$1" "$2"); do echo "C$number,$((2000 + number))-01-01,mic-$number,gauge"; done
-}
 
 "$PROGRAM" lab init
 rows 1 10 | "$PROGRAM" lab import - > receipt 2> warnings
@@ -16,8 +12,7 @@ cp lab/* backup
 
 # This is merged with the first import, and then loses the later part of its time index.
 rows 11 200 | "$PROGRAM" lab import - > receipt
-segment=$(ls lab/*.segment)
-printf 'damage' | dd of="$segment" bs=1 seek=$(($(wc -c < "$segment") / 8)) conv=notrunc 2> copied
+damage_time_index lab/*.segment
 
 mend_copy
 if is_mended; then exit 1; fi

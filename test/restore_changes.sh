@@ -1,12 +1,8 @@
 #!/bin/sh
 # Follows README.md's steps back from a backup, when there have been changes since it was made.
 set -eu
+. "$(dirname "$0")/helpers.sh"
 . "$(dirname "$0")/steps.sh"
-
-rows() {
-  echo certificate,at,instrument,reference
-  for number in $(seq "$1" "$2"); do echo "C$number,$((2000 + number))-01-01,mic-$number,gauge"; done
-}
 
 change() { "$PROGRAM" lab "$@" --by "Ann Lee" --reason "See worksheet $2" > receipt 2> warnings; }
 
@@ -29,8 +25,7 @@ change correct C191 --instrument scale
 "$PROGRAM" lab list > listed
 "$PROGRAM" lab trace gauge --since 2000-01-01 > traced
 
-segment=$(ls lab/*.segment)
-printf 'damage' | dd of="$segment" bs=1 seek=$(($(wc -c < "$segment") / 8)) conv=notrunc 2> copied
+damage_time_index lab/*.segment
 
 mend_copy
 if is_mended; then exit 1; fi

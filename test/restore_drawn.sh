@@ -1,6 +1,7 @@
 #!/bin/sh
 # Follows README.md's steps on drawn stores with drawn damage. Each seed gives the same store again.
 set -eu
+. "$(dirname "$0")/helpers.sh"
 . "$(dirname "$0")/steps.sh"
 
 # Leaves a number below $1 in $drawn.

@@ -1,12 +1,8 @@
 #!/bin/sh
 # Follows README.md's steps when the damage is in a file that the backup has too.
 set -eu
+. "$(dirname "$0")/helpers.sh"
 . "$(dirname "$0")/steps.sh"
-
-rows() {
-  echo certificate,at,instrument,reference
-  for number in $(seq "$1" "$2"); do echo "C$number,$((2000 + number))-01-01,mic-$number,gauge"; done
-}
 
 "$PROGRAM" lab init
 rows 1 1000 | "$PROGRAM" lab import - > receipt 2> warnings

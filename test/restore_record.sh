@@ -1,6 +1,7 @@
 #!/bin/sh
 # Follows README.md's steps when the record of a withdrawal is damaged, but the store still lists.
 set -eu
+. "$(dirname "$0")/helpers.sh"
 . "$(dirname "$0")/steps.sh"
 
 "$PROGRAM" lab init

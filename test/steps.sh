@@ -1,14 +1,18 @@
 # README.md's steps back from a backup, as a user would follow them. The restore scripts share these,
 # so change them whenever README.md does. The store is lab, and its backup is backup.
 
-# Leaves the best copy that it can make in mended.
+# Steps 1 and 2, which leave the best copy that they can make in mended.
 mend_copy() {
   mv lab damaged
   cp -R damaged mended
   replace_named_from backup
+
+  # A file of the backup's that's still named is damaged too, or is a crash's leftover that only has
+  # the same name. The damaged store's own file goes back, since some of it may still be read.
   replace_named_from damaged
 }
 
+# Replaces each file that a check of mended names with the one in the folder $1, if there is one.
 replace_named_from() {
   "$PROGRAM" mended check > receipt 2> problems || test $? = 3
   for file in $(grep -Eo '[0-9]+\.(segment|record|trace)' problems); do
@@ -68,10 +72,4 @@ get_back() {
   repeat_changes
   rescue_rows
   if [ "$list_status" = 0 ]; then compare_lists; fi
-}
-
-# Damages the file $1, in its byte number $2.
-flip_bit() {
-  byte=$(od -An -tu1 -j "$2" -N1 "$1")
-  printf "\\$(printf %o $((byte ^ 1)))" | dd of="$1" bs=1 seek="$2" conv=notrunc 2> copied
 }
