@@ -52,14 +52,11 @@ README.md explains the words that these rules use.
 - A self-check never puts its instrument right.
 - If several calibrations put an instrument right in one instant, "cleared by" names the one that
   `list` prints first. That goes by reference, and then by certificate.
-- A trace is of one fault, and a reference is sound if that fault hasn't made it suspect. So "cleared
-  by" can name a certificate that another trace lists as affected.
 - A printed chain follows each instrument's latest affected calibration. `--short-chains` takes its three
   links once the self-checks are left out, and prints dots only if there are more.
 - Instruments aren't declared, but tracing one that no standing calibration names is refused. So is
   refreshing its saved trace, which can still be shown or forgotten.
-- The midnight warning is one line, and goes by the fault's day in UTC. A timestamp of exactly midnight
-  counts as a date.
+- The midnight warning is one line. A timestamp of exactly midnight counts as a date.
 - The warning of a later use is one line, after the midnight warning and before the line from `--explain`.
   It names the first use that's left out in `list`'s order, even a self-check, and what ended the gauge's
   last period before it, and when.
